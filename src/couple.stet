@@ -1,0 +1,22 @@
+// One couple's entry in the ledger.
+import time { Date }
+import ./inquiry { Inquiry }
+
+// What has been decided. A waiting couple's place in line isn't kept, since it follows from the
+// other couples.
+pub type Stage = waiting | first | booked | withdrawn | passed
+
+pub data Couple { inquiry: Inquiry, stage: Stage = :waiting }
+
+// Whether the couple's days are theirs, by a first hold or a booking.
+pub fn Couple.holds(self) -> Bool { @stage is :first | :booked }
+
+pub fn Couple.clashes(self, other: Couple) -> Bool { @inquiry.span.clashes(other.inquiry.span) }
+
+// A deposit from a couple who is still in line shows that they're ready, too.
+pub fn Couple.is_ready(self) -> Bool { @inquiry.interest == :ready or @inquiry.has_deposit }
+
+// A hold ends with the wedding day, but a paid wedding still needs its days of travel home.
+pub fn Couple.is_over(self, today: Date) -> Bool {
+  if @inquiry.has_deposit { @inquiry.span.last < today } else { @inquiry.date < today }
+}

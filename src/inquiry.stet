@@ -1,0 +1,29 @@
+// What the photographer knows about one couple's request.
+import time { Date }
+import zone
+
+// An id goes into the calendar's addresses, so it has only characters that are safe there.
+pub type Id = Text where is_id(it), "must be made of letters, digits, - and _"
+
+fn is_id(text: Str) -> Bool {
+  not text.is_empty() and text.bytes.all(c => c.is_letter() or c.is_digit() or c is '-' | '_')
+}
+
+// The days that a wedding takes up, from the first day of travel to the last.
+pub data Span { first: Date, last: Date } where first <= last
+
+pub fn Span.clashes(self, other: Span) -> Bool { @first <= other.last and other.first <= @last }
+
+// What the couple last said. `ready` means that they're ready to pay.
+pub type Interest = asking | ready | withdrawn
+
+pub data Inquiry {
+  id: Id,
+  names: Text,
+  email: Text,
+  received: zone.LocalTime,
+  date: Date,
+  span: Span,
+  interest: Interest,
+  has_deposit: Bool,
+}

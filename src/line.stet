@@ -1,0 +1,68 @@
+// Works out who is waiting behind whom. Nothing here changes anything.
+import ./couple { Couple }
+
+pub table Standing | label: Str {
+  booked           | "booked"
+  first_hold       | "first hold"
+  second_hold      | "second hold"
+  waitlist         | "waiting list"
+  unavailable      | "unavailable"
+  withdrawn        | "withdrawn"
+  passed           | "passed"
+}
+
+// The earlier inquiry is ahead. In a tie, it's the one that reached the ledger first.
+pub fn is_ahead(couples: [Couple], one: Size, other: Size) -> Bool {
+  a = couples[one].inquiry.received
+  b = couples[other].inquiry.received
+  (a.date, a.time, one) < (b.date, b.time, other)
+}
+
+// Returns the couples' positions, with the earliest inquiry first.
+pub fn in_order(couples: [Couple]) -> List<Size> {
+  List.filled_by(couples.size, at => Size(at)).sorted_by(at => {
+    received = couples[at].inquiry.received
+    (received.date, received.time)
+  })
+}
+
+// A couple who needs a day that's booked is out of the line, and holds nobody up.
+pub fn is_in_line(couples: [Couple], couple: Couple) -> Bool {
+  couple.stage == :waiting
+    and not couples.any(other => other.stage == :booked and other.clashes(couple))
+}
+
+// Returns the position of an earlier couple who is in line for one of the same days.
+pub fn find_ahead(couples: [Couple], at: Size) -> Size? {
+  for other in 0..couples.size {
+    if couples[other].clashes(couples[at])
+        and is_ahead(couples, other, at)
+        and is_in_line(couples, couples[other]) {
+      return other
+    }
+  }
+
+  none
+}
+
+// Returns the position of a couple who holds one of these days, other than this couple.
+pub fn find_holder(couples: [Couple], at: Size) -> Size? {
+  for other in 0..couples.size {
+    if other != at and couples[other].holds() and couples[other].clashes(couples[at]) {
+      return other
+    }
+  }
+
+  none
+}
+
+pub fn standing(couples: [Couple], at: Size) -> Standing {
+  match couples[at].stage {
+    :booked => :booked
+    :first => :first_hold
+    :waiting if not is_in_line(couples, couples[at]) => :unavailable
+    :waiting => if find_ahead(couples, at) is none { :second_hold } else { :waitlist }
+    :withdrawn => :withdrawn
+    :passed => :passed
+  }
+}

@@ -1,0 +1,43 @@
+// Each date's standing, as the photographer reads it.
+import time { Date }
+import unicode
+import zone
+import ./couple { Couple }
+import ./line
+
+pub fn standings(couples: [Couple], today: Date) -> Text {
+  upcoming = line.in_order(couples)
+    .filter(at => couples[at].inquiry.span.last >= today)
+    .sorted_by(at => (couples[at].inquiry.date, Int(line.standing(couples, at))))
+  if upcoming.is_empty() { return "No upcoming dates.\n" }
+
+  var rows = List<List<Text>>(), previous: Date? = none
+  for at in upcoming {
+    inquiry = couples[at].inquiry
+    rows.push([
+      if previous == inquiry.date { "" } else { zone.format("%a %F", inquiry.date.start_of_day()) },
+      line.standing(couples, at).label,
+      "{inquiry.names} ({inquiry.id})",
+      remarks(couples, at).join("; "),
+    ])
+    previous = inquiry.date
+  }
+
+  unicode.format_table(rows, [])
+}
+
+fn remarks(couples: [Couple], at: Size) -> List<Text> {
+  couple = couples[at]
+  span = couple.inquiry.span
+  var found = List<Text>()
+  if span.first != span.last { found.push("away {span.first} to {span.last}") }
+  if line.is_in_line(couples, couple) {
+    if (line.find_holder(couples, at) else line.find_ahead(couples, at)) is some(other) {
+      found.push("behind {couples[other].inquiry.id}")
+    }
+
+    if couple.is_ready() { found.push("ready to pay") }
+  }
+
+  found
+}

@@ -1,0 +1,23 @@
+import ./ledger { Ledger }
+import ./samples { asks, june }
+
+test "each upcoming date lists its couples, with the holder first" {
+  var ledger = Ledger([
+    asks("eve", 19, has_deposit: true),
+    asks("fay", 19),
+    asks("bea", 12, minute: 2, interest: :ready),
+    asks("ann", 12, minute: 1, after: 1),
+    asks("cat", 13, minute: 3),
+    asks("old", 1),
+  ])
+  ledger.advance(june(2))
+  expect standings(ledger.couples, june(2)) == """
+    Sat 2027-06-12  first hold   ANN (ann)  away 2027-06-12 to 2027-06-13
+                    second hold  BEA (bea)  behind ann; ready to pay
+    Sun 2027-06-13  second hold  CAT (cat)  behind ann
+    Sat 2027-06-19  booked       EVE (eve)
+                    unavailable  FAY (fay)
+
+    """
+  expect standings(ledger.couples, june(20)) == "No upcoming dates.\n"
+}

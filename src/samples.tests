@@ -1,0 +1,33 @@
+// Inquiries for tests. All the weddings are in June 2027.
+import time { Date, TimeOfDay }
+import zone
+import ./inquiry { Inquiry, Interest, Span }
+
+pub fn june(day: Int) -> Date { Date.of(2027, 6, day) else panic("that isn't a day in June") }
+
+pub const march_1 = Date { year: 2027, month: 3, day: 1 }
+
+// `minute` says when the inquiry came.
+pub fn asks(
+  id: Str,
+  day: Int,
+  minute: Int = 0,
+  before: Int = 0,
+  after: Int = 0,
+  interest: Interest = :asking,
+  has_deposit: Bool = false,
+) -> Inquiry {
+  Inquiry {
+    id,
+    names: id.upper_ascii(),
+    email: "{id}@example.com",
+    received: zone.LocalTime {
+      date: march_1,
+      time: TimeOfDay.from_ms_since_midnight(minute * 60_000),
+    },
+    date: june(day),
+    span: Span { first: june(day - before), last: june(day + after) },
+    interest,
+    has_deposit,
+  }
+}

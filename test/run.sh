@@ -1,0 +1,10 @@
+#!/bin/sh
+# Checks that the built program starts, and stops with 2 in a folder that has no sheets.
+set -eu
+
+"$PROGRAM" --help | grep -q usage
+
+code=0
+"$PROGRAM" status 2> err || code=$?
+test "$code" = 2
+grep -q 'no such file' err
