@@ -1,6 +1,7 @@
 // One couple's entry in the ledger.
 import time { Date }
 import ./inquiry { Inquiry }
+import ./problem { Problem }
 
 // What has been decided. A waiting couple's place in line isn't kept, since it follows from the
 // other couples.
@@ -19,4 +20,25 @@ pub fn Couple.is_ready(self) -> Bool { @inquiry.interest == :ready or @inquiry.h
 // A hold ends with the wedding day, but a paid wedding still needs its days of travel home.
 pub fn Couple.is_over(self, today: Date) -> Bool {
   if @inquiry.has_deposit { @inquiry.span.last < today } else { @inquiry.date < today }
+}
+
+// Brings the couple up to date with their rows in the sheets.
+pub fn Couple.take_in(edit self, row: Inquiry) {
+  if row.date != @inquiry.date {
+    fail Problem {
+      message: "inquiries.csv: {row.id} asked for {@inquiry.date}. For another date, withdraw that row and add one with a new id",
+    }
+  }
+
+  if row.interest == :withdrawn {
+    @stage = :withdrawn
+  } else if @stage == :first and row.has_deposit {
+    @stage = :booked
+  } else if @stage == :booked and not row.has_deposit {
+    fail Problem {
+      message: "deposits.csv: {row.id} is booked, but their deposit is gone. Put it back, or set their status to withdrawn",
+    }
+  }
+
+  @inquiry = row
 }

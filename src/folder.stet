@@ -1,7 +1,52 @@
 // The files in the working folder.
 import io
+import json
+import ./ledger { Ledger }
 import ./problem { Problem }
 import ./sheets { Sheets }
+
+const ledger_file: Path = "ledger.json"
+
+// Waits for any other run in this folder, and keeps them out until the result is dropped.
+pub fn lock() -> io.Lock {
+  io.lock("./") catch e { fail file_problem(e) }
+}
+
+// Creates whichever files are missing, and never replaces one.
+pub fn set_up() {
+  {
+    create("inquiries.csv", "id,received,couple,email,date,status\n")
+    create("deposits.csv", "id,amount\n")
+    create("travel.csv", "id,days_before,days_after\n")
+    create(ledger_file, ledger_text(Ledger()))
+  } catch e {
+    fail file_problem(e)
+  }
+}
+
+fn create(path: Path, text: Str) {
+  io.save_new(path, text) catch io.Error { reason: :exists, .. } {}
+}
+
+// A missing ledger isn't taken for an empty one, since that would forget every promise.
+pub fn load_ledger() -> Ledger {
+  saved = io.read(ledger_file) catch e {
+    if e.reason is not :missing { fail file_problem(e) }
+    fail Problem {
+      message: "there's no ledger.json here. In a new folder, run `holds init`. If the ledger was lost, restore it",
+    }
+  }
+
+  json.decode_saved<Ledger>(saved) catch e {
+    fail Problem { message: "ledger.json is damaged: {e}" }
+  }
+}
+
+pub fn save_ledger(ledger: Ledger) {
+  io.save(ledger_file, ledger_text(ledger)) catch e { fail file_problem(e) }
+}
+
+fn ledger_text(ledger: Ledger) -> Text { json.encode(ledger) + "\n" }
 
 pub fn read_sheets() -> Sheets {
   Sheets {

@@ -1,28 +1,70 @@
 // Who holds which days. Only this module can change that.
+import json { Json }
 import time { Date }
 import ./couple { Couple }
 import ./inquiry { Inquiry }
 import ./line
+import ./problem { Problem }
 
+// The couples are in the order that they were first seen, and none is ever removed.
 pub type Ledger { pub readonly couples: List<Couple> = [] }
+  // No two couples hold clashing days.
+  claim has_no_clash(@couples)
 
-pub fn Ledger.new(inquiries: [Inquiry]) -> Ledger {
-  Ledger {
-    couples: inquiries.map(inquiry => Couple {
-      inquiry,
-      stage: if inquiry.interest == :withdrawn { :withdrawn } else { :waiting },
-    }),
+pub Ledger is Json { is_saved = true }
+
+fn has_no_clash(couples: [Couple]) -> Bool {
+  every i in 0..couples.size {
+    every j in 0..i {
+      not (couples[i].holds() and couples[j].holds() and couples[i].clashes(couples[j]))
+    }
   }
 }
 
-// Ends the holds that are over, and gives the free days to whoever is next.
-pub fn Ledger.advance(edit self, today: Date) {
-  for edit couple in @couples {
+pub fn Ledger.new() -> Ledger { Ledger {} }
+
+// Takes in what the sheets now say. If they contradict a promise, this fails and changes nothing,
+// since only the photographer can choose whom to let down.
+pub fn Ledger.take_in(edit self, inquiries: [Inquiry], today: Date) {
+  claim if fails { @couples == old @couples }
+
+  rows = Map.of(inquiries, inquiry => (inquiry.id, inquiry))
+  known = Set.of(@couples.map(couple => couple.inquiry.id))
+  var couples = copy @couples
+  for inquiry in inquiries {
+    if not known.has(inquiry.id) { couples.push(Couple { inquiry }) }
+  }
+
+  for edit couple in couples {
+    if rows.get(couple.inquiry.id) is some(row) {
+      couple.take_in(row)
+    } else if couple.stage != :withdrawn and couple.inquiry.span.last >= today {
+      fail Problem {
+        message: "inquiries.csv: {couple.inquiry.id}'s row is gone. Put it back, and if they've dropped out, set its status to withdrawn",
+      }
+    }
+
     if couple.stage is :waiting | :first and couple.is_over(today) { couple.stage = :passed }
   }
 
-  @promote()
+  if not has_no_clash(couples) { fail clash_problem(couples) }
+  @couples = couples
 }
+
+fn clash_problem(couples: [Couple]) -> Problem {
+  for at, couple in couples {
+    if couple.holds() and line.find_holder(couples, at) is some(other) {
+      return Problem {
+        message: "travel.csv: {couple.inquiry.id} and {couples[other].inquiry.id} have each been promised their date, and would now clash. Shorten the travel, or withdraw one of them",
+      }
+    }
+  }
+
+  panic("two holders clash")
+}
+
+// Gives the free days to whoever is next.
+pub fn Ledger.advance(edit self) { @promote() }
 
 // Goes in the order of the line, since a booking can clear the way for those behind it.
 fn Ledger.promote(edit self) {

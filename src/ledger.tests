@@ -5,9 +5,25 @@ fn Ledger.standings(self) -> List<line.Standing> {
 }
 
 fn decided(inquiries: [Inquiry], today: Date = march_1) -> List<line.Standing> {
-  var ledger = Ledger(inquiries)
-  ledger.advance(today)
-  ledger.standings()
+  var ledger = Ledger()
+  ledger.update(inquiries, today)
+}
+
+fn Ledger.update(edit self, inquiries: [Inquiry], today: Date = march_1) -> List<line.Standing> {
+  @take_in(inquiries, today)
+  @advance()
+  @standings()
+}
+
+fn Ledger.refusal(edit self, inquiries: [Inquiry]) -> Text {
+  _ = @update(inquiries) catch e { return e.message }
+  "accepted"
+}
+
+fn ledger_of(inquiries: [Inquiry]) -> Ledger {
+  var ledger = Ledger()
+  _ = ledger.update(inquiries)
+  ledger
 }
 
 test "the earliest inquiry gets first hold, whatever the order of the rows" {
@@ -49,4 +65,51 @@ test "after the wedding day, only a paid wedding keeps its travel days" {
   expect decided([asks("a", 12, after: 2), asks("b", 14)], june(13)) == [:passed, :first_hold]
   expect decided([asks("a", 12, after: 2, has_deposit: true), asks("b", 14)], june(13))
     == [:booked, :unavailable]
+}
+
+test "an earlier inquiry that's entered late doesn't take away a hold" {
+  var ledger = ledger_of([asks("b", 12, minute: 2)])
+  expect ledger.update([asks("a", 12, minute: 1), asks("b", 12, minute: 2)])
+    == [:first_hold, :second_hold]
+}
+
+test "sorting the sheet doesn't change a tie" {
+  var ledger = ledger_of([asks("a", 12), asks("b", 12), asks("c", 12)])
+  expect ledger.update([asks("c", 12), asks("b", 12), asks("a", 12)])
+    == [:first_hold, :second_hold, :waitlist]
+}
+
+test "a deposit books the date, and a cancellation brings the others back" {
+  var ledger = ledger_of([asks("a", 12), asks("b", 12)])
+  expect ledger.update([asks("a", 12, has_deposit: true), asks("b", 12)]) == [:booked, :unavailable]
+  expect ledger.update([asks("a", 12, interest: :withdrawn), asks("b", 12)])
+    == [:withdrawn, :first_hold]
+  expect ledger.update([asks("a", 12), asks("b", 12)]) == [:withdrawn, :first_hold]
+}
+
+test "new travel is refused only if it would make two holders clash" {
+  var ledger = ledger_of([asks("a", 12), asks("b", 14)])
+  expect ledger.refusal([asks("a", 12, after: 1), asks("b", 14)]) == "accepted"
+  expect ledger.refusal([asks("a", 12, after: 2), asks("b", 14)])
+    .starts_with("travel.csv: a and b have each been promised")
+  expect ledger.update([asks("a", 12, after: 2), asks("b", 14, interest: :withdrawn)])
+    == [:first_hold, :withdrawn]
+}
+
+test "a changed date, a lost deposit and a lost row are refused" {
+  var ledger = ledger_of([asks("a", 12, has_deposit: true)])
+  expect ledger.refusal([asks("a", 19, has_deposit: true)]).contains("a asked for 2027-06-12")
+  expect ledger.refusal([asks("a", 12)]).contains("their deposit is gone")
+  expect ledger.refusal([]).contains("a's row is gone")
+}
+
+test "a row can go once its couple has withdrawn, or its days are over" {
+  var ledger = ledger_of([asks("a", 12), asks("b", 19, interest: :withdrawn)])
+  expect ledger.update([], june(13)) == [:passed, :withdrawn]
+}
+
+test "a saved ledger with two holders on one day is refused" {
+  saved = json.encode(ledger_of([asks("a", 12), asks("b", 12)]))
+  expect json.decode_saved<Ledger>(saved).standings() == [:first_hold, :second_hold]
+  expect json.decode_saved<Ledger>(saved.replace(`"waiting"`, `"first"`)) fails json.Error { .. }
 }

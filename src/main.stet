@@ -2,6 +2,7 @@
 import cli
 import io
 import system
+import time
 import zone
 import ./folder
 import ./ledger { Ledger }
@@ -12,15 +13,45 @@ import ./report
 data Options { command: Command }
 
 type Command =
+  | init    // create whichever files are missing
+  | run     // bring the holds up to date
   | status  // print each date's standing, and change nothing
 
 Options is cli.Cli { command as "COMMAND" }
 
+fn init() -> u8 {
+  _lock = folder.lock()
+  folder.set_up()
+  Console.print("Ready. Add each inquiry to inquiries.csv, and then run `holds run`.")
+  0
+}
+
+fn run() -> u8 {
+  today = local_date()
+  _lock = folder.lock()
+  ledger = current_ledger(today)
+  folder.save_ledger(ledger)
+  print_report(ledger, today)
+}
+
 fn status() -> u8 {
+  today = local_date()
+  print_report(current_ledger(today), today)
+}
+
+fn local_date() -> time.Date {
   local = zone.local(system.time_zone()) catch e { fail Problem { message: "{e}" } }
-  today = local.to_local(Clock.now()).date
-  var ledger = Ledger(folder.read_sheets().parse())
-  ledger.advance(today)
+  local.to_local(Clock.now()).date
+}
+
+fn current_ledger(today: time.Date) -> Ledger {
+  var ledger = folder.load_ledger()
+  ledger.take_in(folder.read_sheets().parse(), today)
+  ledger.advance()
+  ledger
+}
+
+fn print_report(ledger: Ledger, today: time.Date) -> u8 {
   Console.print(report.standings(ledger.couples, today).trim_end())
   0
 }
@@ -28,6 +59,8 @@ fn status() -> u8 {
 fn main() -> u8 {
   options = cli.read<Options>("holds") catch e { return cli.report(e) }
   match options.command {
+    :init => init()
+    :run => run()
     :status => status()
   } catch e {
     io.print_error("holds: {e.message}")

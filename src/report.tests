@@ -2,15 +2,19 @@ import ./ledger { Ledger }
 import ./samples { asks, june }
 
 test "each upcoming date lists its couples, with the holder first" {
-  var ledger = Ledger([
-    asks("eve", 19, has_deposit: true),
-    asks("fay", 19),
-    asks("bea", 12, minute: 2, interest: :ready),
-    asks("ann", 12, minute: 1, after: 1),
-    asks("cat", 13, minute: 3),
-    asks("old", 1),
-  ])
-  ledger.advance(june(2))
+  var ledger = Ledger()
+  ledger.take_in(
+    [
+      asks("eve", 19, has_deposit: true),
+      asks("fay", 19),
+      asks("bea", 12, minute: 2, interest: :ready),
+      asks("ann", 12, minute: 1, after: 1),
+      asks("cat", 13, minute: 3),
+      asks("old", 1),
+    ],
+    june(2),
+  )
+  ledger.advance()
   expect standings(ledger.couples, june(2)) == """
     Sat 2027-06-12  first hold   ANN (ann)  away 2027-06-12 to 2027-06-13
                     second hold  BEA (bea)  behind ann; ready to pay

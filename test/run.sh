@@ -1,5 +1,5 @@
 #!/bin/sh
-# Checks that the built program starts, and stops with 2 in a folder that has no sheets.
+# Checks that the built program starts, and stops with 2 in a folder that has no ledger.
 set -eu
 
 "$PROGRAM" --help | grep -q usage
@@ -7,4 +7,4 @@ set -eu
 code=0
 "$PROGRAM" status 2> err || code=$?
 test "$code" = 2
-grep -q 'no such file' err
+grep -q 'no ledger.json' err
