@@ -4,6 +4,7 @@ import io
 import system
 import time
 import zone
+import ./calendar
 import ./folder
 import ./ledger { Ledger }
 import ./problem { Problem }
@@ -14,7 +15,7 @@ data Options { command: Command }
 
 type Command =
   | init    // create whichever files are missing
-  | run     // bring the holds up to date
+  | run     // bring the holds and the calendar up to date
   | status  // print each date's standing, and change nothing
 
 Options is cli.Cli { command as "COMMAND" }
@@ -27,16 +28,23 @@ fn init() -> u8 {
 }
 
 fn run() -> u8 {
+  holds = calendar.from_env() catch e { fail Problem { message: "{e}" } }
   today = local_date()
   _lock = folder.lock()
   ledger = current_ledger(today)
   folder.save_ledger(ledger)
-  print_report(ledger, today)
+
+  var troubles = List<Text>()
+  holds.sync(ledger.couples) catch e {
+    troubles.push("The calendar is out of date: {e.operator_message()}")
+  }
+
+  print_report(ledger, today, troubles)
 }
 
 fn status() -> u8 {
   today = local_date()
-  print_report(current_ledger(today), today)
+  print_report(current_ledger(today), today, [])
 }
 
 fn local_date() -> time.Date {
@@ -51,9 +59,11 @@ fn current_ledger(today: time.Date) -> Ledger {
   ledger
 }
 
-fn print_report(ledger: Ledger, today: time.Date) -> u8 {
+// Returns the exit code, which is 1 if anything needs the photographer's attention.
+fn print_report(ledger: Ledger, today: time.Date, troubles: [Text]) -> u8 {
   Console.print(report.standings(ledger.couples, today).trim_end())
-  0
+  for trouble in troubles { io.print_error("holds: {trouble}") }
+  if troubles.is_empty() { 0 } else { 1 }
 }
 
 fn main() -> u8 {

@@ -1,12 +1,23 @@
 // These tests run the real main on a simulated machine, starting on 2027-03-01 at 09:00 UTC.
-import server/scenarios { CommandResult, read_file, remove_file, run_command, write_file }
+import server/scenarios {
+  CommandResult, Peers, checkpoint, peer_address, read_file, remove_file, run_command, set_peer,
+  write_file,
+}
+
+import ./services { Entry, Services }
 
 with scenarios
+with Peers = Services {}
 
 // ## The photographer's side
 
 fn with_studio(story: fn()) {
-  scenarios.run(main, autostart: false, settings: ["TZ=UTC"], () => {
+  variables: [Str] = [
+    "TZ=UTC",
+    "CALENDAR_URL={peer_address("calendar")}",
+    "CALENDAR_TOKEN=calendar-token",
+  ]
+  scenarios.run(main, autostart: false, settings: variables, () => {
     expect run_command("init").exit_code == 0
     story()
   })
@@ -21,6 +32,20 @@ fn inquire(id: Str, date: Str = "2027-06-12") {
 }
 
 fn pay(id: Str) { add_row("deposits.csv", "{id},500") }
+
+fn set_status(id: Str, status: Str) {
+  rows = contents("inquiries.csv").lines().map(row => {
+    if row.starts_with("{id},") { "{row.cut_last(',').0},{status}\n" } else { "{row}\n" }
+  })
+
+  write_file("inquiries.csv", rows.join(""))
+}
+
+fn run_ok() {
+  expect run_command("run") is CommandResult { exit_code: 0, stderr: "", .. }
+}
+
+fn on_calendar() -> List<Text> { Peers.holds.map((id, entry) => "{id} {entry.rank}").sorted() }
 
 // ## The folder
 
@@ -64,5 +89,53 @@ test "a file that's missing or damaged stops the run" {
     remove_file("ledger.json")
     missing = run_command("run")
     expect missing.exit_code == 2 and missing.stderr.contains("there's no ledger.json here")
+  })
+}
+
+// ## The calendar
+
+test "the calendar has first holds, second holds and bookings, with their travel days" {
+  with_studio(() => {
+    for id in ["ann", "bea", "cat"] { inquire(id) }
+    add_row("travel.csv", "ann,1,2")
+    run_ok()
+    expect on_calendar() == ["ann first_hold", "bea second_hold"]
+    expect Peers.holds["ann"].body
+      == `{"id":"ann","rank":"first_hold","couple":"ANN","date":"2027-06-12","first_day":"2027-06-11","last_day":"2027-06-14"}`
+
+    since = checkpoint()
+    run_ok()
+    expect since.outgoing_calls("PUT").is_empty()
+
+    set_status("ann", "withdrawn")
+    run_ok()
+    expect on_calendar() == ["bea first_hold", "cat second_hold"]
+
+    pay("bea")
+    run_ok()
+    expect on_calendar() == ["bea booked"]
+  })
+}
+
+test "a calendar that was down or edited is put right, and other entries are left alone" {
+  with_studio(() => {
+    inquire("ann")
+    run_ok()
+    body = Peers.holds["ann"].body.replace("ann", "dentist").replace("06-12", "01-05")
+    Peers.holds = Map.of_pairs([
+      (
+        "dentist",
+        Entry { rank: "first_hold", first_day: "2027-01-05", last_day: "2027-01-05", body },
+      ),
+    ])
+
+    set_peer("calendar", :status(503))
+    failed = run_command("run")
+    expect failed.exit_code == 1 and failed.stderr.contains("The calendar is out of date")
+    expect failed.stdout.contains("first hold")
+
+    set_peer("calendar", :ok)
+    run_ok()
+    expect on_calendar() == ["ann first_hold", "dentist first_hold"]
   })
 }
