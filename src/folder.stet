@@ -4,6 +4,7 @@ import json
 import ./ledger { Ledger }
 import ./problem { Problem }
 import ./sheets { Sheets }
+import ./templates { Templates }
 
 const ledger_file: Path = "ledger.json"
 
@@ -18,13 +19,15 @@ pub fn set_up() {
     create("inquiries.csv", "id,received,couple,email,date,status\n")
     create("deposits.csv", "id,amount\n")
     create("travel.csv", "id,days_before,days_after\n")
+    io.make_folders("letters")
+    for (name, text) in templates.starters { create("letters/{name}", text) }
     create(ledger_file, ledger_text(Ledger()))
   } catch e {
     fail file_problem(e)
   }
 }
 
-fn create(path: Path, text: Str) {
+fn create(path: Path, text: [u8]) {
   io.save_new(path, text) catch io.Error { reason: :exists, .. } {}
 }
 
@@ -55,6 +58,8 @@ pub fn read_sheets() -> Sheets {
     travel: read("travel.csv"),
   }
 }
+
+pub fn read_templates() -> Templates { Templates.load(kind => read("letters/{kind.name}.txt")) }
 
 fn read(path: Path) -> Text {
   io.read_text(path) catch e { fail file_problem(e) }

@@ -44,7 +44,9 @@ fn run() -> u8 {
 
 fn status() -> u8 {
   today = local_date()
-  print_report(current_ledger(today), today, [])
+  ledger = current_ledger(today)
+  _ = folder.read_templates()
+  print_report(ledger, today, [])
 }
 
 fn local_date() -> time.Date {

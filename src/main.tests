@@ -139,3 +139,15 @@ test "a calendar that was down or edited is put right, and other entries are lef
     expect on_calendar() == ["ann first_hold", "dentist first_hold"]
   })
 }
+
+// ## Letters
+
+test "status finds a mistake in a template" {
+  with_studio(() => {
+    write_file("letters/booked.txt", "Subject: Hi\n\nDear \{name\}")
+    expect run_command("status") == CommandResult {
+      exit_code: 2,
+      stderr: "holds: letters/booked.txt: this letter has no \{name\}\n",
+    }
+  })
+}

@@ -1,0 +1,70 @@
+// Turns the photographer's templates into letters.
+import time { Date }
+import zone
+import ./letter { Kind }
+import ./problem { Problem }
+
+// What `holds init` puts in letters/.
+pub const starters: [(Str, [u8])] = embed "../letters/"
+
+// What a template can ask for, by writing its name in braces.
+pub type Blank = couple | date
+
+type Piece = words(Text) | blank(Blank)
+type Template { subject: List<Piece>, body: List<Piece> }
+pub type Templates { by_kind: Map<Kind, Template> }
+
+pub data Wording { subject: Text, body: Text }
+
+// Checks every template at once, so that a mistake shows before the day that its letter is due.
+pub fn Templates.load(read: fn(Kind) -> Text fails Problem) -> Templates {
+  var by_kind = Map<Kind, Template>()
+  for kind in Kind.all { by_kind[kind] = parse(kind, read(kind)) }
+  Templates { by_kind }
+}
+
+pub fn Templates.fill(self, kind: Kind, value: fn(Blank) -> Text) -> Wording {
+  template = @by_kind.get(kind) else panic("every kind of letter has a template")
+  Wording { subject: filled(template.subject, value), body: filled(template.body, value) }
+}
+
+fn filled(pieces: [Piece], value: fn(Blank) -> Text) -> Text {
+  var text = ""
+  for piece in pieces {
+    match piece {
+      :words(words) => text.add(words)
+      :blank(blank) => text.add(value(blank))
+    }
+  }
+
+  text
+}
+
+fn parse(kind: Kind, text: Str) -> Template {
+  (first_line, rest) = text.trim_prefix("\u{feff}").cut('\n')
+  subject = (first_line.strip_prefix("Subject:") else "").trim()
+  body = (rest else "").trim().replace("\r\n", "\n")
+  if subject.is_empty() or body.is_empty() {
+    fail mistake(kind, "it needs a first line that starts with Subject:, and then the letter")
+  }
+
+  Template { subject: pieces(kind, subject), body: pieces(kind, body + "\n") }
+}
+
+fn pieces(kind: Kind, text: Str) -> List<Piece> {
+  var found = List<Piece>(), rest = text
+  loop {
+    (words, opened) = rest.cut('{')
+    found.push(:words(words))
+    (name, closed) = (opened else return found).cut('}')
+    rest = closed else fail mistake(kind, "a \{ is never closed")
+    blank = Blank.from_name(name) else fail mistake(kind, "this letter has no \{{name}\}")
+    found.push(:blank(blank))
+  }
+}
+
+fn mistake(kind: Kind, reason: Str) -> Problem {
+  Problem { message: "letters/{kind.name}.txt: {reason}" }
+}
+
+pub fn long_date(date: Date) -> Text { zone.format("%A %-d %B %Y", date.start_of_day()) }
