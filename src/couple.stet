@@ -1,13 +1,19 @@
 // One couple's entry in the ledger.
 import time { Date }
 import ./inquiry { Inquiry }
+import ./letter { Attempt, Kind, Sent }
 import ./problem { Problem }
 
 // What has been decided. A waiting couple's place in line isn't kept, since it follows from the
 // other couples.
 pub type Stage = waiting | first | booked | withdrawn | passed
 
-pub data Couple { inquiry: Inquiry, stage: Stage = :waiting }
+pub data Couple {
+  inquiry: Inquiry,
+  stage: Stage = :waiting,
+  sent: List<Sent> = [],
+  unconfirmed: Attempt? = none,
+}
 
 // Whether the couple's days are theirs, by a first hold or a booking.
 pub fn Couple.holds(self) -> Bool { @stage is :first | :booked }
@@ -22,13 +28,27 @@ pub fn Couple.is_over(self, today: Date) -> Bool {
   if @inquiry.has_deposit { @inquiry.span.last < today } else { @inquiry.date < today }
 }
 
+pub fn Couple.last_letter(self) -> Kind? { @sent.last()?.kind }
+
+pub fn Couple.was_sent(self, kind: Kind) -> Bool { @sent.any(letter => letter.kind == kind) }
+
+// Whether the couple may have been told that the date is theirs.
+pub fn Couple.was_promised(self) -> Bool {
+  @was_sent(:first_hold)
+    or @was_sent(:booked)
+    or (@unconfirmed is some(attempt) and attempt.kind is :first_hold | :booked)
+}
+
 // Brings the couple up to date with their rows in the sheets.
 pub fn Couple.take_in(edit self, row: Inquiry) {
-  if row.date != @inquiry.date {
+  if row.date != @inquiry.date and not (@sent.is_empty() and @unconfirmed is none) {
     fail Problem {
       message: "inquiries.csv: {row.id} asked for {@inquiry.date}. For another date, withdraw that row and add one with a new id",
     }
   }
+
+  // Until something has been promised, the couple's place is decided afresh on each run.
+  if not @was_promised() { @stage = :waiting }
 
   if row.interest == :withdrawn {
     @stage = :withdrawn

@@ -3,6 +3,7 @@ import json { Json }
 import time { Date }
 import ./couple { Couple }
 import ./inquiry { Inquiry }
+import ./letter { Attempt, Sent }
 import ./line
 import ./problem { Problem }
 
@@ -78,3 +79,18 @@ fn Ledger.promote_if_next(edit self, at: Size) {
     @couples[at].stage = if @couples[at].inquiry.has_deposit { :booked } else { :first }
   }
 }
+
+// Notes that a letter is about to be handed to the mail server.
+pub fn Ledger.begin_letter(edit self, at: Size, attempt: Attempt) {
+  @couples[at].unconfirmed = attempt
+}
+
+// Notes that the mail server has confirmed sending the couple's unconfirmed letter.
+pub fn Ledger.confirm_letter(edit self, at: Size, now: Moment) {
+  edit couple = @couples[at]
+  attempt = couple.unconfirmed.take() else panic("only a letter that was begun is confirmed")
+  couple.sent.push(Sent { kind: attempt.kind, at: now })
+}
+
+// Notes that the couple's unconfirmed letter didn't go out, and never will.
+pub fn Ledger.drop_letter(edit self, at: Size) { @couples[at].unconfirmed = none }

@@ -12,7 +12,18 @@ fn decided(inquiries: [Inquiry], today: Date = march_1) -> List<line.Standing> {
 fn Ledger.update(edit self, inquiries: [Inquiry], today: Date = march_1) -> List<line.Standing> {
   @take_in(inquiries, today)
   @advance()
+  @tell_holders()
   @standings()
+}
+
+// A hold is only firm once its couple has been told of it.
+fn Ledger.tell_holders(edit self) {
+  for at in 0..@couples.size {
+    if @couples[at].holds() and not @couples[at].was_promised() {
+      @begin_letter(at, Attempt { id: "id", kind: :first_hold, at: march_1.start_of_day() })
+      @confirm_letter(at, march_1.start_of_day())
+    }
+  }
 }
 
 fn Ledger.refusal(edit self, inquiries: [Inquiry]) -> Text {

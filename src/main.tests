@@ -54,14 +54,15 @@ test "run keeps its decisions, and status changes nothing" {
     inquire("ann")
     before = contents("ledger.json")
     expect run_command("status")
-      == CommandResult { stdout: "Sat 2027-06-12  first hold  ANN (ann)\n" }
+      == CommandResult { stdout: "Sat 2027-06-12  first hold  ANN (ann)  first_hold letter due\n" }
     expect contents("ledger.json") == before
 
     pay("ann")
     expect run_command("run").exit_code == 0
+    write_file("inquiries.csv", "id,received,couple,email,date,status\n")
     write_file("deposits.csv", "id\n")
     refused = run_command("run")
-    expect refused.exit_code == 2 and refused.stderr.contains("their deposit is gone")
+    expect refused.exit_code == 2 and refused.stderr.contains("ann's row is gone")
   })
 }
 

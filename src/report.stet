@@ -3,6 +3,7 @@ import time { Date }
 import unicode
 import zone
 import ./couple { Couple }
+import ./followups
 import ./line
 
 pub fn standings(couples: [Couple], today: Date) -> Text {
@@ -18,7 +19,7 @@ pub fn standings(couples: [Couple], today: Date) -> Text {
       if previous == inquiry.date { "" } else { zone.format("%a %F", inquiry.date.start_of_day()) },
       line.standing(couples, at).label,
       "{inquiry.names} ({inquiry.id})",
-      remarks(couples, at).join("; "),
+      remarks(couples, at, today).join("; "),
     ])
     previous = inquiry.date
   }
@@ -26,7 +27,7 @@ pub fn standings(couples: [Couple], today: Date) -> Text {
   unicode.format_table(rows, [])
 }
 
-fn remarks(couples: [Couple], at: Size) -> List<Text> {
+fn remarks(couples: [Couple], at: Size, today: Date) -> List<Text> {
   couple = couples[at]
   span = couple.inquiry.span
   var found = List<Text>()
@@ -37,6 +38,10 @@ fn remarks(couples: [Couple], at: Size) -> List<Text> {
     }
 
     if couple.is_ready() { found.push("ready to pay") }
+  }
+
+  if followups.next_letter(couples, at, today) is some(kind) {
+    found.push("{kind.name} letter due")
   }
 
   found

@@ -16,11 +16,11 @@ test "each upcoming date lists its couples, with the holder first" {
   )
   ledger.advance()
   expect standings(ledger.couples, june(2)) == """
-    Sat 2027-06-12  first hold   ANN (ann)  away 2027-06-12 to 2027-06-13
-                    second hold  BEA (bea)  behind ann; ready to pay
-    Sun 2027-06-13  second hold  CAT (cat)  behind ann
-    Sat 2027-06-19  booked       EVE (eve)
-                    unavailable  FAY (fay)
+    Sat 2027-06-12  first hold   ANN (ann)  away 2027-06-12 to 2027-06-13; first_hold letter due
+                    second hold  BEA (bea)  behind ann; ready to pay; second_hold letter due
+    Sun 2027-06-13  second hold  CAT (cat)  behind ann; second_hold letter due
+    Sat 2027-06-19  booked       EVE (eve)  booked letter due
+                    unavailable  FAY (fay)  unavailable letter due
 
     """
   expect standings(ledger.couples, june(20)) == "No upcoming dates.\n"
