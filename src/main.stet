@@ -7,15 +7,17 @@ import zone
 import ./calendar
 import ./folder
 import ./ledger { Ledger }
+import ./mailer
 import ./problem { Problem }
 import ./report
+import ./studio { Studio }
 
 // Keeps first and second holds on wedding dates, for the sheets in the working folder.
 data Options { command: Command }
 
 type Command =
   | init    // create whichever files are missing
-  | run     // bring the holds and the calendar up to date
+  | run     // bring the holds up to date, and send the letters that are due
   | status  // print each date's standing, and change nothing
 
 Options is cli.Cli { command as "COMMAND" }
@@ -28,44 +30,42 @@ fn init() -> u8 {
 }
 
 fn run() -> u8 {
-  holds = calendar.from_env() catch e { fail Problem { message: "{e}" } }
-  today = local_date()
-  _lock = folder.lock()
-  ledger = current_ledger(today)
-  folder.save_ledger(ledger)
-
-  var troubles = List<Text>()
-  holds.sync(ledger.couples) catch e {
-    troubles.push("The calendar is out of date: {e.operator_message()}")
+  (holds, mail) = (calendar.from_env(), mailer.from_env()) catch e {
+    fail Problem { message: "{e}" }
   }
 
-  print_report(ledger, today, troubles)
+  _lock = folder.lock()
+  var ledger = folder.load_ledger()
+  studio = Studio {
+    calendar: holds,
+    mailer: mail,
+    templates: folder.read_templates(),
+    local: local_zone(),
+  }
+
+  troubles = studio.run(edit ledger)
+  print_report(ledger, studio.today(), troubles)
 }
 
 fn status() -> u8 {
-  today = local_date()
-  ledger = current_ledger(today)
-  _ = folder.read_templates()
+  today = local_zone().to_local(Clock.now()).date
+  var ledger = folder.load_ledger()
+  _ = folder.read_templates()  // A mistake there would stop a run, so it's reported here too.
+  ledger.take_in(folder.read_sheets().parse(), today)
+  ledger.advance()
   print_report(ledger, today, [])
 }
 
-fn local_date() -> time.Date {
-  local = zone.local(system.time_zone()) catch e { fail Problem { message: "{e}" } }
-  local.to_local(Clock.now()).date
-}
-
-fn current_ledger(today: time.Date) -> Ledger {
-  var ledger = folder.load_ledger()
-  ledger.take_in(folder.read_sheets().parse(), today)
-  ledger.advance()
-  ledger
+fn local_zone() -> zone.Zone {
+  zone.local(system.time_zone()) catch e { fail Problem { message: "{e}" } }
 }
 
 // Returns the exit code, which is 1 if anything needs the photographer's attention.
-fn print_report(ledger: Ledger, today: time.Date, troubles: [Text]) -> u8 {
+fn print_report(ledger: Ledger, today: time.Date, troubles: List<Text>) -> u8 {
   Console.print(report.standings(ledger.couples, today).trim_end())
-  for trouble in troubles { io.print_error("holds: {trouble}") }
-  if troubles.is_empty() { 0 } else { 1 }
+  warnings = troubles + report.warnings(ledger.couples, today)
+  for warning in warnings { io.print_error("holds: {warning}") }
+  if warnings.is_empty() { 0 } else { 1 }
 }
 
 fn main() -> u8 {

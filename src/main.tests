@@ -1,7 +1,8 @@
 // These tests run the real main on a simulated machine, starting on 2027-03-01 at 09:00 UTC.
+import tasks
 import server/scenarios {
-  CommandResult, Peers, checkpoint, peer_address, read_file, remove_file, run_command, set_peer,
-  write_file,
+  CommandResult, PeerResponse, Peers, checkpoint, move_clock, peer_address, read_file, remove_file,
+  run_command, set_peer, wait, write_file,
 }
 
 import ./services { Entry, Services }
@@ -16,6 +17,8 @@ fn with_studio(story: fn()) {
     "TZ=UTC",
     "CALENDAR_URL={peer_address("calendar")}",
     "CALENDAR_TOKEN=calendar-token",
+    "MAIL_URL={peer_address("mail")}",
+    "MAIL_TOKEN=mail-token",
   ]
   scenarios.run(main, autostart: false, settings: variables, () => {
     expect run_command("init").exit_code == 0
@@ -47,6 +50,18 @@ fn run_ok() {
 
 fn on_calendar() -> List<Text> { Peers.holds.map((id, entry) => "{id} {entry.rank}").sorted() }
 
+// Returns the subjects of the letters that a couple has had, less the date.
+fn inbox(id: Str) -> List<Text> {
+  Peers.sent
+    .filter(mail => mail.to == "{id}@example.com")
+    .map(mail => mail.subject.replace("Saturday 12 June 2027", "…"))
+}
+
+const first_hold = "You have first hold on …"
+const second_hold = "You have second hold on …"
+const booked = "… is yours"
+const unavailable = "I'm no longer free on …"
+
 // ## The folder
 
 test "run keeps its decisions, and status changes nothing" {
@@ -59,10 +74,9 @@ test "run keeps its decisions, and status changes nothing" {
 
     pay("ann")
     expect run_command("run").exit_code == 0
-    write_file("inquiries.csv", "id,received,couple,email,date,status\n")
     write_file("deposits.csv", "id\n")
     refused = run_command("run")
-    expect refused.exit_code == 2 and refused.stderr.contains("ann's row is gone")
+    expect refused.exit_code == 2 and refused.stderr.contains("their deposit is gone")
   })
 }
 
@@ -150,5 +164,113 @@ test "status finds a mistake in a template" {
       exit_code: 2,
       stderr: "holds: letters/booked.txt: this letter has no \{name\}\n",
     }
+  })
+}
+
+test "each couple gets one letter, from the photographer's template" {
+  with_studio(() => {
+    write_file("letters/first_hold.txt", "Subject: Yes, \{couple\}\n\nI'm free on \{date\}.")
+    for id in ["ann", "bea"] { inquire(id) }
+    expect run_command("run") == CommandResult {
+      stdout: """
+        Sent the first_hold letter to ann.
+        Sent the second_hold letter to bea.
+        Sat 2027-06-12  first hold   ANN (ann)
+                        second hold  BEA (bea)  behind ann
+
+        """,
+    }
+
+    run_ok()
+    expect inbox("ann") == ["Yes, ANN"] and inbox("bea") == [second_hold]
+    expect Peers.sent[0].text == "I'm free on Saturday 12 June 2027.\n"
+  })
+}
+
+test "a letter that's refused holds up nobody else, and goes once the address is mended" {
+  with_studio(() => {
+    for id in ["ann", "bea"] { inquire(id) }
+    rows = contents("inquiries.csv")
+    write_file("inquiries.csv", rows.replace("ann@example.com", "ann@example.invalid"))
+    refused = run_command("run")
+    expect refused.exit_code == 1
+    expect refused.stderr.contains("Trouble with the first_hold letter to ann")
+    expect inbox("bea") == [second_hold]
+
+    write_file("inquiries.csv", rows)
+    run_ok()
+    expect inbox("ann") == [first_hold]
+  })
+}
+
+test "a letter that went out without a reply isn't sent again" {
+  with_studio(() => {
+    inquire("ann")
+    set_peer("mail", each(PeerResponse.late(20s), :slow(20s)))
+    expect run_command("run").stderr.contains("The first_hold letter to ann isn't confirmed")
+
+    set_peer("mail", :ok)
+    _ = run_command("run")  // The letter may still be on its way.
+    wait(2h)
+    run_ok()
+    expect inbox("ann") == [first_hold]
+  })
+}
+
+test "a letter that was lost is sent again after an hour, if the server says that it's unsent" {
+  with_studio(() => {
+    inquire("ann")
+    set_peer("mail", :status(500))
+    expect run_command("run").exit_code == 1
+
+    since = checkpoint()
+    set_peer("mail", :ok)
+    move_clock(59m)
+    expect run_command("run").exit_code == 1
+    move_clock(2m)
+    set_peer("mail", :status(404))
+    expect run_command("run").stderr.contains("Can't ask about the first_hold letter to ann")
+    expect since.outgoing_calls("POST").is_empty()
+
+    set_peer("mail", :ok)
+    run_ok()
+    expect inbox("ann") == [first_hold]
+  })
+}
+
+test "a deposit that's entered during a run stops the letters that it makes untrue" {
+  with_studio(() => {
+    for id in ["ann", "bea"] { inquire(id) }
+    set_peer("mail", :slow(5s))
+    _ = tasks.all(
+      () => run_ok(),
+      () => {
+        wait(2s)
+        pay("ann")
+      },
+    )
+    expect inbox("ann") == [first_hold, booked] and inbox("bea") == [unavailable]
+  })
+}
+
+test "a deposit for a date that's gone is pointed out until it's dealt with" {
+  with_studio(() => {
+    for id in ["ann", "bea"] {
+      inquire(id)
+      pay(id)
+    }
+
+    warned = run_command("run")
+    expect warned.exit_code == 1
+      and warned.stderr.contains("bea has paid, but can't have 2027-06-12")
+    set_status("bea", "withdrawn")
+    run_ok()
+  })
+}
+
+test "a setting that's missing stops the run" {
+  scenarios.run(main, autostart: false, () => {
+    stopped = run_command("run")
+    expect stopped.exit_code == 2 and stopped.stderr.contains("CALENDAR_URL")
   })
 }

@@ -46,3 +46,25 @@ fn remarks(couples: [Couple], at: Size, today: Date) -> List<Text> {
 
   found
 }
+
+// Returns what the photographer should look into.
+pub fn warnings(couples: [Couple], today: Date) -> List<Text> {
+  var found = List<Text>()
+  for at, couple in couples {
+    id = couple.inquiry.id
+    if couple.unconfirmed is some(attempt) {
+      found.push(
+        "The {attempt.kind.name} letter to {id} isn't confirmed. The next run will ask about it."
+      )
+    }
+
+    is_upcoming = couple.inquiry.date >= today
+    if is_upcoming and couple.inquiry.has_deposit and line.standing(couples, at) == :unavailable {
+      found.push(
+        "{id} has paid, but can't have {couple.inquiry.date}. Refund them, and set their status to withdrawn."
+      )
+    }
+  }
+
+  found
+}

@@ -1,10 +1,18 @@
 // The other servers, as they behave on a good day. The rules that they can see are checked at every
 // call.
+import json
 import server/scenarios { FakeResponse, PeerRequest, Peers }
 
 pub data Entry { rank: Text, first_day: Text, last_day: Text, body: Text }
 
-pub shared type Services { pub holds: Map<Text, Entry> = Map() }
+pub data Mail { id: Text, to: Text, subject: Text, text: Text }
+
+pub shared type Services {
+  pub holds: Map<Text, Entry> = Map(),
+  pub sent: List<Mail> = [],
+  pub queue: List<Mail> = [],
+  pub is_queueing: Bool = false,
+}
 
 pub Services is Peers {
   fn respond(edit self, request: PeerRequest) -> FakeResponse {
@@ -15,6 +23,8 @@ pub Services is Peers {
       ["DELETE", "holds", id] => FakeResponse {
         status: if @holds.swap_remove(id) is none { 404 } else { 204 },
       }
+      ["POST", "messages"] => @take_mail(request)
+      ["GET", "messages", id] => @receipt(id)
       else => FakeResponse { status: 404 }
     }
   }
@@ -37,4 +47,40 @@ fn Services.put_hold(edit self, id: Str, request: PeerRequest) -> FakeResponse {
 
   @holds[id] = entry
   FakeResponse {}
+}
+
+// This server doesn't notice repeats, so any that the program makes are sent.
+fn Services.take_mail(edit self, request: PeerRequest) -> FakeResponse {
+  mail = Mail {
+    id: request.text_at("id"),
+    to: request.text_at("to"),
+    subject: request.text_at("subject"),
+    text: request.text_at("text"),
+  }
+
+  if mail.to.ends_with(".invalid") { return FakeResponse { status: 422 } }
+
+  // No story has a reason to tell a couple the same thing twice.
+  expect not (@sent + @queue).any(other => other.to == mail.to and other.subject == mail.subject)
+
+  if @is_queueing { @queue.push(mail) } else { @sent.push(mail) }
+  @receipt(mail.id)
+}
+
+fn Services.receipt(self, id: Str) -> FakeResponse {
+  is_queued = @queue.any(mail => mail.id == id)
+  status = if @sent.any(mail => mail.id == id) {
+    "sent"
+  } else if is_queued {
+    "queued"
+  } else {
+    "unsent"
+  }
+
+  FakeResponse { body: json.object().put("status", status).finish() }
+}
+
+pub fn Services.send_queued(edit self) {
+  @sent.append(replace(edit @queue, []))
+  @is_queueing = false
 }

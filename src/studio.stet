@@ -1,0 +1,127 @@
+// One run: settles what the last one left open, takes in the sheets, and tells the calendar and the
+// couples.
+import time { Date }
+import uuid
+import zone
+import ./calendar { Calendar }
+import ./couple { Couple }
+import ./folder
+import ./followups
+import ./ledger { Ledger }
+import ./letter { Attempt, Kind }
+import ./mailer { Mailer, Message }
+import ./templates { Templates }
+
+pub data Studio { calendar: Calendar, mailer: Mailer, templates: Templates, local: zone.Zone }
+
+// Returns what went wrong with the servers, which the next run tries again. The caller has to hold
+// the folder's lock.
+pub fn Studio.run(self, edit ledger: Ledger) -> List<Text> {
+  loop {
+    var troubles = List<Text>()
+    @settle_unconfirmed(edit ledger, edit troubles)
+
+    sheets = folder.read_sheets()
+    ledger.take_in(sheets.parse(), @today())
+    ledger.advance()
+    folder.save_ledger(ledger)
+
+    @calendar.sync(ledger.couples) catch e {
+      troubles.push("The calendar is out of date: {e.operator_message()}")
+    }
+
+    // A deposit may be entered while we wait for a server. If so, everything is decided again.
+    if @send_due_letters(edit ledger, edit troubles, () => folder.read_sheets() == sheets) {
+      return troubles
+    }
+  }
+}
+
+pub fn Studio.today(self) -> Date { @local.to_local(Clock.now()).date }
+
+// Asks the mail server what became of each letter that it hasn't confirmed.
+fn Studio.settle_unconfirmed(self, edit ledger: Ledger, edit troubles: List<Text>) {
+  for at in 0..ledger.couples.size {
+    attempt = ledger.couples[at].unconfirmed else continue
+    asked_at = Clock.now()
+    status = @mailer.look_up(attempt.id) catch e {
+      troubles.push(
+        "Can't ask about {describe(ledger.couples[at], attempt.kind)}: {e.operator_message()}"
+      )
+      continue
+    }
+
+    match status {
+      :sent => confirm(edit ledger, at, attempt.kind)
+      :unsent => if asked_at >= attempt.at + mailer.longest_transit { ledger.drop_letter(at) }
+      :queued => {}
+    }
+  }
+}
+
+// Returns false if it stopped early, because the sheets had changed.
+fn Studio.send_due_letters<E>(
+  self,
+  edit ledger: Ledger,
+  edit troubles: List<Text>,
+  is_current: fn() -> Bool fails E,
+) -> Bool {
+  for at in 0..ledger.couples.size {
+    while followups.next_letter(ledger.couples, at, @today()) is some(kind) {
+      if not is_current() { return false }
+      if @send_letter(edit ledger, at, kind) is some(reason) {
+        troubles.push("Trouble with {describe(ledger.couples[at], kind)}: {reason}")
+        break
+      }
+    }
+  }
+
+  true
+}
+
+// Returns what went wrong, or none if the letter is confirmed sent.
+fn Studio.send_letter(self, edit ledger: Ledger, at: Size, kind: Kind) -> Text? {
+  message = @compose(ledger.couples[at], kind)
+
+  // The attempt is saved first, so that after any crash we ask about it and don't send it again.
+  ledger.begin_letter(at, Attempt { id: message.id, kind, at: Clock.now() })
+  folder.save_ledger(ledger)
+
+  status = @mailer.send(message) catch e {
+    if e.had_no_effect() {
+      ledger.drop_letter(at)
+    } else {
+      // The machine may have slept since the save, so the wait for a late call counts from now.
+      ledger.begin_letter(at, Attempt { id: message.id, kind, at: Clock.now() })
+    }
+
+    folder.save_ledger(ledger)
+    return e.operator_message()
+  }
+
+  if status != :sent { return "the mail server says that it's {status.name}" }
+  confirm(edit ledger, at, kind)
+  none
+}
+
+fn Studio.compose(self, couple: Couple, kind: Kind) -> Message {
+  wording = @templates.fill(kind, blank => match blank {
+    :couple => couple.inquiry.names
+    :date => templates.long_date(couple.inquiry.date)
+  })
+
+  Message {
+    id: "{uuid.v4(Random.bytes(16))}",
+    to: couple.inquiry.email,
+    subject: wording.subject,
+    text: wording.body,
+  }
+}
+
+fn confirm(edit ledger: Ledger, at: Size, kind: Kind) {
+  ledger.confirm_letter(at, Clock.now())
+  folder.save_ledger(ledger)
+  Console.print("Sent {describe(ledger.couples[at], kind)}.")
+}
+
+fn describe(couple: Couple, kind: Kind) -> Text { "the {kind.name} letter to {couple.inquiry.id}" }
