@@ -22,7 +22,7 @@ table rank_of(standing: line.Standing) -> Rank? {
   :booked      => :booked
   :first_hold  => :first_hold
   :second_hold => :second_hold
-  :waitlist or :unavailable or :withdrawn or :passed => none
+  :waitlist or :unavailable or :lapsed or :withdrawn or :passed => none
 }
 
 fn hold_of(couples: [Couple], at: Size) -> Hold? {

@@ -1,18 +1,24 @@
 // One couple's entry in the ledger.
 import time { Date }
 import ./inquiry { Inquiry }
-import ./letter { Attempt, Kind, Sent }
+import ./letter { Attempt, Days, Kind, Sent }
 import ./problem { Problem }
 
 // What has been decided. A waiting couple's place in line isn't kept, since it follows from the
 // other couples.
-pub type Stage = waiting | first | booked | withdrawn | passed
+pub type Stage = waiting | first | booked | lapsed | withdrawn | passed
+
+// `start` is when the notice was confirmed sent.
+pub data Deadline { start: Moment, days: Days }
+
+pub fn Deadline.end(self) -> Moment { @start + 24h * @days }
 
 pub data Couple {
   inquiry: Inquiry,
   stage: Stage = :waiting,
   sent: List<Sent> = [],
   unconfirmed: Attempt? = none,
+  deadline: Deadline? = none,
 }
 
 // Whether the couple's days are theirs, by a first hold or a booking.

@@ -11,12 +11,23 @@ pub fn next_letter(couples: [Couple], at: Size, today: Date) -> Kind? {
 
   match line.standing(couples, at) {
     :booked => unless_told(couple, :booked)
-    :first_hold => unless_told(couple, :first_hold)
+    :first_hold => next_for_first_hold(couple, line.is_challenged(couples, at))
     :second_hold => unless_told(couple, :second_hold)
     :waitlist => unless_told(couple, :waitlist)
     :unavailable => unless_told(couple, :unavailable)
+    // That letter says that no deposit came. If one has since, it's for the photographer to answer.
+    :lapsed => if couple.inquiry.has_deposit { none } else { unless_told(couple, :released) }
     :withdrawn | :passed => none
   }
+}
+
+fn next_for_first_hold(couple: Couple, is_challenged: Bool) -> Kind? {
+  if not couple.was_sent(:first_hold) { return :first_hold }
+  if is_challenged {
+    return if couple.deadline is none { :notice } else { none }
+  }
+
+  if couple.last_letter() == :notice { :deadline_lifted } else { none }
 }
 
 // An unconfirmed letter may still go out. It mustn't arrive after this couple's next one, or offer

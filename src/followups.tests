@@ -8,12 +8,12 @@ type Desk { ledger: Ledger = Ledger(), now: Moment = march_1.start_of_day() }
 
 fn Desk.update(edit self, inquiries: [Inquiry]) {
   @ledger.take_in(inquiries, time.date(@now))
-  @ledger.advance()
+  @ledger.advance(@now)
 }
 
 fn Desk.begin(edit self, at: Size) -> Kind? {
   kind = try next_letter(@ledger.couples, at, time.date(@now))
-  @ledger.begin_letter(at, Attempt { id: "id", kind, at: @now })
+  @ledger.begin_letter(at, Attempt { id: "id", kind, at: @now, days: 3 })
   kind
 }
 
@@ -80,4 +80,70 @@ test "a date can be corrected until the couple has been written to" {
   desk.update([asks("a", 12)])
   expect desk.run([asks("a", 19)]) == "a first_hold"
   expect desk.run([asks("a", 12)]) fails _
+}
+
+// ## Deadlines
+
+const ready = asks("b", 12, interest: :ready)
+
+// A has had first hold and a notice, because B is ready.
+fn challenged() -> Desk {
+  var desk = Desk {}
+  expect desk.run([asks("a", 12), ready]) == "a first_hold, a notice, b second_hold"
+  desk
+}
+
+test "a hold lasts until its deadline, and then goes to whoever is next" {
+  var desk = challenged()
+  desk.now += 72h - 1ms
+  desk.update([asks("a", 12), ready])
+  expect desk.ledger.couples[0].stage == :first
+
+  desk.now += 1ms
+  expect desk.run([asks("a", 12), ready]) == "a released, b first_hold"
+}
+
+test "a deposit that's there when the deadline is noticed keeps the date" {
+  var desk = challenged()
+  desk.now += 100h
+  expect desk.run([asks("a", 12, has_deposit: true), ready]) == "a booked, b unavailable"
+}
+
+test "a deposit after the release doesn't take the date back" {
+  var desk = challenged()
+  desk.now += 100h
+  desk.update([asks("a", 12), ready])
+  expect desk.run([asks("a", 12, has_deposit: true), ready]) == "b first_hold"
+}
+
+test "a deadline is lifted when the challenger goes, and the next one starts afresh" {
+  var desk = challenged()
+  desk.now += each(1h, 100h)
+  gone = asks("b", 12, interest: :withdrawn)
+  expect desk.run([asks("a", 12), gone]) == "a deadline_lifted"
+
+  desk.now += 100h
+  expect desk.run([asks("a", 12), gone, asks("c", 12, interest: :ready)])
+    == "a notice, c second_hold"
+  expect desk.ledger.couples[0].deadline?.end() == desk.now + 72h
+}
+
+test "a third couple who has paid waits for each couple ahead, in turn" {
+  var desk = Desk {}
+  rows = [asks("a", 11), asks("b", 12, before: 1), asks("c", 12, has_deposit: true)]
+  expect desk.run(rows) == "a first_hold, a notice, b second_hold, c waitlist"
+  desk.now += 1000h
+  expect desk.run(rows) == "a released, b first_hold, b notice, c second_hold"
+  desk.now += 72h
+  expect desk.run(rows) == "b released, c booked"
+}
+
+test "a challenger who needs two holds presses both, until one of them books" {
+  var desk = Desk {}
+  c = asks("c", 12, after: 1, interest: :ready)
+  expect desk.run([asks("a", 12), asks("b", 13), c])
+    == "a first_hold, a notice, b first_hold, b notice, c second_hold"
+  desk.now += 100h
+  expect desk.run([asks("a", 12), asks("b", 13, has_deposit: true), c])
+    == "a deadline_lifted, b booked, c unavailable"
 }

@@ -1,7 +1,7 @@
 // Who holds which days. Only this module can change that.
 import json { Json }
 import time { Date }
-import ./couple { Couple }
+import ./couple { Couple, Deadline }
 import ./inquiry { Inquiry }
 import ./letter { Attempt, Sent }
 import ./line
@@ -64,8 +64,33 @@ fn clash_problem(couples: [Couple]) -> Problem {
   panic("two holders clash")
 }
 
-// Gives the free days to whoever is next.
-pub fn Ledger.advance(edit self) { @promote() }
+// Gives the free days to whoever is next, and ends the holds whose deadlines have run out.
+pub fn Ledger.advance(edit self, now: Moment) {
+  // A promotion may be a booking that shuts out a challenger, so it comes before any hold is ended
+  // for that challenger's sake.
+  @promote()
+  for at in 0..@couples.size { @lapse_if_overdue(at, now) }
+  @promote()
+  for at in 0..@couples.size { @lift_needless_deadline(at) }
+}
+
+fn Ledger.lapse_if_overdue(edit self, at: Size, now: Moment) {
+  if @couples[at].stage == :first
+      and @couples[at].deadline is some(deadline)
+      and now >= deadline.end()
+      and line.is_challenged(@couples, at) {
+    @couples[at].stage = :lapsed
+  }
+}
+
+// A later challenge then needs a notice of its own, and gives the full time again.
+fn Ledger.lift_needless_deadline(edit self, at: Size) {
+  if @couples[at].stage == :first
+      and @couples[at].deadline is not none
+      and not line.is_challenged(@couples, at) {
+    @couples[at].deadline = none
+  }
+}
 
 // Goes in the order of the line, since a booking can clear the way for those behind it.
 fn Ledger.promote(edit self) {
@@ -90,6 +115,9 @@ pub fn Ledger.confirm_letter(edit self, at: Size, now: Moment) {
   edit couple = @couples[at]
   attempt = couple.unconfirmed.take() else panic("only a letter that was begun is confirmed")
   couple.sent.push(Sent { kind: attempt.kind, at: now })
+  if attempt.kind == :notice {
+    couple.deadline = Deadline { start: now, days: attempt.days }
+  }
 }
 
 // Notes that the couple's unconfirmed letter didn't go out, and never will.

@@ -11,7 +11,7 @@ fn decided(inquiries: [Inquiry], today: Date = march_1) -> List<line.Standing> {
 
 fn Ledger.update(edit self, inquiries: [Inquiry], today: Date = march_1) -> List<line.Standing> {
   @take_in(inquiries, today)
-  @advance()
+  @advance(today.start_of_day())
   @tell_holders()
   @standings()
 }
@@ -20,7 +20,13 @@ fn Ledger.update(edit self, inquiries: [Inquiry], today: Date = march_1) -> List
 fn Ledger.tell_holders(edit self) {
   for at in 0..@couples.size {
     if @couples[at].holds() and not @couples[at].was_promised() {
-      @begin_letter(at, Attempt { id: "id", kind: :first_hold, at: march_1.start_of_day() })
+      @begin_letter(at, Attempt {
+        id: "id",
+        kind: :first_hold,
+        at: march_1.start_of_day(),
+        days: 3,
+      })
+
       @confirm_letter(at, march_1.start_of_day())
     }
   }

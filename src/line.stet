@@ -7,6 +7,7 @@ pub table Standing | label: Str {
   second_hold      | "second hold"
   waitlist         | "waiting list"
   unavailable      | "unavailable"
+  lapsed           | "released"
   withdrawn        | "withdrawn"
   passed           | "passed"
 }
@@ -56,12 +57,33 @@ pub fn find_holder(couples: [Couple], at: Size) -> Size? {
   none
 }
 
+// Whether someone who is ready to pay is waiting on this holder, either directly or behind other
+// couples who are. Without the second, a couple who never decides could hold them up for good.
+pub fn is_challenged(couples: [Couple], holder: Size) -> Bool {
+  var is_reached = List.filled(couples.size, false), to_visit: List<Size> = [holder]
+  while to_visit.pop() is some(blocker) {
+    for at, couple in couples {
+      is_behind = not is_reached[at]
+        and couple.clashes(couples[blocker])
+        and (blocker == holder or is_ahead(couples, blocker, at))
+        and is_in_line(couples, couple)
+      if not is_behind { continue }
+      if couple.is_ready() { return true }
+      is_reached[at] = true
+      to_visit.push(at)
+    }
+  }
+
+  false
+}
+
 pub fn standing(couples: [Couple], at: Size) -> Standing {
   match couples[at].stage {
     :booked => :booked
     :first => :first_hold
     :waiting if not is_in_line(couples, couples[at]) => :unavailable
     :waiting => if find_ahead(couples, at) is none { :second_hold } else { :waitlist }
+    :lapsed => :lapsed
     :withdrawn => :withdrawn
     :passed => :passed
   }

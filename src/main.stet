@@ -2,11 +2,11 @@
 import cli
 import io
 import system
-import time
 import zone
 import ./calendar
 import ./folder
 import ./ledger { Ledger }
+import ./letter
 import ./mailer
 import ./problem { Problem }
 import ./report
@@ -16,9 +16,13 @@ import ./studio { Studio }
 data Options { command: Command }
 
 type Command =
-  | init    // create whichever files are missing
-  | run     // bring the holds up to date, and send the letters that are due
-  | status  // print each date's standing, and change nothing
+  | init             // create whichever files are missing
+  | run(RunOptions)  // bring the holds up to date, and send the letters that are due
+  | status           // print each date's standing, and change nothing
+
+data RunOptions is cli.Cli {
+  days: letter.Days = 3,  // how many days a new notice gives a couple to pay
+}
 
 Options is cli.Cli { command as "COMMAND" }
 
@@ -29,7 +33,7 @@ fn init() -> u8 {
   0
 }
 
-fn run() -> u8 {
+fn run(options: RunOptions) -> u8 {
   (holds, mail) = (calendar.from_env(), mailer.from_env()) catch e {
     fail Problem { message: "{e}" }
   }
@@ -41,19 +45,21 @@ fn run() -> u8 {
     mailer: mail,
     templates: folder.read_templates(),
     local: local_zone(),
+    deadline_days: options.days,
   }
 
   troubles = studio.run(edit ledger)
-  print_report(ledger, studio.today(), troubles)
+  print_report(ledger, studio.local, troubles)
 }
 
 fn status() -> u8 {
-  today = local_zone().to_local(Clock.now()).date
+  local = local_zone()
+  now = Clock.now()
   var ledger = folder.load_ledger()
   _ = folder.read_templates()  // A mistake there would stop a run, so it's reported here too.
-  ledger.take_in(folder.read_sheets().parse(), today)
-  ledger.advance()
-  print_report(ledger, today, [])
+  ledger.take_in(folder.read_sheets().parse(), local.to_local(now).date)
+  ledger.advance(now)
+  print_report(ledger, local, [])
 }
 
 fn local_zone() -> zone.Zone {
@@ -61,9 +67,10 @@ fn local_zone() -> zone.Zone {
 }
 
 // Returns the exit code, which is 1 if anything needs the photographer's attention.
-fn print_report(ledger: Ledger, today: time.Date, troubles: List<Text>) -> u8 {
-  Console.print(report.standings(ledger.couples, today).trim_end())
-  warnings = troubles + report.warnings(ledger.couples, today)
+fn print_report(ledger: Ledger, local: zone.Zone, troubles: List<Text>) -> u8 {
+  now = Clock.now()
+  Console.print(report.standings(ledger.couples, now, local).trim_end())
+  warnings = troubles + report.warnings(ledger.couples, local.to_local(now).date)
   for warning in warnings { io.print_error("holds: {warning}") }
   if warnings.is_empty() { 0 } else { 1 }
 }
@@ -72,7 +79,7 @@ fn main() -> u8 {
   options = cli.read<Options>("holds") catch e { return cli.report(e) }
   match options.command {
     :init => init()
-    :run => run()
+    :run(run_options) => run(run_options)
     :status => status()
   } catch e {
     io.print_error("holds: {e.message}")

@@ -59,6 +59,8 @@ fn inbox(id: Str) -> List<Text> {
 
 const first_hold = "You have first hold on …"
 const second_hold = "You have second hold on …"
+const notice = "You have 3 days to decide about …"
+const released = "I've released your hold on …"
 const booked = "… is yours"
 const unavailable = "I'm no longer free on …"
 
@@ -272,5 +274,55 @@ test "a setting that's missing stops the run" {
   scenarios.run(main, autostart: false, () => {
     stopped = run_command("run")
     expect stopped.exit_code == 2 and stopped.stderr.contains("CALENDAR_URL")
+  })
+}
+
+// ## Deadlines
+
+// Ann has been told of her first hold, and Bea has just said that she's ready to pay.
+fn with_challenge(story: fn()) {
+  with_studio(() => {
+    for id in ["ann", "bea"] { inquire(id) }
+    run_ok()
+    set_status("bea", "ready")
+    story()
+  })
+}
+
+test "a deadline keeps the length that its notice gave" {
+  with_challenge(() => {
+    expect run_command("run --days 0").exit_code == 2
+    expect run_command("run --days 5").stdout.contains("deadline Sat 2027-03-06 09:00")
+    move_clock(24h * 2)
+    expect run_command("run --days 1").stdout.contains("deadline Sat 2027-03-06 09:00")
+    expect inbox("ann") == [first_hold, "You have 5 days to decide about …"]
+  })
+}
+
+test "no deadline runs while the notice is refused, or waits in the mail server's queue" {
+  with_challenge(() => {
+    set_peer("mail", :status(401))
+    expect run_command("run").exit_code == 1
+    move_clock(24h * 10)
+
+    set_peer("mail", :ok)
+    Peers.is_queueing = true
+    for _ in 0..2 {
+      waiting = run_command("run")
+      expect waiting.exit_code == 1 and not waiting.stdout.contains("deadline")
+      move_clock(24h * 5)
+    }
+
+    Peers.send_queued()
+    expect run_command("run").stdout.contains("deadline Wed 2027-03-24 09:00")
+    expect on_calendar() == ["ann first_hold", "bea second_hold"]
+
+    move_clock(73h)
+    run_ok()
+    expect inbox("ann") == [first_hold, notice, released]
+    expect inbox("bea") == [second_hold, first_hold] and on_calendar() == ["bea first_hold"]
+
+    pay("ann")
+    expect run_command("run").stderr.contains("ann has paid, but can't have 2027-06-12")
   })
 }

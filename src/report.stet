@@ -6,7 +6,8 @@ import ./couple { Couple }
 import ./followups
 import ./line
 
-pub fn standings(couples: [Couple], today: Date) -> Text {
+pub fn standings(couples: [Couple], now: Moment, local: zone.Zone) -> Text {
+  today = local.to_local(now).date
   upcoming = line.in_order(couples)
     .filter(at => couples[at].inquiry.span.last >= today)
     .sorted_by(at => (couples[at].inquiry.date, Int(line.standing(couples, at))))
@@ -19,7 +20,7 @@ pub fn standings(couples: [Couple], today: Date) -> Text {
       if previous == inquiry.date { "" } else { zone.format("%a %F", inquiry.date.start_of_day()) },
       line.standing(couples, at).label,
       "{inquiry.names} ({inquiry.id})",
-      remarks(couples, at, today).join("; "),
+      remarks(couples, at, now, local).join("; "),
     ])
     previous = inquiry.date
   }
@@ -27,7 +28,7 @@ pub fn standings(couples: [Couple], today: Date) -> Text {
   unicode.format_table(rows, [])
 }
 
-fn remarks(couples: [Couple], at: Size, today: Date) -> List<Text> {
+fn remarks(couples: [Couple], at: Size, now: Moment, local: zone.Zone) -> List<Text> {
   couple = couples[at]
   span = couple.inquiry.span
   var found = List<Text>()
@@ -40,7 +41,11 @@ fn remarks(couples: [Couple], at: Size, today: Date) -> List<Text> {
     if couple.is_ready() { found.push("ready to pay") }
   }
 
-  if followups.next_letter(couples, at, today) is some(kind) {
+  if couple.stage is :first | :lapsed and couple.deadline is some(deadline) {
+    found.push("deadline {local.format("%a %F %H:%M", deadline.end())}")
+  }
+
+  if followups.next_letter(couples, at, local.to_local(now).date) is some(kind) {
     found.push("{kind.name} letter due")
   }
 
@@ -59,7 +64,9 @@ pub fn warnings(couples: [Couple], today: Date) -> List<Text> {
     }
 
     is_upcoming = couple.inquiry.date >= today
-    if is_upcoming and couple.inquiry.has_deposit and line.standing(couples, at) == :unavailable {
+    if is_upcoming
+        and couple.inquiry.has_deposit
+        and line.standing(couples, at) is :unavailable | :lapsed {
       found.push(
         "{id} has paid, but can't have {couple.inquiry.date}. Refund them, and set their status to withdrawn."
       )

@@ -8,11 +8,17 @@ import ./couple { Couple }
 import ./folder
 import ./followups
 import ./ledger { Ledger }
-import ./letter { Attempt, Kind }
+import ./letter { Attempt, Days, Kind }
 import ./mailer { Mailer, Message }
 import ./templates { Templates }
 
-pub data Studio { calendar: Calendar, mailer: Mailer, templates: Templates, local: zone.Zone }
+pub data Studio {
+  calendar: Calendar,
+  mailer: Mailer,
+  templates: Templates,
+  local: zone.Zone,
+  deadline_days: Days,
+}
 
 // Returns what went wrong with the servers, which the next run tries again. The caller has to hold
 // the folder's lock.
@@ -21,9 +27,10 @@ pub fn Studio.run(self, edit ledger: Ledger) -> List<Text> {
     var troubles = List<Text>()
     @settle_unconfirmed(edit ledger, edit troubles)
 
+    now = Clock.now()
     sheets = folder.read_sheets()
-    ledger.take_in(sheets.parse(), @today())
-    ledger.advance()
+    ledger.take_in(sheets.parse(), @local.to_local(now).date)
+    ledger.advance(now)
     folder.save_ledger(ledger)
 
     @calendar.sync(ledger.couples) catch e {
@@ -84,7 +91,8 @@ fn Studio.send_letter(self, edit ledger: Ledger, at: Size, kind: Kind) -> Text? 
   message = @compose(ledger.couples[at], kind)
 
   // The attempt is saved first, so that after any crash we ask about it and don't send it again.
-  ledger.begin_letter(at, Attempt { id: message.id, kind, at: Clock.now() })
+  attempt = Attempt { id: message.id, kind, at: Clock.now(), days: @deadline_days }
+  ledger.begin_letter(at, attempt)
   folder.save_ledger(ledger)
 
   status = @mailer.send(message) catch e {
@@ -92,7 +100,7 @@ fn Studio.send_letter(self, edit ledger: Ledger, at: Size, kind: Kind) -> Text? 
       ledger.drop_letter(at)
     } else {
       // The machine may have slept since the save, so the wait for a late call counts from now.
-      ledger.begin_letter(at, Attempt { id: message.id, kind, at: Clock.now() })
+      ledger.begin_letter(at, Attempt { ..attempt, at: Clock.now() })
     }
 
     folder.save_ledger(ledger)
@@ -108,6 +116,7 @@ fn Studio.compose(self, couple: Couple, kind: Kind) -> Message {
   wording = @templates.fill(kind, blank => match blank {
     :couple => couple.inquiry.names
     :date => templates.long_date(couple.inquiry.date)
+    :days => @deadline_days.with_noun("day", "days")
   })
 
   Message {

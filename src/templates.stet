@@ -8,7 +8,13 @@ import ./problem { Problem }
 pub const starters: [(Str, [u8])] = embed "../letters/"
 
 // What a template can ask for, by writing its name in braces.
-pub type Blank = couple | date
+pub type Blank = couple | date | days
+
+table may_have(kind: Kind, blank: Blank) -> Bool {
+  _       | :couple or :date => true
+  :notice | :days            => true
+  _       | :days            => false
+}
 
 type Piece = words(Text) | blank(Blank)
 type Template { subject: List<Piece>, body: List<Piece> }
@@ -48,6 +54,10 @@ fn parse(kind: Kind, text: Str) -> Template {
     fail mistake(kind, "it needs a first line that starts with Subject:, and then the letter")
   }
 
+  if kind == :notice and not text.contains(`{days}`) {
+    fail mistake(kind, `it has to say how long the couple has, with {days}`)
+  }
+
   Template { subject: pieces(kind, subject), body: pieces(kind, body + "\n") }
 }
 
@@ -58,7 +68,8 @@ fn pieces(kind: Kind, text: Str) -> List<Piece> {
     found.push(:words(words))
     (name, closed) = (opened else return found).cut('}')
     rest = closed else fail mistake(kind, "a \{ is never closed")
-    blank = Blank.from_name(name) else fail mistake(kind, "this letter has no \{{name}\}")
+    blank = Blank.all.first_where(it => it.name == name and may_have(kind, it))
+      else fail mistake(kind, "this letter has no \{{name}\}")
     found.push(:blank(blank))
   }
 }

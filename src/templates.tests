@@ -17,7 +17,9 @@ test "every kind of letter has a starter that names the couple and the date" {
 
 test "a file from Windows is read, and braces in a name stay as they are" {
   text = "\u{feff}Subject: For \{couple\}\r\n\r\nHello,\r\n\{couple\}!\r\n"
-  expect Templates.load(_ => text).fill(:booked, _ => `{date}`)
+  expect Templates
+      .load(kind => if kind == :booked { text } else { starter(kind) })
+      .fill(:booked, _ => `{date}`)
     == Wording { subject: `For {date}`, body: "Hello,\n\{date\}!\n" }
 }
 
@@ -28,6 +30,11 @@ test "a mistake in a template is refused" {
     == `letters/booked.txt: a { is never closed`
   expect refusal(:booked, each("", "Hello\n\nthere", "Subject:\n\nHello", "Subject: Hi\n\n"))
     .contains("it needs a first line")
+}
+
+test "a notice has to give the time, and no other letter can" {
+  expect refusal(:notice, "Subject: Hi\n\nHurry").contains("it has to say how long")
+  expect refusal(:booked, "Subject: Hi\n\n\{days\}").contains(`this letter has no {days}`)
 }
 
 test "any text is read or refused, and never panics" (text: Text) {
