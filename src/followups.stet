@@ -5,13 +5,20 @@ import ./couple { Couple }
 import ./letter { Kind }
 import ./line
 
-pub fn next_letter(couples: [Couple], at: Size, today: Date) -> Kind? {
+const check_in_delay: Duration = 24h * 7
+
+pub fn next_letter(couples: [Couple], at: Size, now: Moment, today: Date) -> Kind? {
+  if is_held_back(couples, couples[at]) { none } else { true_letter(couples, at, now, today) }
+}
+
+// Returns what the couple should be told next, whether or not it can be sent yet.
+pub fn true_letter(couples: [Couple], at: Size, now: Moment, today: Date) -> Kind? {
   couple = couples[at]
-  if couple.inquiry.date < today or is_held_back(couples, couple) { return none }
+  if couple.inquiry.date < today { return none }
 
   match line.standing(couples, at) {
     :booked => unless_told(couple, :booked)
-    :first_hold => next_for_first_hold(couple, line.is_challenged(couples, at))
+    :first_hold => next_for_first_hold(couple, line.is_challenged(couples, at), now)
     :second_hold => unless_told(couple, :second_hold)
     :waitlist => unless_told(couple, :waitlist)
     :unavailable => unless_told(couple, :unavailable)
@@ -21,13 +28,31 @@ pub fn next_letter(couples: [Couple], at: Size, today: Date) -> Kind? {
   }
 }
 
-fn next_for_first_hold(couple: Couple, is_challenged: Bool) -> Kind? {
+fn next_for_first_hold(couple: Couple, is_challenged: Bool, now: Moment) -> Kind? {
   if not couple.was_sent(:first_hold) { return :first_hold }
   if is_challenged {
-    return if couple.deadline is none { :notice } else { none }
+    deadline = couple.deadline else return :notice
+    if now >= deadline.end() { return none }
+  } else if couple.last_letter() is some(:notice | :reminder) {
+    return :deadline_lifted
   }
 
-  if couple.last_letter() == :notice { :deadline_lifted } else { none }
+  scheduled_reminder(couple, now)
+}
+
+// Returns the reminder whose time has come, going by the couple's own entry. It may be obsolete.
+pub fn scheduled_reminder(couple: Couple, now: Moment) -> Kind? {
+  if couple.stage != :first or couple.inquiry.has_deposit or couple.unconfirmed is not none {
+    return none
+  }
+
+  latest = try couple.sent.last()
+  if couple.deadline is some(deadline) {
+    last_third = deadline.start + 16h * deadline.days
+    if latest.kind == :notice and now >= last_third { :reminder } else { none }
+  } else {
+    if latest.kind == :first_hold and now >= latest.at + check_in_delay { :check_in } else { none }
+  }
 }
 
 // An unconfirmed letter may still go out. It mustn't arrive after this couple's next one, or offer

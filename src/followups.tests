@@ -12,7 +12,7 @@ fn Desk.update(edit self, inquiries: [Inquiry]) {
 }
 
 fn Desk.begin(edit self, at: Size) -> Kind? {
-  kind = try next_letter(@ledger.couples, at, time.date(@now))
+  kind = try next_letter(@ledger.couples, at, @now, time.date(@now))
   @ledger.begin_letter(at, Attempt { id: "id", kind, at: @now, days: 3 })
   kind
 }
@@ -146,4 +146,41 @@ test "a challenger who needs two holds presses both, until one of them books" {
   desk.now += 100h
   expect desk.run([asks("a", 12), asks("b", 13, has_deposit: true), c])
     == "a deadline_lifted, b booked, c unavailable"
+}
+
+// ## Reminders
+
+test "a reminder goes once, in the last third of the time" {
+  var desk = challenged()
+  desk.now += 48h - 1ms
+  expect desk.run([asks("a", 12), ready]) == ""
+  desk.now += 1ms
+  expect desk.run([asks("a", 12), ready]) == "a reminder"
+  desk.now += 23h
+  expect desk.run([asks("a", 12), ready]) == ""
+  expect desk.run([asks("a", 12), asks("b", 12)]) == "a deadline_lifted"
+}
+
+test "a deadline that passes during a run isn't reminded of" {
+  expect next_letter(challenged().ledger.couples, 0, march_1.start_of_day() + 72h, march_1) is none
+}
+
+test "a quiet first hold gets one check-in, after a week" {
+  var desk = Desk {}
+  expect desk.run([asks("a", 12)]) == "a first_hold"
+  desk.now += 167h
+  expect desk.run([asks("a", 12)]) == ""
+  desk.now += 1h
+  expect desk.run([asks("a", 12)]) == "a check_in"
+  desk.now += 1000h
+  expect desk.run([asks("a", 12)]) == ""
+}
+
+test "a deposit or a notice takes the place of a check-in" {
+  var desk = Desk {}
+  expect desk.run([asks("a", 12)]) == "a first_hold"
+  desk.now += 200h
+  var paid = copy desk
+  expect paid.run([asks("a", 12, has_deposit: true)]) == "a booked"
+  expect desk.run([asks("a", 12), ready]) == "a notice, b second_hold"
 }

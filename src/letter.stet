@@ -10,6 +10,8 @@ pub type Kind =
   | notice  // Another couple is ready to pay, so here's a deadline.
   | deadline_lifted
   | released
+  | check_in  // A reminder, for a first hold with no deadline.
+  | reminder  // The deadline is near.
 
 pub type Days = Int where it >= 1, "must be at least 1"
 

@@ -12,9 +12,9 @@ with Peers = Services {}
 
 // ## The photographer's side
 
-fn with_studio(story: fn()) {
+fn with_studio(time_zone: Str = "UTC", story: fn()) {
   variables: [Str] = [
-    "TZ=UTC",
+    "TZ={time_zone}",
     "CALENDAR_URL={peer_address("calendar")}",
     "CALENDAR_TOKEN=calendar-token",
     "MAIL_URL={peer_address("mail")}",
@@ -324,5 +324,59 @@ test "no deadline runs while the notice is refused, or waits in the mail server'
 
     pay("ann")
     expect run_command("run").stderr.contains("ann has paid, but can't have 2027-06-12")
+  })
+}
+
+// ## Reminders
+
+test "a reminder names the deadline in the photographer's time zone" {
+  with_studio("EST5EDT,M3.2.0,M11.1.0", () => {
+    for id in ["ann", "bea"] { inquire(id) }
+    set_status("bea", "ready")
+    run_ok()
+    move_clock(50h)
+    run_ok()
+    expect Peers.sent.last()?.text.contains("ends on Thursday 4 March 2027 at 04:00 EST.") == true
+  })
+}
+
+test "a reminder that the mail server refused isn't sent once the deposit has come" {
+  with_challenge(() => {
+    run_ok()
+    move_clock(50h)
+    set_peer("mail", :status(429))
+    expect run_command("run").stderr.contains("Trouble with the reminder letter to ann")
+
+    set_peer("mail", :ok)
+    pay("ann")
+    run_ok()
+    expect inbox("ann") == [first_hold, notice, booked]
+  })
+}
+
+test "after days without running, it skips obsolete reminders and prints each date's standing" {
+  with_challenge(() => {
+    inquire("cat", "2027-06-19")
+    inquire("dee", "2027-06-26")
+    run_ok()
+    pay("cat")
+    move_clock(24h * 10)
+    expect run_command("run") == CommandResult {
+      stdout: """
+        Skipped the reminder letter to ann, which is out of date.
+        Skipped the check_in letter to cat, which is out of date.
+        Sent the released letter to ann.
+        Sent the first_hold letter to bea.
+        Sent the booked letter to cat.
+        Sent the check_in letter to dee.
+        Sat 2027-06-12  first hold  BEA (bea)
+                        released    ANN (ann)  deadline Thu 2027-03-04 09:00
+        Sat 2027-06-19  booked      CAT (cat)
+        Sat 2027-06-26  first hold  DEE (dee)
+
+        """,
+    }
+
+    expect not run_command("run").stdout.contains("Skipped")
   })
 }

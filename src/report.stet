@@ -45,7 +45,7 @@ fn remarks(couples: [Couple], at: Size, now: Moment, local: zone.Zone) -> List<T
     found.push("deadline {local.format("%a %F %H:%M", deadline.end())}")
   }
 
-  if followups.next_letter(couples, at, local.to_local(now).date) is some(kind) {
+  if followups.next_letter(couples, at, now, local.to_local(now).date) is some(kind) {
     found.push("{kind.name} letter due")
   }
 

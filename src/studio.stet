@@ -1,12 +1,12 @@
 // One run: settles what the last one left open, takes in the sheets, and tells the calendar and the
 // couples.
-import time { Date }
 import uuid
 import zone
 import ./calendar { Calendar }
 import ./couple { Couple }
 import ./folder
 import ./followups
+import ./inquiry { Inquiry }
 import ./ledger { Ledger }
 import ./letter { Attempt, Days, Kind }
 import ./mailer { Mailer, Message }
@@ -29,9 +29,7 @@ pub fn Studio.run(self, edit ledger: Ledger) -> List<Text> {
 
     now = Clock.now()
     sheets = folder.read_sheets()
-    ledger.take_in(sheets.parse(), @local.to_local(now).date)
-    ledger.advance(now)
-    folder.save_ledger(ledger)
+    @decide(edit ledger, sheets.parse(), now)
 
     @calendar.sync(ledger.couples) catch e {
       troubles.push("The calendar is out of date: {e.operator_message()}")
@@ -44,7 +42,24 @@ pub fn Studio.run(self, edit ledger: Ledger) -> List<Text> {
   }
 }
 
-pub fn Studio.today(self) -> Date { @local.to_local(Clock.now()).date }
+fn Studio.decide(self, edit ledger: Ledger, inquiries: [Inquiry], now: Moment) {
+  today = @local.to_local(now).date
+  reminders = ledger.couples.map(couple => followups.scheduled_reminder(couple, now))
+  ledger.take_in(inquiries, today)
+  ledger.advance(now)
+  folder.save_ledger(ledger)
+
+  for at, reminder in reminders {
+    if reminder is some(kind) and followups.true_letter(ledger.couples, at, now, today) != kind {
+      Console.print("Skipped {describe(ledger.couples[at], kind)}, which is out of date.")
+    }
+  }
+}
+
+fn Studio.next_letter(self, ledger: Ledger, at: Size) -> Kind? {
+  now = Clock.now()
+  followups.next_letter(ledger.couples, at, now, @local.to_local(now).date)
+}
 
 // Asks the mail server what became of each letter that it hasn't confirmed.
 fn Studio.settle_unconfirmed(self, edit ledger: Ledger, edit troubles: List<Text>) {
@@ -74,7 +89,7 @@ fn Studio.send_due_letters<E>(
   is_current: fn() -> Bool fails E,
 ) -> Bool {
   for at in 0..ledger.couples.size {
-    while followups.next_letter(ledger.couples, at, @today()) is some(kind) {
+    while @next_letter(ledger, at) is some(kind) {
       if not is_current() { return false }
       if @send_letter(edit ledger, at, kind) is some(reason) {
         troubles.push("Trouble with {describe(ledger.couples[at], kind)}: {reason}")
@@ -117,6 +132,10 @@ fn Studio.compose(self, couple: Couple, kind: Kind) -> Message {
     :couple => couple.inquiry.names
     :date => templates.long_date(couple.inquiry.date)
     :days => @deadline_days.with_noun("day", "days")
+    :deadline => {
+      deadline = couple.deadline else panic("only a couple with a deadline is reminded of it")
+      templates.long_time(deadline.end(), @local)
+    }
   })
 
   Message {

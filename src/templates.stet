@@ -8,12 +8,14 @@ import ./problem { Problem }
 pub const starters: [(Str, [u8])] = embed "../letters/"
 
 // What a template can ask for, by writing its name in braces.
-pub type Blank = couple | date | days
+pub type Blank = couple | date | days | deadline
 
+// Only a reminder can name the deadline, since it isn't known until the notice has gone.
 table may_have(kind: Kind, blank: Blank) -> Bool {
-  _       | :couple or :date => true
-  :notice | :days            => true
-  _       | :days            => false
+  _         | :couple or :date   => true
+  :notice   | :days              => true
+  :reminder | :deadline          => true
+  _         | :days or :deadline => false
 }
 
 type Piece = words(Text) | blank(Blank)
@@ -79,3 +81,7 @@ fn mistake(kind: Kind, reason: Str) -> Problem {
 }
 
 pub fn long_date(date: Date) -> Text { zone.format("%A %-d %B %Y", date.start_of_day()) }
+
+pub fn long_time(moment: Moment, local: zone.Zone) -> Text {
+  local.format("%A %-d %B %Y at %H:%M %Z", moment)
+}

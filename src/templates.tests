@@ -35,6 +35,7 @@ test "a mistake in a template is refused" {
 test "a notice has to give the time, and no other letter can" {
   expect refusal(:notice, "Subject: Hi\n\nHurry").contains("it has to say how long")
   expect refusal(:booked, "Subject: Hi\n\n\{days\}").contains(`this letter has no {days}`)
+  expect refusal(:notice, "Subject: \{days\}\n\n\{deadline\}").contains(`has no {deadline}`)
 }
 
 test "any text is read or refused, and never panics" (text: Text) {
