@@ -22,6 +22,10 @@ pub fn set_up() {
     io.make_folders("letters")
     for (name, text) in templates.starters { create("letters/{name}", text) }
     create(ledger_file, ledger_text(Ledger()))
+
+    // An earlier try may have been killed before a file that it made had reached the disk.
+    io.sync("letters")
+    io.sync(".")
   } catch e {
     fail file_problem(e)
   }

@@ -1,11 +1,12 @@
 // These tests run the real main on a simulated machine, starting on 2027-03-01 at 09:00 UTC.
+import json
 import tasks
 import server/scenarios {
   CommandResult, PeerResponse, Peers, checkpoint, move_clock, peer_address, read_file, remove_file,
   run_command, set_peer, wait, write_file,
 }
 
-import ./services { Entry, Services }
+import ./services { Services }
 
 with scenarios
 with Peers = Services {}
@@ -48,7 +49,7 @@ fn run_ok() {
   expect run_command("run") is CommandResult { exit_code: 0, stderr: "", .. }
 }
 
-fn on_calendar() -> List<Text> { Peers.holds.map((id, entry) => "{id} {entry.rank}").sorted() }
+fn on_calendar() -> List<Text> { Peers.holds.map(entry => "{entry.id} {entry.rank}").sorted() }
 
 // Returns the subjects of the letters that a couple has had, less the date.
 fn inbox(id: Str) -> List<Text> {
@@ -115,14 +116,12 @@ test "the calendar has first holds, second holds and bookings, with their travel
   with_studio(() => {
     for id in ["ann", "bea", "cat"] { inquire(id) }
     add_row("travel.csv", "ann,1,2")
-    run_ok()
-    expect on_calendar() == ["ann first_hold", "bea second_hold"]
-    expect Peers.holds["ann"].body
-      == `{"id":"ann","rank":"first_hold","couple":"ANN","date":"2027-06-12","first_day":"2027-06-11","last_day":"2027-06-14"}`
-
     since = checkpoint()
     run_ok()
-    expect since.outgoing_calls("PUT").is_empty()
+    expect on_calendar() == ["ann first_hold", "bea second_hold"]
+    expect since.outgoing_calls("PUT /holds")[0].body.starts_with(
+      `[{"id":"ann","rank":"first_hold","couple":"ANN","date":"2027-06-12","first_day":"2027-06-11","last_day":"2027-06-14"},`
+    )
 
     set_status("ann", "withdrawn")
     run_ok()
@@ -134,17 +133,11 @@ test "the calendar has first holds, second holds and bookings, with their travel
   })
 }
 
-test "a calendar that was down or edited is put right, and other entries are left alone" {
+test "a calendar that was down or edited is put right" {
   with_studio(() => {
     inquire("ann")
     run_ok()
-    body = Peers.holds["ann"].body.replace("ann", "dentist").replace("06-12", "01-05")
-    Peers.holds = Map.of_pairs([
-      (
-        "dentist",
-        Entry { rank: "first_hold", first_day: "2027-01-05", last_day: "2027-01-05", body },
-      ),
-    ])
+    Peers.holds = []
 
     set_peer("calendar", :status(503))
     failed = run_command("run")
@@ -153,7 +146,7 @@ test "a calendar that was down or edited is put right, and other entries are lef
 
     set_peer("calendar", :ok)
     run_ok()
-    expect on_calendar() == ["ann first_hold", "dentist first_hold"]
+    expect on_calendar() == ["ann first_hold"]
   })
 }
 
@@ -378,5 +371,77 @@ test "after days without running, it skips obsolete reminders and prints each da
     }
 
     expect not run_command("run").stdout.contains("Skipped")
+  })
+}
+
+// ## Crashes, lost replies and two runs at once
+
+// Runs until whatever a failure left in doubt is settled.
+fn recover() {
+  _ = run_command("run")
+  wait(61m, jumps: 3)
+  run_ok()
+}
+
+test "whatever fails, each couple gets their answer and their notice once" {
+  set_time_limit(120s)
+  with_studio(() => {
+    for id in ["ann", "bea"] { inquire(id) }
+    set_status("bea", "ready")
+    _ = simulate(() => run_command("run"))
+    recover()
+    expect inbox("ann") == [first_hold, notice] and inbox("bea") == [second_hold]
+    expect on_calendar() == ["ann first_hold", "bea second_hold"]
+
+    // The deadline is never short of three days from when the notice really went.
+    sent =
+      Peers.sent.first_where(mail => mail.subject.contains("to decide")) else panic("no notice")
+    saved = json.decode_saved<Ledger>(contents("ledger.json"))
+    expect saved.couples[0].deadline is some(deadline) and deadline.end() >= sent.at + 72h
+  })
+}
+
+test "whatever fails, a hold is handed on once" {
+  set_time_limit(120s)
+  with_challenge(() => {
+    run_ok()
+    move_clock(73h)
+    _ = simulate(() => run_command("run"))
+    recover()
+    expect inbox("ann") == [first_hold, notice, released]
+    expect inbox("bea") == [second_hold, first_hold] and on_calendar() == ["bea first_hold"]
+  })
+}
+
+test "whatever fails, a couple who withdraws isn't offered the date after the next one is" {
+  set_time_limit(120s)
+  with_studio(() => {
+    for id in ["ann", "bea"] { inquire(id) }
+    _ = simulate(() => run_command("run"))
+    set_status("ann", "withdrawn")
+    recover()
+    offers = Peers.sent.filter(mail => mail.subject.contains("first hold"))
+    expect offers.last()?.to == "bea@example.com" and on_calendar() == ["bea first_hold"]
+  })
+}
+
+test "two runs at once send each letter once, even to a flaky server" {
+  set_time_limit(120s)
+  with_studio(() => {
+    for id in ["ann", "bea"] { inquire(id) }
+    set_peer("mail", :flaky(30))
+    _ = simulate(only: [], () => tasks.map_index(2, _ => run_command("run")))
+    set_peer("mail", :ok)
+    recover()
+    expect inbox("ann") == [first_hold] and inbox("bea") == [second_hold]
+  })
+}
+
+test "whatever fails, init can be run again to finish" {
+  set_time_limit(120s)
+  scenarios.run(main, autostart: false, settings: ["TZ=UTC"], () => {
+    _ = simulate(() => run_command("init"))
+    expect run_command("init").exit_code == 0
+    expect run_command("status") == CommandResult { stdout: "No upcoming dates.\n" }
   })
 }

@@ -3,12 +3,12 @@
 import json
 import server/scenarios { FakeResponse, PeerRequest, Peers }
 
-pub data Entry { rank: Text, first_day: Text, last_day: Text, body: Text }
+pub data Entry is json.Json { id: Text, rank: Text, first_day: Text, last_day: Text }
 
-pub data Mail { id: Text, to: Text, subject: Text, text: Text }
+pub data Mail { id: Text, to: Text, subject: Text, text: Text, at: Moment }
 
 pub shared type Services {
-  pub holds: Map<Text, Entry> = Map(),
+  pub holds: List<Entry> = [],
   pub sent: List<Mail> = [],
   pub queue: List<Mail> = [],
   pub is_queueing: Bool = false,
@@ -18,11 +18,7 @@ pub Services is Peers {
   fn respond(edit self, request: PeerRequest) -> FakeResponse {
     expect request.header("authorization") == "Bearer {request.peer}-token"
     match request.route {
-      ["GET", "holds"] => FakeResponse { body: "[{@holds.map((_, it) => it.body).join(",")}]" }
-      ["PUT", "holds", id] => @put_hold(id, request)
-      ["DELETE", "holds", id] => FakeResponse {
-        status: if @holds.swap_remove(id) is none { 404 } else { 204 },
-      }
+      ["PUT", "holds"] => @replace_holds(request.body)
       ["POST", "messages"] => @take_mail(request)
       ["GET", "messages", id] => @receipt(id)
       else => FakeResponse { status: 404 }
@@ -30,22 +26,17 @@ pub Services is Peers {
   }
 }
 
-fn Services.put_hold(edit self, id: Str, request: PeerRequest) -> FakeResponse {
-  entry = Entry {
-    rank: request.text_at("rank"),
-    first_day: request.text_at("first_day"),
-    last_day: request.text_at("last_day"),
-    body: request.body,
-  }
+fn Services.replace_holds(edit self, body: Str) -> FakeResponse {
+  @holds = json.try_decode<List<Entry>>(body) else return FakeResponse { status: 400 }
 
   // The calendar never shows two couples as having the same day.
-  for other_id, other in @holds {
-    if other_id != id and other.rank != "second_hold" and entry.rank != "second_hold" {
+  exclusive = @holds.filter(entry => entry.rank != "second_hold")
+  for at, entry in exclusive {
+    for other in exclusive[..at] {
       expect other.last_day < entry.first_day or entry.last_day < other.first_day
     }
   }
 
-  @holds[id] = entry
   FakeResponse {}
 }
 
@@ -56,12 +47,20 @@ fn Services.take_mail(edit self, request: PeerRequest) -> FakeResponse {
     to: request.text_at("to"),
     subject: request.text_at("subject"),
     text: request.text_at("text"),
+    at: request.at,
   }
 
   if mail.to.ends_with(".invalid") { return FakeResponse { status: 422 } }
 
   // No story has a reason to tell a couple the same thing twice.
   expect not (@sent + @queue).any(other => other.to == mail.to and other.subject == mail.subject)
+
+  // Nobody loses a hold until three days after their notice went out.
+  if mail.subject.contains("released") {
+    expect @sent.any(
+      it => it.to == mail.to and it.subject.contains("to decide") and it.at + 72h <= mail.at
+    )
+  }
 
   if @is_queueing { @queue.push(mail) } else { @sent.push(mail) }
   @receipt(mail.id)

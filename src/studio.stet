@@ -74,7 +74,7 @@ fn Studio.settle_unconfirmed(self, edit ledger: Ledger, edit troubles: List<Text
     }
 
     match status {
-      :sent => confirm(edit ledger, at, attempt.kind)
+      :sent => confirm(edit ledger, at, attempt.kind, Clock.now())
       :unsent => if asked_at >= attempt.at + mailer.longest_transit { ledger.drop_letter(at) }
       :queued => {}
     }
@@ -106,6 +106,7 @@ fn Studio.send_letter(self, edit ledger: Ledger, at: Size, kind: Kind) -> Text? 
   message = @compose(ledger.couples[at], kind)
 
   // The attempt is saved first, so that after any crash we ask about it and don't send it again.
+  started = Clock.monotonic()
   attempt = Attempt { id: message.id, kind, at: Clock.now(), days: @deadline_days }
   ledger.begin_letter(at, attempt)
   folder.save_ledger(ledger)
@@ -123,7 +124,11 @@ fn Studio.send_letter(self, edit ledger: Ledger, at: Size, kind: Kind) -> Text? 
   }
 
   if status != :sent { return "the mail server says that it's {status.name}" }
-  confirm(edit ledger, at, kind)
+
+  // A clock that's set back meanwhile mustn't start a deadline before its notice went. The steady
+  // clock may only count whole milliseconds, so its reading is rounded up.
+  elapsed = Clock.monotonic() - started + 1ms
+  confirm(edit ledger, at, kind, max(Clock.now(), attempt.at + elapsed))
   none
 }
 
@@ -146,8 +151,8 @@ fn Studio.compose(self, couple: Couple, kind: Kind) -> Message {
   }
 }
 
-fn confirm(edit ledger: Ledger, at: Size, kind: Kind) {
-  ledger.confirm_letter(at, Clock.now())
+fn confirm(edit ledger: Ledger, at: Size, kind: Kind, now: Moment) {
+  ledger.confirm_letter(at, now)
   folder.save_ledger(ledger)
   Console.print("Sent {describe(ledger.couples[at], kind)}.")
 }
