@@ -1,0 +1,94 @@
+#!/usr/bin/env python3
+"""Runs the built program, $PROGRAM, against a real HTTP server on the loopback address: one short
+story, and then a crowded season. Set INQUIRIES to try a larger one."""
+import datetime
+import http.server
+import json
+import os
+import subprocess
+import threading
+import time
+
+holds, sent = [], []
+
+
+class Services(http.server.BaseHTTPRequestHandler):
+    def read(self, path, token):
+        assert (self.path, self.headers["authorization"]) == (path, f"Bearer {token}")
+        return json.loads(self.rfile.read(int(self.headers["content-length"])))
+
+    def reply(self, value):
+        body = json.dumps(value).encode()
+        self.send_response(200)
+        self.send_header("content-length", str(len(body)))
+        self.end_headers()
+        self.wfile.write(body)
+
+    def do_PUT(self):
+        holds[:] = self.read("/calendar/holds", "calendar-token")
+        self.reply({})
+
+    def do_POST(self):
+        sent.append(self.read("/mail/messages", "mail-token"))
+        self.reply({"status": "sent"})
+
+    def log_message(self, *_):
+        pass
+
+
+server = http.server.HTTPServer(("127.0.0.1", 0), Services)
+threading.Thread(target=server.serve_forever, daemon=True).start()
+url = f"http://127.0.0.1:{server.server_port}"
+os.environ.update(
+    CALENDAR_URL=f"{url}/calendar",
+    CALENDAR_TOKEN="calendar-token",
+    MAIL_URL=f"{url}/mail",
+    MAIL_TOKEN="mail-token",
+)
+
+
+def command(*arguments, exit_code=0):
+    done = subprocess.run(
+        [os.environ["PROGRAM"], *arguments], capture_output=True, text=True, timeout=600
+    )
+    assert done.returncode == exit_code, done
+    return done.stdout + done.stderr
+
+
+def add_row(file, row):
+    with open(file, "a", encoding="utf-8") as sheet:
+        sheet.write(row + "\n")
+
+
+def inquire(id, names, days_ahead, status=""):
+    date = datetime.date.today() + datetime.timedelta(days_ahead)
+    add_row("inquiries.csv", f"{id},2020-01-05 14:30,{names},{id}@example.com,{date},{status}")
+
+
+assert "usage" in command("--help")
+assert "no ledger.json" in command("status", exit_code=2)
+command("init")
+
+inquire("ann", "Ann & Zoë", 100)
+inquire("bea", "Bea & Bo", 101, "ready")
+add_row("travel.csv", "ann,0,1")
+assert "deadline" in command("run")
+assert [mail["to"] for mail in sent] == ["ann@example.com"] * 2 + ["bea@example.com"]
+assert sent[0]["text"].startswith("Dear Ann & Zoë,")
+assert [hold["rank"] for hold in holds] == ["first_hold", "second_hold"]
+
+add_row("deposits.csv", "ann,500")
+command("run")
+assert [(hold["id"], hold["rank"]) for hold in holds] == [("ann", "booked")]
+assert len(sent) == 5
+
+# Five couples ask for each date, a week apart, and the third of them is ready to pay.
+count = int(os.environ.get("INQUIRIES", 500))
+for n in range(count):
+    inquire(f"c{n}", f"Couple {n}", 110 + n // 5 * 7, "ready" if n % 5 == 2 else "")
+for _ in range(2):
+    started = time.monotonic()
+    command("run")
+    print(f"{count} inquiries: {time.monotonic() - started:.2f} s")
+    assert len(sent) == 5 + count + count // 5
+assert sum(hold["rank"] == "first_hold" for hold in holds) == count // 5
