@@ -47,6 +47,13 @@ pub fn Couple.was_promised(self) -> Bool {
 
 // Brings the couple up to date with their rows in the sheets.
 pub fn Couple.take_in(edit self, row: Inquiry) {
+  claim @sent == old @sent and @unconfirmed == old @unconfirmed and @deadline == old @deadline
+
+  // No edit but a withdrawal takes away a hold that was promised.
+  claim if (old self).holds() and (old self).was_promised() and row.interest != :withdrawn {
+    @holds()
+  }
+
   if row.date != @inquiry.date and not (@sent.is_empty() and @unconfirmed is none) {
     fail Problem {
       message: "inquiries.csv: {row.id} asked for {@inquiry.date}. For another date, withdraw that row and add one with a new id",

@@ -8,6 +8,27 @@ import ./line
 const check_in_delay: Duration = 24h * 7
 
 pub fn next_letter(couples: [Couple], at: Size, now: Moment, today: Date) -> Kind? {
+  spec couple = couples[at]
+
+  // Only a couple who has first hold is offered it, and just once.
+  claim if result == :first_hold {
+    couple.stage == :first and every letter in couple.sent { letter.kind != :first_hold }
+  }
+
+  // Nobody is reminded once they've paid or lost their hold, or of a deadline that has passed.
+  claim if result is some(:reminder | :check_in) {
+    couple.stage == :first and not couple.inquiry.has_deposit
+  }
+
+  claim if result == :reminder { couple.deadline is some(deadline) and now < deadline.end() }
+
+  // Nothing follows a letter that may be on its way, or goes to a couple who is out of the running.
+  claim if couple.unconfirmed is not none
+      or couple.stage == :withdrawn
+      or couple.inquiry.date < today {
+    result is none
+  }
+
   if is_held_back(couples, couples[at]) { none } else { true_letter(couples, at, now, today) }
 }
 

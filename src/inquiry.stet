@@ -12,7 +12,18 @@ fn is_id(text: Str) -> Bool {
 // The days that a wedding takes up, from the first day of travel to the last.
 pub data Span { first: Date, last: Date } where first <= last
 
-pub fn Span.clashes(self, other: Span) -> Bool { @first <= other.last and other.first <= @last }
+pub spec fn Span.covers(self, day: Date) -> Bool { @first <= day and day <= @last }
+
+pub fn Span.clashes(self, other: Span) -> Bool {
+  claim result == any day: Date { @covers(day) and other.covers(day) }
+
+  spec later_start = if @first < other.first { other.first } else { @first }
+  prove if @first <= other.last and other.first <= @last {
+    @covers(later_start) and other.covers(later_start)
+  }
+
+  @first <= other.last and other.first <= @last
+}
 
 // What the couple last said. `ready` means that they're ready to pay.
 pub type Interest = asking | ready | withdrawn

@@ -12,6 +12,15 @@ pub type Ledger { pub readonly couples: List<Couple> = [] }
   // No two couples hold clashing days.
   claim has_no_clash(@couples)
 
+  // A deadline starts when a notice is confirmed sent, and nobody is released without one.
+  claim every couple in @couples {
+    if couple.deadline is some(deadline) {
+      any letter in couple.sent { letter.kind == :notice and letter.at == deadline.start }
+    } else {
+      couple.stage != :lapsed
+    }
+  }
+
 pub Ledger is Json { is_saved = true }
 
 fn has_no_clash(couples: [Couple]) -> Bool {
@@ -19,6 +28,25 @@ fn has_no_clash(couples: [Couple]) -> Bool {
     every j in 0..i {
       not (couples[i].holds() and couples[j].holds() and couples[i].clashes(couples[j]))
     }
+  }
+}
+
+// The photographer is never needed in two places on one day.
+pub proof fn no_day_is_held_twice(ledger: Ledger, one: Size, other: Size, day: Date) {
+  require other < one < ledger.couples.size
+  claim not (needs(ledger.couples[one], day) and needs(ledger.couples[other], day))
+}
+
+spec fn needs(couple: Couple, day: Date) -> Bool {
+  (couple.stage == :first or couple.stage == :booked) and couple.inquiry.span.covers(day)
+}
+
+// Whether a hold or a booking has been kept, or else has been released no sooner than its deadline.
+spec fn is_kept_until_deadline(was: Couple, couple: Couple, now: Moment) -> Bool {
+  if was.holds() and couple.stage != was.stage {
+    was.stage == :first
+      and was.deadline is some(deadline)
+      and now >= deadline.start + 24h * deadline.days
   }
 }
 
@@ -66,6 +94,9 @@ fn clash_problem(couples: [Couple]) -> Problem {
 
 // Gives the free days to whoever is next, and ends the holds whose deadlines have run out.
 pub fn Ledger.advance(edit self, now: Moment) {
+  claim @couples.size == (old @couples).size
+  claim every at, was in old @couples { is_kept_until_deadline(was, @couples[at], now) }
+
   // A promotion may be a booking that shuts out a challenger, so it comes before any hold is ended
   // for that challenger's sake.
   @promote()
@@ -98,11 +129,25 @@ fn Ledger.promote(edit self) {
 }
 
 fn Ledger.promote_if_next(edit self, at: Size) {
+  // Nobody goes ahead of an earlier couple who is in line for one of the same days.
+  claim if @couples[at].stage != (old @couples)[at].stage {
+    every rival in old @couples {
+      if rival.clashes(@couples[at]) and line.is_in_line(old @couples, rival) {
+        not is_earlier(rival.inquiry, @couples[at].inquiry)
+      }
+    }
+  }
+
   if @couples[at].stage == :waiting
       and line.find_holder(@couples, at) is none
       and line.find_ahead(@couples, at) is none {
     @couples[at].stage = if @couples[at].inquiry.has_deposit { :booked } else { :first }
   }
+}
+
+spec fn is_earlier(one: Inquiry, other: Inquiry) -> Bool {
+  one.received.date < other.received.date
+    or (one.received.date == other.received.date and one.received.time < other.received.time)
 }
 
 // Notes that a letter is about to be handed to the mail server.

@@ -12,6 +12,12 @@ import ./problem { Problem }
 import ./report
 import ./studio { Studio }
 
+// There's one way to send a letter, and it saves the attempt first.
+claim never uses mailer.Mailer.send except [Studio.send_letter]
+
+// A letter is only noted as sent by these two, each of which has the mail server's word for it.
+claim never uses Ledger.confirm_letter except [Studio.send_letter, Studio.settle_unconfirmed]
+
 // Keeps first and second holds on wedding dates, for the sheets in the working folder.
 data Options { command: Command }
 

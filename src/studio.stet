@@ -63,6 +63,9 @@ fn Studio.next_letter(self, ledger: Ledger, at: Size) -> Kind? {
 
 // Asks the mail server what became of each letter that it hasn't confirmed.
 fn Studio.settle_unconfirmed(self, edit ledger: Ledger, edit troubles: List<Text>) {
+  claim before Ledger.confirm_letter(_, _, _) { last Mailer.look_up returned :sent }
+  claim before Ledger.drop_letter(_, _) { last Mailer.look_up returned :unsent }
+
   for at in 0..ledger.couples.size {
     attempt = ledger.couples[at].unconfirmed else continue
     asked_at = Clock.now()
@@ -103,6 +106,15 @@ fn Studio.send_due_letters<E>(
 
 // Returns what went wrong, or none if the letter is confirmed sent.
 fn Studio.send_letter(self, edit ledger: Ledger, at: Size, kind: Kind) -> Text? {
+  claim Mailer.send.calls.size <= 1
+  claim before Mailer.send(_, mail) {
+    last folder.save_ledger(saved) returned _
+      and saved.couples[at].unconfirmed is some(noted)
+      and noted.id == mail.id
+  }
+
+  claim before Ledger.confirm_letter(_, _, _) { Mailer.send returned :sent }
+
   message = @compose(ledger.couples[at], kind)
 
   // The attempt is saved first, so that after any crash we ask about it and don't send it again.
