@@ -17,11 +17,6 @@ pub spec fn Span.covers(self, day: Date) -> Bool { @first <= day and day <= @las
 pub fn Span.clashes(self, other: Span) -> Bool {
   claim result == any day: Date { @covers(day) and other.covers(day) }
 
-  spec later_start = if @first < other.first { other.first } else { @first }
-  prove if @first <= other.last and other.first <= @last {
-    @covers(later_start) and other.covers(later_start)
-  }
-
   @first <= other.last and other.first <= @last
 }
 
