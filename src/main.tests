@@ -263,6 +263,21 @@ test "a deposit for a date that's gone is pointed out until it's dealt with" {
   })
 }
 
+test "a withdrawal that can't be undone is pointed out" {
+  with_studio(() => {
+    for id in ["ann", "bea"] { inquire(id) }
+    pay("bea")
+    expect run_command("run").stdout.contains("behind ann; has paid")
+    set_status("ann", "withdrawn")
+    run_ok()
+
+    set_status("ann", "ready")
+    warned = run_command("run")
+    expect warned.exit_code == 1 and warned.stderr.contains("ann has given up their hold")
+    expect on_calendar() == ["bea booked"]
+  })
+}
+
 test "a setting that's missing stops the run" {
   scenarios.run(main, autostart: false, () => {
     stopped = run_command("run")

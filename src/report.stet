@@ -38,7 +38,9 @@ fn remarks(couples: [Couple], at: Size, now: Moment, local: zone.Zone) -> List<T
       found.push("behind {couples[other].inquiry.id}")
     }
 
-    if couple.is_ready() { found.push("ready to pay") }
+    if couple.is_ready() {
+      found.push(if couple.inquiry.has_deposit { "has paid" } else { "ready to pay" })
+    }
   }
 
   if couple.stage is :first | :lapsed and couple.deadline is some(deadline) {
@@ -64,6 +66,12 @@ pub fn warnings(couples: [Couple], today: Date) -> List<Text> {
     }
 
     is_upcoming = couple.inquiry.date >= today
+    if is_upcoming and couple.stage == :withdrawn and couple.inquiry.interest != :withdrawn {
+      found.push(
+        "{id} has given up their hold. Set their status back to withdrawn, and add a row with a new id."
+      )
+    }
+
     if is_upcoming
         and couple.inquiry.has_deposit
         and line.standing(couples, at) is :unavailable | :lapsed {
