@@ -1,8 +1,10 @@
 # Notes
 
 ## Open questions
-- **Which calendar and mail server?** SPEC.md names none, so the command speaks a small JSON API to each. A real provider will need an adapter.
+- **Which calendar and mail server?** SPEC.md names none, so the command speaks the small JSON API in README.md to each. A real provider will need an adapter. The calendar is only written to, so a day off that's entered there doesn't block a hold.
 - **How long is a deadline?** Three days, unless the photographer chooses otherwise.
+- **Who gives way when new travel days make two promised dates clash?** The command doesn't choose. It stops, and sends nothing to anyone, until the travel is shortened or one couple is withdrawn.
+- **Does part of a deposit count?** Any row in deposits.csv does, since there's no price to compare it with.
 
 ## Rules that must always hold
 1. Two couples are never offered first hold on clashing dates, including travel days.
@@ -11,3 +13,33 @@
 4. Each letter goes out at most once.
 5. Reminders stop when a deposit arrives.
 6. A letter is sent only while it's still true, however long the command hasn't run.
+
+## Other rules
+The line:
+- Couples clash if they need any of the same days, even if it's a travel day for both.
+- A tie in `received` goes to the couple who was entered first. Sorting the sheet later doesn't change that.
+- Nobody gets a day that an earlier couple is waiting for, even if no one holds it yet. Behind second hold is a waiting list, which isn't on the calendar.
+- A hold is firm once its letter may have gone out. An earlier inquiry that's entered after that waits behind it.
+- A booking makes the couples who clash with it unavailable. If it's withdrawn, they're back in line, and are told so.
+- A deposit from a waiting couple counts as being ready to pay. They're booked as soon as their turn comes.
+- A first hold that nobody challenges lasts through the wedding day.
+
+Deadlines:
+- A holder gets a deadline if a ready couple is waiting on them, directly or behind other couples. Each couple who is promoted gets the full time.
+- A deadline starts when a run learns that the notice was sent, which may be later than it went.
+- If nobody is ready any more, the deadline is lifted, even if it has passed, and the couple is told. A new challenge needs a new notice.
+- A deposit that's entered before a run has released the hold keeps the date, even after the deadline. One that's entered later doesn't, and the photographer is asked to refund it.
+- A release is final, and so is the withdrawal of a couple who was promised their date. To return, they need a new row.
+
+Letters:
+- There are two reminders: one in the last third of a deadline, and one check-in after a week of first hold with no other letter.
+- A couple is told again whenever their standing changes, so they may get two letters of one kind, with another between them. A couple who withdraws gets none.
+- A letter that the mail server refuses is tried again on each run. One that got no clear answer is only tried again if, an hour or more later, the server says that it's unsent.
+- An unconfirmed letter holds back that couple's later ones. If they've withdrawn, it also holds back those of couples who clash with them.
+- A letter that the mail server has queued can't be called back.
+- Letters still go out while the calendar is down. Each run replaces the calendar's holds, so an edit there doesn't last.
+
+The sheets:
+- A mistake in any sheet or template stops the whole run.
+- A couple's date can't change once they've been written to, and a booked couple's deposit can't be removed unless they're withdrawn.
+- A row can be deleted once a run has seen it withdrawn, or its days are over. Its id can't be used for another couple.
