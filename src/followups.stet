@@ -20,7 +20,9 @@ pub fn next_letter(couples: [Couple], at: Size, now: Moment, today: Date) -> Kin
     couple.stage == :first and not couple.inquiry.has_deposit
   }
 
-  claim if result == :reminder { couple.deadline is some(deadline) and now < deadline.end() }
+  claim if result == :reminder {
+    couple.deadline is some(deadline) and now < deadline.start + 24h * deadline.days
+  }
 
   // Nothing follows a letter that may be on its way, or goes to a couple who is out of the running.
   claim if couple.unconfirmed is not none
