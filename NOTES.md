@@ -23,6 +23,7 @@ The line:
 - A booking makes the couples who clash with it unavailable. If it's withdrawn, they're back in line, and are told so.
 - A deposit from a waiting couple counts as being ready to pay. They're booked as soon as their turn comes.
 - A first hold that nobody challenges lasts through the wedding day.
+- A hold that ended because the clock was wrongly past its wedding day is given back once the clock is right. If one of its days has been promised to someone else meanwhile, the command stops, as for any clash.
 
 Deadlines:
 - A holder gets a deadline if a ready couple is waiting on them, directly or behind other couples. Each couple who is promoted gets the full time.

@@ -46,7 +46,7 @@ pub fn Couple.was_promised(self) -> Bool {
 }
 
 // Brings the couple up to date with their rows in the sheets.
-pub fn Couple.take_in(edit self, row: Inquiry) {
+pub fn Couple.take_in(edit self, row: Inquiry, today: Date) {
   claim @sent == old @sent and @unconfirmed == old @unconfirmed and @deadline == old @deadline
 
   // No edit but a withdrawal takes away a hold that was promised.
@@ -62,6 +62,9 @@ pub fn Couple.take_in(edit self, row: Inquiry) {
 
   // Until something has been promised, the couple's place is decided afresh on each run.
   if not @was_promised() { @stage = :waiting }
+
+  // If the day is still to come, then the run that saw it pass had the wrong date.
+  if @stage == :passed and row.date >= today { @stage = :first }
 
   if row.interest == :withdrawn {
     @stage = :withdrawn

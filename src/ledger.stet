@@ -66,7 +66,7 @@ pub fn Ledger.take_in(edit self, inquiries: [Inquiry], today: Date) {
 
   for edit couple in couples {
     if rows.get(couple.inquiry.id) is some(row) {
-      couple.take_in(row)
+      couple.take_in(row, today)
     } else if couple.stage != :withdrawn and couple.inquiry.span.last >= today {
       fail Problem {
         message: "inquiries.csv: {couple.inquiry.id}'s row is gone. Put it back, and if they've dropped out, set its status to withdrawn",

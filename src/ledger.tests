@@ -84,6 +84,16 @@ test "after the wedding day, only a paid wedding keeps its travel days" {
     == [:booked, :unavailable]
 }
 
+test "a hold that a wrong clock ended is given back, unless its days have been promised again" {
+  rows = [asks("a", 12, after: 2), asks("b", 14)]
+  var ledger = ledger_of(rows[..1])
+  expect ledger.update(rows[..1], june(13)) == [:passed]
+  expect ledger.update(rows, june(12)) == [:first_hold, :second_hold]
+
+  expect ledger.update(rows, june(13)) == [:passed, :first_hold]
+  expect ledger.refusal(rows).contains("a and b have each been promised")
+}
+
 test "an earlier inquiry that's entered late doesn't take away a hold" {
   var ledger = ledger_of([asks("b", 12, minute: 2)])
   expect ledger.update([asks("a", 12, minute: 1), asks("b", 12, minute: 2)])

@@ -389,6 +389,21 @@ test "after days without running, it skips obsolete reminders and prints each da
   })
 }
 
+// ## Wedding days, and clocks that are wrong
+
+test "a run whose clock is a year ahead doesn't cost a couple their hold" {
+  with_studio(() => {
+    for id in ["ann", "bea"] { inquire(id) }
+    run_ok()
+    move_clock(24h * 365)
+    run_ok()
+    move_clock(24h * -365)
+    run_ok()
+    expect inbox("ann") == [first_hold] and inbox("bea") == [second_hold]
+    expect on_calendar() == ["ann first_hold", "bea second_hold"]
+  })
+}
+
 // ## Crashes, lost replies and two runs at once
 
 // Runs until whatever a failure left in doubt is settled.
