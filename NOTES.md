@@ -22,7 +22,7 @@ The line:
 - A hold is firm once its letter may have gone out. An earlier inquiry that's entered after that waits behind it.
 - A booking makes the couples who clash with it unavailable. If it's withdrawn, they're back in line, and are told so.
 - A deposit from a waiting couple counts as being ready to pay. They're booked as soon as their turn comes.
-- A first hold that nobody challenges lasts through the wedding day.
+- A first hold that nobody challenges lasts through the wedding day. A couple who is still waiting when their day ends leaves the line, even if they've paid.
 - A hold that ended because the clock was wrongly past its wedding day is given back once the clock is right. If one of its days has been promised to someone else meanwhile, the command stops, as for any clash.
 
 Deadlines:

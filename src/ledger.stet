@@ -76,8 +76,22 @@ pub fn Ledger.take_in(edit self, inquiries: [Inquiry], today: Date) {
     if couple.stage is :waiting | :first and couple.is_over(today) { couple.stage = :passed }
   }
 
+  for at in 0..couples.size {
+    if has_missed_wedding(@couples, couples, at, today) { couples[at].stage = :passed }
+  }
+
   if not has_no_clash(couples) { fail clash_problem(couples) }
   @couples = couples
+}
+
+// Whether a wedding went by without the photographer, who then has no journey home from it, even if
+// it was paid for. One that's only entered afterward counts as missed if anyone is in its way.
+fn has_missed_wedding(before: [Couple], couples: [Couple], at: Size, today: Date) -> Bool {
+  if couples[at].stage != :waiting or couples[at].inquiry.date >= today { return false }
+
+  (before.get(at) is some(was) and not was.holds())
+    or line.find_holder(couples, at) is not none
+    or line.find_ahead(couples, at) is not none
 }
 
 fn clash_problem(couples: [Couple]) -> Problem {

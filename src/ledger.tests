@@ -84,6 +84,14 @@ test "after the wedding day, only a paid wedding keeps its travel days" {
     == [:booked, :unavailable]
 }
 
+test "a paid wedding that's entered after its day doesn't wait in line" {
+  late = asks("a", 12, minute: 1, after: 2, has_deposit: true)
+  expect decided([late, asks("b", 14)], june(13)) == [:passed, :first_hold]
+
+  var ledger = ledger_of([asks("b", 14, minute: 2)])
+  expect ledger.update([asks("b", 14, minute: 2), late], june(13)) == [:first_hold, :passed]
+}
+
 test "a hold that a wrong clock ended is given back, unless its days have been promised again" {
   rows = [asks("a", 12, after: 2), asks("b", 14)]
   var ledger = ledger_of(rows[..1])

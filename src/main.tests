@@ -404,6 +404,21 @@ test "a run whose clock is a year ahead doesn't cost a couple their hold" {
   })
 }
 
+test "a couple who paid but never got their date isn't booked once it's over" {
+  with_studio(() => {
+    for id in ["ann", "bea"] { inquire(id, "2027-03-02") }
+    inquire("cat", "2027-03-04")
+    add_row("travel.csv", "bea,0,2")
+    pay("bea")
+    run_ok()
+    move_clock(48h)
+    for _ in 0..2 {
+      run_ok()
+      expect on_calendar() == ["cat first_hold"]
+    }
+  })
+}
+
 // ## Crashes, lost replies and two runs at once
 
 // Runs until whatever a failure left in doubt is settled.
