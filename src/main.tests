@@ -419,6 +419,18 @@ test "a couple who paid but never got their date isn't booked once it's over" {
   })
 }
 
+test "a run that goes past midnight stops the letters that the new day makes untrue" {
+  with_studio(() => {
+    inquire("ann", "2027-03-01")
+    inquire("bea", "2027-03-03")
+    add_row("travel.csv", "ann,0,2")
+    set_peer("calendar", :slow(5s))
+    move_clock(15h - 3s)
+    run_ok()
+    expect inbox("bea") == ["You have first hold on Wednesday 3 March 2027"]
+  })
+}
+
 // ## Crashes, lost replies and two runs at once
 
 // Runs until whatever a failure left in doubt is settled.

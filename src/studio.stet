@@ -1,5 +1,6 @@
 // One run: settles what the last one left open, takes in the sheets, and tells the calendar and the
 // couples.
+import time { Date }
 import uuid
 import zone
 import ./calendar { Calendar }
@@ -35,15 +36,20 @@ pub fn Studio.run(self, edit ledger: Ledger) -> List<Text> {
       troubles.push("The calendar is out of date: {e.operator_message()}")
     }
 
-    // A deposit may be entered while we wait for a server. If so, everything is decided again.
-    if @send_due_letters(edit ledger, edit troubles, () => folder.read_sheets() == sheets) {
-      return troubles
-    }
+    // A deposit may be entered, or a wedding day may end, while we wait for a server. If so,
+    // everything is decided again.
+    is_done = @send_due_letters(edit ledger, edit troubles, () => {
+      folder.read_sheets() == sheets and @date_at(Clock.now()) == @date_at(now)
+    })
+
+    if is_done { return troubles }
   }
 }
 
+fn Studio.date_at(self, moment: Moment) -> Date { @local.to_local(moment).date }
+
 fn Studio.decide(self, edit ledger: Ledger, inquiries: [Inquiry], now: Moment) {
-  today = @local.to_local(now).date
+  today = @date_at(now)
   reminders = ledger.couples.map(couple => followups.scheduled_reminder(couple, now))
   ledger.take_in(inquiries, today)
   ledger.advance(now)
@@ -58,7 +64,7 @@ fn Studio.decide(self, edit ledger: Ledger, inquiries: [Inquiry], now: Moment) {
 
 fn Studio.next_letter(self, ledger: Ledger, at: Size) -> Kind? {
   now = Clock.now()
-  followups.next_letter(ledger.couples, at, now, @local.to_local(now).date)
+  followups.next_letter(ledger.couples, at, now, @date_at(now))
 }
 
 // Asks the mail server what became of each letter that it hasn't confirmed.
