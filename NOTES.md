@@ -27,7 +27,7 @@ The line:
 
 Deadlines:
 - A holder gets a deadline if a ready couple is waiting on them, directly or behind other couples. Each couple who is promoted gets the full time.
-- A deadline starts when a run learns that the notice was sent, which may be later than it went.
+- A deadline starts when a run learns that the notice was sent, which may be later than it went. If the clock has been set back, it starts no sooner than the notice was handed to the mail server.
 - If nobody is ready any more, the deadline is lifted, even if it has passed, and the couple is told. A new challenge needs a new notice.
 - A deposit that's entered before a run has released the hold keeps the date, even after the deadline. One that's entered later doesn't, and the photographer is asked to refund it.
 - A release is final, and so is the withdrawal of a couple who was promised their date. To return, they need a new row.

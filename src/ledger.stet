@@ -173,9 +173,12 @@ pub fn Ledger.begin_letter(edit self, at: Size, attempt: Attempt) {
 pub fn Ledger.confirm_letter(edit self, at: Size, now: Moment) {
   edit couple = @couples[at]
   attempt = couple.unconfirmed.take() else panic("only a letter that was begun is confirmed")
-  couple.sent.push(Sent { kind: attempt.kind, at: now })
+
+  // The clock may have been set back, but the letter can't have gone before it was handed over.
+  sent_at = max(now, attempt.at)
+  couple.sent.push(Sent { kind: attempt.kind, at: sent_at })
   if attempt.kind == :notice {
-    couple.deadline = Deadline { start: now, days: attempt.days }
+    couple.deadline = Deadline { start: sent_at, days: attempt.days }
   }
 }
 

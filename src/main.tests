@@ -431,6 +431,28 @@ test "a run that goes past midnight stops the letters that the new day makes unt
   })
 }
 
+test "a clock that's behind when a notice is confirmed doesn't shorten its deadline" {
+  with_challenge(() => {
+    Peers.is_queueing = true
+    expect run_command("run").exit_code == 1
+    Peers.send_queued()
+    move_clock(24h * -10)
+    run_ok()
+    move_clock(24h * 10)
+    expect run_command("run").stdout.contains("deadline Thu 2027-03-04 09:00")
+    expect inbox("ann") == [first_hold, notice]
+  })
+}
+
+test "a deadline that's far in the future never runs out" {
+  with_challenge(() => {
+    expect run_command("run --days {each(3_000_000, 200_000_000, Int.max_value())}").exit_code == 0
+    move_clock(24h * 100)
+    run_ok()
+    expect on_calendar() == ["ann first_hold", "bea second_hold"] and inbox("ann").size == 2
+  })
+}
+
 // ## Crashes, lost replies and two runs at once
 
 // Runs until whatever a failure left in doubt is settled.
