@@ -34,7 +34,7 @@ Deadlines:
 
 Letters:
 - There are two reminders: one in the last third of a deadline, and one check-in after a week of first hold with no other letter.
-- A couple is told again whenever their standing changes, so they may get two letters of one kind, with another between them. A couple who withdraws gets none.
+- A couple is told again whenever their standing changes, so they may get two letters of one kind, with another between them. Only a notice can follow another, if its deadline was lifted and a new challenge came before the couple could be told. A couple who withdraws gets none.
 - A letter that the mail server refuses is tried again on each run. One that got no clear answer is only tried again if, an hour or more later, the server says that it's unsent.
 - An unconfirmed letter holds back that couple's later ones. If they've withdrawn, it also holds back those of couples who clash with them.
 - A letter that the mail server has queued can't be called back.

@@ -82,6 +82,31 @@ test "a date can be corrected until the couple has been written to" {
   expect desk.run([asks("a", 12)]) fails _
 }
 
+type Few = Int where 0 <= it <= 3
+type Travel = Int where 0 <= it <= 1
+data Ask { day: Few, minute: Few, before: Travel, after: Travel }
+
+fn Ask.needs(self, day: Int) -> Bool { @day - @before <= day <= @day + @after }
+
+test "a couple is offered a date only if no earlier couple needs one of its days" (
+  crowd: List<Ask>,
+) {
+  var desk = Desk {}
+  _ = desk.run(List.filled_by(crowd.size, who => {
+    ask = crowd[who]
+    asks("c{who}", 10 + ask.day, ask.minute, ask.before, ask.after)
+  }))
+
+  for who, ask in crowd {
+    has_rival = any other, it in crowd {
+      (it.minute, other) < (ask.minute, who)
+        and any day in -1..=4 { ask.needs(day) and it.needs(day) }
+    }
+
+    expect (desk.ledger.couples[who].sent[0].kind == :first_hold) == not has_rival
+  }
+}
+
 // ## Deadlines
 
 const ready = asks("b", 12, interest: :ready)
@@ -146,6 +171,25 @@ test "a challenger who needs two holds presses both, until one of them books" {
   desk.now += 100h
   expect desk.run([asks("a", 12), asks("b", 13, has_deposit: true), c])
     == "a deadline_lifted, b booked, c unavailable"
+}
+
+test "a hold isn't released for a challenger whom a promotion shuts out" {
+  var desk = Desk {}
+  a = asks("a", 13)
+  c = asks("c", 11, after: 1, has_deposit: true)
+  d = asks("d", 12, after: 1, interest: :ready)
+  expect desk.run([a, asks("b", 11), c, d]).starts_with("a first_hold, a notice")
+  desk.now += 100h
+  expect desk.run([a, asks("b", 11, interest: :withdrawn), c, d])
+    == "a deadline_lifted, c booked, d unavailable"
+}
+
+test "a new challenge gets a new notice, even if the couple never heard that the last was lifted" {
+  var desk = challenged()
+  desk.update([asks("a", 12), asks("b", 12)])
+  desk.now += 100h
+  expect desk.run([asks("a", 12), ready]) == "a notice"
+  expect desk.ledger.couples[0].deadline?.end() == desk.now + 72h
 }
 
 // ## Reminders

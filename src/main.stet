@@ -81,7 +81,7 @@ fn print_report(ledger: Ledger, local: zone.Zone, troubles: List<Text>) -> u8 {
   if warnings.is_empty() { 0 } else { 1 }
 }
 
-fn main() -> u8 {
+pub fn main() -> u8 {
   options = cli.read<Options>("holds") catch e { return cli.report(e) }
   match options.command {
     :init => init()

@@ -1,219 +1,220 @@
-// Plays generated seasons, and judges each letter by SPEC.md's rules. The judge knows only what the
-// photographer entered and what the couples were sent, and uses none of the program's rules.
-import time
-import ./followups
+// Plays generated seasons through the real main, starting on 2027-03-01 at 09:00 UTC, against
+// servers that show every call to the judge.
+import json
+import time { Date }
+import server/scenarios {
+  FakeResponse, PeerRequest, Peers, move_clock, peer_address, run_command, write_file,
+}
+
 import ./inquiry { Interest }
-import ./ledger { Ledger }
-import ./letter { Attempt, Kind }
-import ./samples { asks, march_1 }
+import ./judge { Client, Judge, Letter, Rank, Row }
+import ./letter { Kind }
+import ./main as program
+import ./samples { march_1 }
+import ./services { Entry }
+
+// ## The servers
+
+// What the mail server does with a run's letters: its reply, and what it says if it's asked later.
+table Post      | code: Int | status: Str {
+  confirmed     | 200       | "sent"
+  queued        | 200       | "queued"
+  refused       | 422       | "unsent"
+  sent_silently | 500       | "sent"
+  lost          | 500       | "unsent"
+}
+
+data Mail { who: Int, status: Text }
+
+shared type Servers {
+  judge: Judge = Judge { now: march_1.start_of_day() + 9h },
+  post: Post = :confirmed,
+  days: Int = 3,
+  mail: Map<Text, Mail> = Map(),
+}
+
+Servers is Peers {
+  fn respond(edit self, request: PeerRequest) -> FakeResponse {
+    @judge.now = request.at
+    match request.route {
+      ["PUT", "holds"] => @replace_holds(request.body)
+      ["POST", "messages"] => @take_mail(request)
+      ["GET", "messages", id] => @receipt(id)
+      else => panic("the servers have no such route")
+    }
+  }
+}
+
+fn Servers.replace_holds(edit self, body: Str) -> FakeResponse {
+  holds = json.try_decode<List<Entry>>(body) else panic("the holds can't be read")
+  ranks: List<Rank?> = List.filled_by(@judge.clients.size, who => {
+    Rank.from_name((try holds.first_where(entry => entry.id == "{who}")).rank)
+  })
+
+  @judge.see_calendar(ranks)
+  FakeResponse {}
+}
+
+fn Servers.take_mail(edit self, request: PeerRequest) -> FakeResponse {
+  who = request.text_at("to").cut('@').0.to_int() else panic("that's nobody's address")
+  kind = Kind.from_name(request.text_at("subject")) else panic("that's no template's subject")
+  days = request.text_at("text").cut(' ').0.to_int() else 0
+  @judge.check_letter(who, kind)
+  if kind == :notice { expect days == @days }
+
+  if @post != :refused {
+    @judge.clients[who].in_doubt = Letter { kind, days, at: request.at }
+  }
+
+  id = request.text_at("id")
+  @mail[id] = Mail { who, status: @post.status }
+  if @post.code == 200 { @receipt(id) } else { FakeResponse { status: @post.code } }
+}
+
+fn Servers.receipt(edit self, id: Str) -> FakeResponse {
+  mail = @mail.get(id) else panic("that letter was never posted")
+  if mail.status == "sent" { @judge.see_confirmed(mail.who) }
+
+  edit in_doubt = @judge.clients[mail.who].in_doubt
+  if mail.status == "unsent" and in_doubt is some(letter) and @judge.now >= letter.at + 1h {
+    in_doubt = none
+  }
+
+  FakeResponse { body: json.object().put("status", mail.status).finish() }
+}
+
+fn Servers.empty_queue(edit self, status: Str) {
+  for _, edit mail in @mail {
+    if mail.status == "queued" { mail.status = status }
+  }
+}
+
+with scenarios
+with Peers = Servers {}
+
+// ## The photographer
 
 type Few = Int where 0 <= it <= 3
+type Who = Int where 0 <= it <= 5
 type Travel = Int where 0 <= it <= 1
+type NoticeDays = Int where 1 <= it <= 5
 
 table Pause  | length: Duration {
+  minutes    | 20m
   hour       | 1h
+  night      | 17h
   day        | 24h
   three_days | 72h
   week       | 168h
 }
 
-// What becomes of a run's letters. The last two are only found out by the next run.
-type Post = confirmed | refused | sent_silently | lost
+data Ask { day: Few, minute: Few, before: Travel, after: Travel, is_ready: Bool }
 
-type Step =
-  | inquire(day: Few, minute: Few, before: Travel, after: Travel)
-  | say(who: Few, interest: Interest)
-  | pay(who: Few)
-  | travel(who: Few, before: Travel, after: Travel)
-  | run(Pause, Post)
+type Event =
+  | inquire(Ask)
+  | say(who: Who, interest: Interest)
+  | pay(who: Who)
+  | travel(who: Who, before: Travel, after: Travel)
+  | queue_is_sent
+  | queue_is_dropped
 
-data Row {
-  day: Int,
-  minute: Int,
-  before: Int,
-  after: Int,
-  interest: Interest = :asking,
-  has_paid: Bool = false,
-}
-
-data Inbox {
-  letters: List<Kind> = [],
-  notice_at: Moment? = none,
-  // Whether they were told that the date is theirs, and have neither withdrawn nor run out of time.
-  has_promise: Bool = false,
-  is_unanswered_sent: Bool = false,
-}
-
-type Season {
-  rows: List<Row> = [],
-  inboxes: List<Inbox> = [],
-  ledger: Ledger = Ledger(),
-  now: Moment = march_1.start_of_day(),
-}
-
-fn Season.share_a_day(self, one: Int, other: Int) -> Bool {
-  needs = @rows.map(row => (row.day - row.before, row.day + row.after))
-  one != other and any day in 1..=30 {
-    needs[one].0 <= day <= needs[one].1 and needs[other].0 <= day <= needs[other].1
-  }
-}
-
-fn Season.is_overdue(self, who: Int) -> Bool {
-  @inboxes[who].notice_at is some(sent) and @now >= sent + 72h
-}
-
-fn Season.receive(edit self, who: Int, kind: Kind) {
-  row = @rows[who]
-  letters = copy @inboxes[who].letters
-  expect row.interest != :withdrawn
-  if kind is :first_hold | :booked | :released | :check_in { expect not letters.has(kind) }
-  if kind != :notice { expect letters.last() != kind }
-  if kind is :first_hold | :notice | :reminder | :check_in | :released { expect not row.has_paid }
-
-  match kind {
-    :first_hold | :booked => {
-      expect row.has_paid == (kind == :booked)
-      for other, inbox in @inboxes {
-        if @share_a_day(who, other) and inbox.has_promise { expect @is_overdue(other) }
-      }
-
-      @inboxes[who].has_promise = true
-      @inboxes[who].notice_at = none
+// Each template's subject is its kind, and a notice's text is the days that it gives.
+fn with_season(story: fn()) {
+  variables: [Str] = [
+    "TZ=UTC",
+    "CALENDAR_URL={peer_address("calendar")}",
+    "CALENDAR_TOKEN=calendar-token",
+    "MAIL_URL={peer_address("mail")}",
+    "MAIL_TOKEN=mail-token",
+  ]
+  scenarios.run(program.main, autostart: false, settings: variables, () => {
+    expect run_command("init").exit_code == 0
+    for kind in Kind.all {
+      text = if kind == :notice { `{days}` } else { "Hello" }
+      write_file("letters/{kind.name}.txt", "Subject: {kind.name}\n\n{text}")
     }
-    :notice => {
-      expect @inboxes[who].has_promise
-      expect any other, it in @rows { other != who and (it.interest == :ready or it.has_paid) }
-      @inboxes[who].notice_at = @now
-    }
-    :reminder => expect letters.last() == :notice and not @is_overdue(who)
-    :released => {
-      expect @is_overdue(who)
-      @inboxes[who].has_promise = false
-    }
-    :deadline_lifted => {
-      expect @inboxes[who].notice_at is not none
-      @inboxes[who].notice_at = none
-    }
-    :check_in => expect letters.last() == :first_hold
-    :unavailable => expect any other, it in @rows { @share_a_day(who, other) and it.has_paid }
-    :second_hold | :waitlist => {
-      expect not @inboxes[who].has_promise
-      expect any other in 0..@rows.size { @share_a_day(who, other) }
-    }
-  }
 
-  @inboxes[who].letters.push(kind)
-}
-
-// Returns false if the sheets were refused.
-fn Season.run(edit self, post: Post) -> Bool {
-  for who in 0..@ledger.couples.size {
-    if @ledger.couples[who].unconfirmed is none { continue }
-    if @inboxes[who].is_unanswered_sent {
-      @ledger.confirm_letter(who, @now)
-
-      // A deadline counts from when its notice is confirmed, and not from when it went.
-      if @inboxes[who].letters.last() == :notice { @inboxes[who].notice_at = @now }
-    } else {
-      @ledger.drop_letter(who)
-    }
-  }
-
-  inquiries = List.filled_by(@rows.size, who => {
-    row = @rows[who]
-    asks("c{who}", row.day, row.minute, row.before, row.after, row.interest, row.has_paid)
+    story()
   })
-
-  today = time.date(@now)
-  @ledger.take_in(inquiries, today) catch e {
-    expect e.message.starts_with("travel.csv")
-    return false
-  }
-
-  @ledger.advance(@now)
-  for who, row in @rows {
-    if row.interest == :withdrawn { @inboxes[who].has_promise = false }
-  }
-
-  for who in 0..@rows.size {
-    while post != :refused
-        and followups.next_letter(@ledger.couples, who, @now, today) is some(kind) {
-      @ledger.begin_letter(who, Attempt { id: "id", kind, at: @now, days: 3 })
-      if post != :lost { @receive(who, kind) }
-      if post == :confirmed { @ledger.confirm_letter(who, @now) }
-      @inboxes[who].is_unanswered_sent = post == :sent_silently
-    }
-  }
-
-  true
 }
 
-// After a good run, nobody is left unanswered, or waiting for a date that's free.
-fn Season.check_everyone_is_answered(self) {
-  for who, row in @rows {
-    if row.interest == :withdrawn { continue }
-    latest = @inboxes[who].letters.last() else panic("a couple was never answered")
-    if latest == :second_hold {
-      expect any other, inbox in @inboxes { @share_a_day(who, other) and inbox.has_promise }
+// The first wedding is `lead` days after the season starts.
+fn Servers.apply(edit self, event: Event, lead: Int) {
+  edit clients = @judge.clients
+  match event {
+    :inquire(ask) => clients.push(Client {
+      row: Row {
+        day: march_1.day_number() + lead + ask.day,
+        minute: ask.minute,
+        before: ask.before,
+        after: ask.after,
+        interest: if ask.is_ready { :ready } else { :asking },
+      },
+    })
+    :say(who, interest) => {
+      edit row = clients[who % clients.size].row
+      if row.interest != :withdrawn { row.interest = interest }
     }
-
-    // Whoever holds a day that a ready couple is next for has a deadline.
-    if latest == :second_hold and (row.interest == :ready or row.has_paid) {
-      for other, inbox in @inboxes {
-        if @share_a_day(who, other) and inbox.has_promise { expect inbox.notice_at is not none }
-      }
+    :pay(who) => clients[who % clients.size].row.has_paid = true
+    :travel(who, before, after) => {
+      edit row = clients[who % clients.size].row
+      (row.before, row.after) = (before, after)
     }
+    :queue_is_sent => @empty_queue("sent")
+    :queue_is_dropped => @empty_queue("unsent")
   }
 }
 
-fn Season.take_step(edit self, step: Step) {
-  match step {
-    :inquire(day, minute, before, after) => {
-      @rows.push(Row { day: 10 + day, minute, before, after })
-      @inboxes.push(Inbox {})
-    }
-    :say(who, interest) => if edit @rows.get(who) is some(row) and row.interest != :withdrawn {
-      row.interest = interest
-    }
-    :pay(who) => if edit @rows.get(who) is some(row) { row.has_paid = true }
-    :travel(who, before, after) => if edit @rows.get(who) is some(row) {
-      row.before = before
-      row.after = after
-    }
-    :run(pause, post) => {
-      @now += pause.length
-      if @run(post) and post == :confirmed { @check_everyone_is_answered() }
-    }
+fn write_sheets(clients: [Client]) {
+  var inquiries = "id,received,couple,email,date,status\n"
+  var deposits = "id\n", travel = "id,days_before,days_after\n"
+  for who, client in clients {
+    row = client.row
+    inquiries.add("{who},2027-02-01 09:0{row.minute},Couple {who},{who}@example.com,")
+    inquiries.add("{Date.from_day_number(row.day)},{row.interest.name}\n")
+    if row.has_paid { deposits.add("{who}\n") }
+    travel.add("{who},{row.before},{row.after}\n")
+  }
+
+  write_file("inquiries.csv", inquiries)
+  write_file("deposits.csv", deposits)
+  write_file("travel.csv", travel)
+}
+
+fn run_after(pause: Pause, post: Post = :confirmed, days: Int = 3) {
+  // The program learns of a letter a moment after the judge does. These extra seconds keep a run
+  // from falling between their two deadlines, and followups.tests has the exact limits.
+  elapsed = pause.length + 20s
+  move_clock(elapsed)
+  write_sheets(Peers.judge.clients)
+  Peers.post = post
+  Peers.days = days
+  Peers.judge.now += elapsed
+  must_stop = Peers.judge.do_promises_clash()
+
+  outcome = run_command("run --days {days}")
+  if must_stop {
+    expect outcome.exit_code == 2 and outcome.stderr.starts_with("holds: travel.csv")
+  } else {
+    expect outcome.exit_code == if outcome.stderr.is_empty() { 0 } else { 1 }
+    if post != :refused { Peers.judge.check_everyone_is_answered() }
   }
 }
 
-// Twelve weeks of pauses still end before the weddings.
-type Steps = List<Step> where it.count(step => step is :run(_, _)) <= 12
+// Something may happen, and then there's a run, in which the mail server may give trouble.
+data Round { event: Event?, pause: Pause, trouble: Post?, days: NoticeDays }
 
-test "no season breaks a rule" (crowd: [(Few, Few, Travel, Travel); 3], steps: Steps) {
-  var season = Season {}
-  for (day, minute, before, after) in crowd {
-    season.take_step(:inquire(day, minute, before, after))
-  }
-
-  for step in steps { season.take_step(step) }
-  for _ in 0..3 { season.take_step(:run(:three_days, :confirmed)) }
-}
-
-test "a couple is offered a date only if no earlier couple needs one of its days" (
-  crowd: List<(Few, Few, Travel, Travel)>,
-) {
-  var season = Season {}
-  for (day, minute, before, after) in crowd {
-    season.take_step(:inquire(day, minute, before, after))
-  }
-
-  season.take_step(:run(:hour, :confirmed))
-  for who, row in season.rows {
-    has_rival = any other, it in season.rows {
-      season.share_a_day(who, other) and (it.minute, other) < (row.minute, who)
+test "no season breaks a rule" (crowd: [Ask; 4], rounds: [Round; 12]) {
+  set_time_limit(120s)
+  lead = each(2, 7, 16, 120)  // With the longest, every run comes before the weddings.
+  with_season(() => {
+    for ask in crowd { Peers.apply(:inquire(ask), lead) }
+    for round in rounds {
+      if round.event is some(event) { Peers.apply(event, lead) }
+      run_after(round.pause, round.trouble else :confirmed, round.days)
     }
 
-    expect season.inboxes[who].has_promise == not has_rival
-  }
+    Peers.empty_queue("sent")
+    for _ in 0..3 { run_after(:three_days) }
+  })
 }
