@@ -103,6 +103,8 @@ fn Judge.is_pressed(self, who: Int) -> Bool { @rivals(who).any(other => @is_pres
 // ## The calendar
 
 pub fn Judge.see_calendar(edit self, ranks: [Rank?]) {
+  expect not @do_promises_clash()
+
   // Nobody is given a date once it's over, unless their wedding was only entered afterward.
   for who, client in @clients {
     if ranks[who] is not none {

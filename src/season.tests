@@ -190,10 +190,9 @@ fn run_after(pause: Pause, post: Post = :confirmed, days: Int = 3) {
   Peers.post = post
   Peers.days = days
   Peers.judge.now += elapsed
-  must_stop = Peers.judge.do_promises_clash()
 
   outcome = run_command("run --days {days}")
-  if must_stop {
+  if Peers.judge.do_promises_clash() {
     expect outcome.exit_code == 2 and outcome.stderr.starts_with("holds: travel.csv")
   } else {
     expect outcome.exit_code == if outcome.stderr.is_empty() { 0 } else { 1 }
@@ -216,5 +215,23 @@ test "no season breaks a rule" (crowd: [Ask; 4], rounds: [Round; 12]) {
 
     Peers.empty_queue("sent")
     for _ in 0..3 { run_after(:three_days) }
+  })
+}
+
+test "a clash stops the runs only until one of the offers turns out never to have gone" {
+  with_season(() => {
+    ask = Ask { day: 0, minute: 0, before: 0, after: 0, is_ready: false }
+    for (day, post) in [(0, Post.queued), (1, Post.confirmed)] {
+      Peers.apply(:inquire(Ask { ..ask, day }), lead: 16)
+      run_after(:hour, post)
+    }
+
+    Peers.apply(:travel(0, 0, 1), lead: 16)
+    run_after(:hour)
+    expect Peers.judge.do_promises_clash()
+
+    Peers.empty_queue("unsent")
+    run_after(:hour)
+    expect Peers.judge.clients.map(client => client.rank) == [:second_hold, :first_hold]
   })
 }
