@@ -2,13 +2,18 @@
 // now and what the couple was last told, so one that has become obsolete never comes up.
 import time { Date }
 import ./couple { Couple }
+import ./ledger { Ledger }
 import ./letter { Kind }
 import ./line
+import ./terms { may_send }
 
 const check_in_delay: Duration = 24h * 7
 
-pub fn next_letter(couples: [Couple], at: Size, now: Moment, today: Date) -> Kind? {
-  spec couple = couples[at]
+pub fn next_letter(ledger: Ledger, at: Size, now: Moment, today: Date) -> Kind? {
+  spec couple = ledger.couples[at]
+
+  // Rule 4: no letter is chosen twice.
+  claim if result is some(kind) { may_send(ledger.couples, at, kind) }
 
   // Only a couple who has first hold is offered it, and just once.
   claim if result == :first_hold {
@@ -31,6 +36,7 @@ pub fn next_letter(couples: [Couple], at: Size, now: Moment, today: Date) -> Kin
     result is none
   }
 
+  couples = ledger.couples
   if is_held_back(couples, couples[at]) { none } else { true_letter(couples, at, now, today) }
 }
 
@@ -40,13 +46,13 @@ pub fn true_letter(couples: [Couple], at: Size, now: Moment, today: Date) -> Kin
   if couple.inquiry.date < today { return none }
 
   match line.standing(couples, at) {
-    :booked => unless_told(couple, :booked)
+    :booked => once(couple, :booked)
     :first_hold => next_for_first_hold(couple, line.is_challenged(couples, at), now)
     :second_hold => unless_told(couple, :second_hold)
     :waitlist => unless_told(couple, :waitlist)
     :unavailable => unless_told(couple, :unavailable)
     // That letter says that no deposit came. If one has since, it's for the photographer to answer.
-    :lapsed => if couple.inquiry.has_deposit { none } else { unless_told(couple, :released) }
+    :lapsed => if couple.inquiry.has_deposit { none } else { once(couple, :released) }
     :withdrawn | :passed => none
   }
 }
@@ -88,4 +94,8 @@ fn is_held_back(couples: [Couple], couple: Couple) -> Bool {
 
 fn unless_told(couple: Couple, kind: Kind) -> Kind? {
   if couple.last_letter() == kind { none } else { kind }
+}
+
+fn once(couple: Couple, kind: Kind) -> Kind? {
+  if couple.was_sent(kind) { none } else { kind }
 }

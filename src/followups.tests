@@ -12,7 +12,7 @@ fn Desk.update(edit self, inquiries: [Inquiry]) {
 }
 
 fn Desk.begin(edit self, at: Size) -> Kind? {
-  kind = try next_letter(@ledger.couples, at, @now, time.date(@now))
+  kind = try next_letter(@ledger, at, @now, time.date(@now))
   @ledger.begin_letter(at, Attempt { id: "id", kind, at: @now, days: 3 })
   kind
 }
@@ -206,7 +206,7 @@ test "a reminder goes once, in the last third of the time" {
 }
 
 test "a deadline that passes during a run isn't reminded of" {
-  expect next_letter(challenged().ledger.couples, 0, march_1.start_of_day() + 72h, march_1) is none
+  expect next_letter(challenged().ledger, 0, march_1.start_of_day() + 72h, march_1) is none
 }
 
 test "a quiet first hold gets one check-in, after a week" {

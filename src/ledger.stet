@@ -6,11 +6,21 @@ import ./inquiry { Inquiry }
 import ./letter { Attempt, Sent }
 import ./line
 import ./problem { Problem }
+import ./terms { has_date, has_had, is_news, may_send, was_offered }
 
 // The couples are in the order that they were first seen, and none is ever removed.
 pub type Ledger { pub readonly couples: List<Couple> = [] }
   // No two couples hold clashing days.
   claim has_no_clash(@couples)
+
+  // A couple who was offered their date never goes back in line, and only they get a deadline.
+  claim every couple in @couples {
+    if was_offered(couple) { couple.stage != :waiting }
+  }
+
+  claim every couple in @couples {
+    if couple.deadline is not none { has_had(couple, :first_hold) }
+  }
 
   // A deadline starts when a notice is confirmed sent, and nobody is released without one.
   claim every couple in @couples {
@@ -18,6 +28,22 @@ pub type Ledger { pub readonly couples: List<Couple> = [] }
       any letter in couple.sent { letter.kind == :notice and letter.at == deadline.start }
     } else {
       couple.stage != :lapsed
+    }
+  }
+
+  // A deposit is what makes a first hold a booking.
+  claim every couple in @couples {
+    if has_date(couple) { couple.inquiry.has_deposit == (couple.stage == :booked) }
+  }
+
+  // Rule 4: no letter that has gone, or is on its way, repeats an earlier one.
+  claim every couple in @couples {
+    every at, letter in couple.sent { is_news(couple.sent[..at], letter.kind) }
+  }
+
+  claim every couple in @couples {
+    if couple.unconfirmed is some(attempt) {
+      is_news(couple.sent, attempt.kind) and (attempt.kind != :notice or couple.deadline is none)
     }
   }
 
@@ -166,7 +192,15 @@ spec fn is_earlier(one: Inquiry, other: Inquiry) -> Bool {
 
 // Notes that a letter is about to be handed to the mail server.
 pub fn Ledger.begin_letter(edit self, at: Size, attempt: Attempt) {
+  proved require may_send(@couples, at, attempt.kind)
+
   @couples[at].unconfirmed = attempt
+}
+
+// Notes that the call for the couple's unconfirmed letter has only now ended, with no clear answer.
+pub fn Ledger.leave_in_doubt(edit self, at: Size, now: Moment) {
+  edit attempt = @couples[at].unconfirmed else panic("only a letter that was begun is in doubt")
+  attempt.at = now
 }
 
 // Notes that the mail server has confirmed sending the couple's unconfirmed letter.

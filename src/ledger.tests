@@ -22,7 +22,7 @@ fn Ledger.tell_holders(edit self) {
     if @couples[at].holds() and not @couples[at].was_promised() {
       @begin_letter(at, Attempt {
         id: "id",
-        kind: :first_hold,
+        kind: if @couples[at].stage == :booked { :booked } else { :first_hold },
         at: march_1.start_of_day(),
         days: 3,
       })
@@ -147,4 +147,12 @@ test "a saved ledger with two holders on one day is refused" {
   saved = json.encode(ledger_of([asks("a", 12), asks("b", 12)]))
   expect json.decode_saved<Ledger>(saved).standings() == [:first_hold, :second_hold]
   expect json.decode_saved<Ledger>(saved.replace(`"waiting"`, `"first"`)) fails json.Error { .. }
+}
+
+// The first version of the program wrote this one, and it has every kind of letter.
+const early_ledger: [u8] = embed "golden/ledger.json"
+
+test "a ledger that the first version saved can still be read" {
+  expect json.decode_saved<Ledger>(early_ledger).standings()
+    == [:lapsed, :first_hold, :unavailable, :booked, :first_hold]
 }

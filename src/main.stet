@@ -75,7 +75,7 @@ fn local_zone() -> zone.Zone {
 // Returns the exit code, which is 1 if anything needs the photographer's attention.
 fn print_report(ledger: Ledger, local: zone.Zone, troubles: List<Text>) -> u8 {
   now = Clock.now()
-  Console.print(report.standings(ledger.couples, now, local).trim_end())
+  Console.print(report.standings(ledger, now, local).trim_end())
   warnings = troubles + report.warnings(ledger.couples, local.to_local(now).date)
   for warning in warnings { io.print_error("holds: {warning}") }
   if warnings.is_empty() { 0 } else { 1 }

@@ -4,9 +4,11 @@ import unicode
 import zone
 import ./couple { Couple }
 import ./followups
+import ./ledger { Ledger }
 import ./line
 
-pub fn standings(couples: [Couple], now: Moment, local: zone.Zone) -> Text {
+pub fn standings(ledger: Ledger, now: Moment, local: zone.Zone) -> Text {
+  couples = ledger.couples
   today = local.to_local(now).date
   upcoming = line.in_order(couples)
     .filter(at => couples[at].inquiry.span.last >= today)
@@ -20,7 +22,7 @@ pub fn standings(couples: [Couple], now: Moment, local: zone.Zone) -> Text {
       if previous == inquiry.date { "" } else { zone.format("%a %F", inquiry.date.start_of_day()) },
       line.standing(couples, at).label,
       "{inquiry.names} ({inquiry.id})",
-      remarks(couples, at, now, local).join("; "),
+      remarks(ledger, at, now, local).join("; "),
     ])
     previous = inquiry.date
   }
@@ -28,7 +30,8 @@ pub fn standings(couples: [Couple], now: Moment, local: zone.Zone) -> Text {
   unicode.format_table(rows, [])
 }
 
-fn remarks(couples: [Couple], at: Size, now: Moment, local: zone.Zone) -> List<Text> {
+fn remarks(ledger: Ledger, at: Size, now: Moment, local: zone.Zone) -> List<Text> {
+  couples = ledger.couples
   couple = couples[at]
   span = couple.inquiry.span
   var found = List<Text>()
@@ -47,7 +50,7 @@ fn remarks(couples: [Couple], at: Size, now: Moment, local: zone.Zone) -> List<T
     found.push("deadline {local.format("%a %F %H:%M", deadline.end())}")
   }
 
-  if followups.next_letter(couples, at, now, local.to_local(now).date) is some(kind) {
+  if followups.next_letter(ledger, at, now, local.to_local(now).date) is some(kind) {
     found.push("{kind.name} letter due")
   }
 

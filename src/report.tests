@@ -17,7 +17,7 @@ test "each upcoming date lists its couples, with the holder first" {
   now = june(2).start_of_day()
   utc = zone.Zone.new_utc()
   ledger.advance(now)
-  expect standings(ledger.couples, now, utc) == """
+  expect standings(ledger, now, utc) == """
     Sat 2027-06-12  first hold   ANN (ann)  away 2027-06-12 to 2027-06-13; first_hold letter due
                     second hold  BEA (bea)  behind ann; ready to pay; second_hold letter due
     Sun 2027-06-13  second hold  CAT (cat)  behind ann; second_hold letter due
@@ -25,5 +25,5 @@ test "each upcoming date lists its couples, with the holder first" {
                     unavailable  FAY (fay)  unavailable letter due
 
     """
-  expect standings(ledger.couples, june(20).start_of_day(), utc) == "No upcoming dates.\n"
+  expect standings(ledger, june(20).start_of_day(), utc) == "No upcoming dates.\n"
 }

@@ -12,6 +12,7 @@ import ./ledger { Ledger }
 import ./letter { Attempt, Days, Kind }
 import ./mailer { Mailer, Message }
 import ./templates { Templates }
+import ./terms
 
 pub data Studio {
   calendar: Calendar,
@@ -64,7 +65,7 @@ fn Studio.decide(self, edit ledger: Ledger, inquiries: [Inquiry], now: Moment) {
 
 fn Studio.next_letter(self, ledger: Ledger, at: Size) -> Kind? {
   now = Clock.now()
-  followups.next_letter(ledger.couples, at, now, @date_at(now))
+  followups.next_letter(ledger, at, now, @date_at(now))
 }
 
 // Asks the mail server what became of each letter that it hasn't confirmed.
@@ -112,6 +113,7 @@ fn Studio.send_due_letters<E>(
 
 // Returns what went wrong, or none if the letter is confirmed sent.
 fn Studio.send_letter(self, edit ledger: Ledger, at: Size, kind: Kind) -> Text? {
+  proved require terms.may_send(ledger.couples, at, kind)
   claim Mailer.send.calls.size <= 1
   claim before Mailer.send(_, mail) {
     last folder.save_ledger(saved) returned _
@@ -134,7 +136,7 @@ fn Studio.send_letter(self, edit ledger: Ledger, at: Size, kind: Kind) -> Text? 
       ledger.drop_letter(at)
     } else {
       // The machine may have slept since the save, so the wait for a late call counts from now.
-      ledger.begin_letter(at, Attempt { ..attempt, at: Clock.now() })
+      ledger.leave_in_doubt(at, Clock.now())
     }
 
     folder.save_ledger(ledger)
