@@ -1,4 +1,6 @@
 // Who holds which days. Only this module can change that.
+part proofs/ledger
+
 import json { Json }
 import time { Date }
 import ./couple { Couple, Deadline }
@@ -6,7 +8,10 @@ import ./inquiry { Inquiry }
 import ./letter { Attempt, Sent }
 import ./line
 import ./problem { Problem }
-import ./terms { has_date, has_had, is_news, may_send, was_offered }
+import ./terms {
+  has_date, has_had, has_someone_ahead, in_line, is_day_taken, is_fairly_shut_out, is_news,
+  is_overdue, may_send, nobody_jumped, nobody_waits_in_vain, was_offered,
+}
 
 // The couples are in the order that they were first seen, and none is ever removed.
 pub type Ledger { pub readonly couples: List<Couple> = [] }
@@ -137,12 +142,31 @@ pub fn Ledger.advance(edit self, now: Moment) {
   claim @couples.size == (old @couples).size
   claim every at, was in old @couples { is_kept_until_deadline(was, @couples[at], now) }
 
+  // Rule 2: nobody jumps the line, and whoever is next for free days gets them.
+  claim nobody_jumped(old @couples, @couples)
+  claim nobody_waits_in_vain(@couples)
+
   // A promotion may be a booking that shuts out a challenger, so it comes before any hold is ended
   // for that challenger's sake.
   @promote()
-  for at in 0..@couples.size { @lapse_if_overdue(at, now) }
+  spec promoted = @couples
+  @release_overdue_holds(now)
+  spec released = @couples
   @promote()
-  for at in 0..@couples.size { @lift_needless_deadline(at) }
+  spec handed_on = @couples
+  proof two_rounds_are_fair(old @couples, promoted, released, handed_on, now)
+  @lift_needless_deadlines()
+  proof lifting_keeps_the_line(old @couples, handed_on, @couples)
+}
+
+fn Ledger.release_overdue_holds(edit self, now: Moment) {
+  claim only_releases(old @couples, @couples, now)
+
+  for at in 0..@couples.size {
+    invariant only_releases(old @couples, @couples, now)
+
+    @lapse_if_overdue(at, now)
+  }
 }
 
 fn Ledger.lapse_if_overdue(edit self, at: Size, now: Moment) {
@@ -155,7 +179,17 @@ fn Ledger.lapse_if_overdue(edit self, at: Size, now: Moment) {
 }
 
 // A later challenge then needs a notice of its own, and gives the full time again.
-fn Ledger.lift_needless_deadline(edit self, at: Size) {
+fn Ledger.lift_needless_deadlines(edit self) {
+  claim only_lifts(old @couples, @couples)
+
+  for at in 0..@couples.size {
+    invariant only_lifts(old @couples, @couples)
+
+    @lift_if_needless(at)
+  }
+}
+
+fn Ledger.lift_if_needless(edit self, at: Size) {
   if @couples[at].stage == :first
       and @couples[at].deadline is not none
       and not line.is_challenged(@couples, at) {
@@ -165,29 +199,30 @@ fn Ledger.lift_needless_deadline(edit self, at: Size) {
 
 // Goes in the order of the line, since a booking can clear the way for those behind it.
 fn Ledger.promote(edit self) {
-  for at in line.in_order(@couples) { @promote_if_next(at) }
+  claim only_promotes(old @couples, @couples)
+  claim nobody_jumped(old @couples, @couples)
+  claim nobody_waits_in_vain(@couples)
+
+  order = line.in_order(@couples)
+  for done, at in order {
+    invariant only_promotes(old @couples, @couples)
+    invariant nobody_jumped(old @couples, @couples)
+    invariant every i in 0..done {
+      if in_line(@couples, @couples[order[i]]) {
+        is_day_taken(@couples, @couples[order[i]]) or has_someone_ahead(@couples, order[i])
+      }
+    }
+
+    @promote_if_next(at)
+  }
 }
 
 fn Ledger.promote_if_next(edit self, at: Size) {
-  // Nobody goes ahead of an earlier couple who is in line for one of the same days.
-  claim if @couples[at].stage != (old @couples)[at].stage {
-    every rival in old @couples {
-      if rival.clashes(@couples[at]) and line.is_in_line(old @couples, rival) {
-        not is_earlier(rival.inquiry, @couples[at].inquiry)
-      }
-    }
-  }
-
   if @couples[at].stage == :waiting
       and line.find_holder(@couples, at) is none
       and line.find_ahead(@couples, at) is none {
     @couples[at].stage = if @couples[at].inquiry.has_deposit { :booked } else { :first }
   }
-}
-
-spec fn is_earlier(one: Inquiry, other: Inquiry) -> Bool {
-  one.received.date < other.received.date
-    or (one.received.date == other.received.date and one.received.time < other.received.time)
 }
 
 // Notes that a letter is about to be handed to the mail server.

@@ -1,5 +1,6 @@
 // Works out who is waiting behind whom. Nothing here changes anything.
 import ./couple { Couple }
+import ./terms { asked_before, has_date, has_someone_ahead, in_line, share_a_day }
 
 pub table Standing | label: Str {
   booked           | "booked"
@@ -14,6 +15,8 @@ pub table Standing | label: Str {
 
 // The earlier inquiry is ahead. In a tie, it's the one that reached the ledger first.
 pub fn is_ahead(couples: [Couple], one: Size, other: Size) -> Bool {
+  claim result == asked_before(couples, one, other)
+
   a = couples[one].inquiry.received
   b = couples[other].inquiry.received
   (a.date, a.time, one) < (b.date, b.time, other)
@@ -21,6 +24,15 @@ pub fn is_ahead(couples: [Couple], one: Size, other: Size) -> Bool {
 
 // Returns the couples' positions, with the earliest inquiry first.
 pub fn in_order(couples: [Couple]) -> List<Size> {
+  claim every at in result { at < couples.size }
+  claim every at in 0..couples.size {
+    any each in result { each == at }
+  }
+
+  claim every j in 0..result.size {
+    every i in 0..j { asked_before(couples, result[i], result[j]) }
+  }
+
   List.filled_by(couples.size, at => Size(at)).sorted_by(at => {
     received = couples[at].inquiry.received
     (received.date, received.time)
@@ -29,12 +41,16 @@ pub fn in_order(couples: [Couple]) -> List<Size> {
 
 // A couple who needs a day that's booked is out of the line, and holds nobody up.
 pub fn is_in_line(couples: [Couple], couple: Couple) -> Bool {
+  claim result == in_line(couples, couple)
+
   couple.stage == :waiting
     and not couples.any(other => other.stage == :booked and other.clashes(couple))
 }
 
 // Returns the position of an earlier couple who is in line for one of the same days.
 pub fn find_ahead(couples: [Couple], at: Size) -> Size? {
+  claim (result is not none) == has_someone_ahead(couples, at)
+
   for other in 0..couples.size {
     if couples[other].clashes(couples[at])
         and is_ahead(couples, other, at)
@@ -48,6 +64,11 @@ pub fn find_ahead(couples: [Couple], at: Size) -> Size? {
 
 // Returns the position of a couple who holds one of these days, other than this couple.
 pub fn find_holder(couples: [Couple], at: Size) -> Size? {
+  require at < couples.size
+  claim (result is not none) == any other, rival in couples {
+    other != at and has_date(rival) and share_a_day(rival, couples[at])
+  }
+
   for other in 0..couples.size {
     if other != at and couples[other].holds() and couples[other].clashes(couples[at]) {
       return other

@@ -3,6 +3,11 @@
 import ./couple { Couple }
 import ./letter { Kind, Sent }
 
+// Travel days count. `Span.clashes` has a claim of its own, which says that it means just this.
+pub spec fn share_a_day(one: Couple, other: Couple) -> Bool {
+  one.inquiry.span.clashes(other.inquiry.span)
+}
+
 pub spec fn has_date(couple: Couple) -> Bool { couple.stage == :first or couple.stage == :booked }
 
 pub spec fn has_had(couple: Couple, kind: Kind) -> Bool {
@@ -39,4 +44,78 @@ pub spec fn may_send(couples: [Couple], at: Int, kind: Kind) -> Bool {
     and is_news(couple.sent, kind)
     and (kind != :notice or couple.deadline is none)
     and (not is_offer(kind) or has_date(couple))
+}
+
+// ## The line
+
+// A tie goes to the couple who was entered first.
+pub spec fn asked_before(couples: [Couple], one: Int, other: Int) -> Bool {
+  if not (0 <= one < couples.size and 0 <= other < couples.size) { return false }
+
+  a = couples[one].inquiry.received
+  b = couples[other].inquiry.received
+  if a.date != b.date {
+    a.date < b.date
+  } else if a.time != b.time {
+    a.time < b.time
+  } else {
+    one < other
+  }
+}
+
+pub spec fn in_line(couples: [Couple], couple: Couple) -> Bool {
+  couple.stage == :waiting
+    and every other in couples { other.stage != :booked or not share_a_day(other, couple) }
+}
+
+// Whether an earlier couple is in line for one of the same days.
+pub spec fn has_someone_ahead(couples: [Couple], at: Int) -> Bool {
+  0 <= at < couples.size and any other, rival in couples {
+    asked_before(couples, other, at) and share_a_day(rival, couples[at]) and in_line(couples, rival)
+  }
+}
+
+pub spec fn is_day_taken(couples: [Couple], couple: Couple) -> Bool {
+  any other in couples { has_date(other) and share_a_day(other, couple) }
+}
+
+// Whether a day that they need is booked by someone who had booked it already, or asked before
+// them.
+pub spec fn is_fairly_shut_out(before: [Couple], couples: [Couple], at: Int) -> Bool {
+  0 <= at < couples.size and before.size == couples.size and any other, rival in couples {
+    rival.stage == :booked
+      and share_a_day(rival, couples[at])
+      and (before[other].stage == :booked or asked_before(couples, other, at))
+  }
+}
+
+// Whether each couple who has been given a date had no earlier couple waiting for one of its days,
+// other than those who were fairly shut out.
+pub spec fn nobody_jumped(before: [Couple], couples: [Couple]) -> Bool {
+  before.size == couples.size and every at, couple in couples {
+    every other, rival in couples {
+      if has_date(couple)
+          and not has_date(before[at])
+          and before[other].stage == :waiting
+          and asked_before(couples, other, at)
+          and share_a_day(rival, couple) {
+        is_fairly_shut_out(before, couples, other)
+      }
+    }
+  }
+}
+
+// Whether everyone in line is waiting for someone, and not for days that are free.
+pub spec fn nobody_waits_in_vain(couples: [Couple]) -> Bool {
+  every at, couple in couples {
+    if in_line(couples, couple) {
+      is_day_taken(couples, couple) or has_someone_ahead(couples, at)
+    }
+  }
+}
+
+// ## Deadlines
+
+pub spec fn is_overdue(couple: Couple, now: Moment) -> Bool {
+  couple.deadline is some(deadline) and now >= deadline.start + 24h * deadline.days
 }
