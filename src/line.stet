@@ -1,6 +1,11 @@
 // Works out who is waiting behind whom. Nothing here changes anything.
+part proofs/line
+
 import ./couple { Couple }
-import ./terms { asked_before, has_date, has_someone_ahead, in_line, share_a_day }
+import ./terms {
+  asked_before, count_later, has_date, has_someone_ahead, in_line, is_pressed, is_pressing,
+  share_a_day, would_pay,
+}
 
 pub table Standing | label: Str {
   booked           | "booked"
@@ -81,9 +86,30 @@ pub fn find_holder(couples: [Couple], at: Size) -> Size? {
 // Whether someone who is ready to pay is waiting on this holder, either directly or behind other
 // couples who are. Without the second, a couple who never decides could hold them up for good.
 pub fn is_challenged(couples: [Couple], holder: Size) -> Bool {
+  require holder < couples.size
+  claim result == is_pressed(couples, couples[holder])
+
   var is_reached = List.filled(couples.size, false), to_visit: List<Size> = [holder]
   while to_visit.pop() is some(blocker) {
+    invariant reached_wait_on(couples, holder, is_reached)
+    invariant every it in to_visit { it < couples.size and (it == holder or is_reached[it]) }
+    invariant every it in 0..couples.size {
+      if it == holder or is_reached[it] {
+        to_visit.has(it) or is_followed_up(couples, holder, is_reached, it, couples.size)
+      }
+    }
+
     for at, couple in couples {
+      invariant reached_wait_on(couples, holder, is_reached)
+      invariant blocker == holder or is_reached[blocker]
+      invariant every it in to_visit { it < couples.size and (it == holder or is_reached[it]) }
+      invariant is_followed_up(couples, holder, is_reached, blocker, at)
+      invariant every it in 0..couples.size {
+        if it != blocker and (it == holder or is_reached[it]) {
+          to_visit.has(it) or is_followed_up(couples, holder, is_reached, it, couples.size)
+        }
+      }
+
       is_behind = not is_reached[at]
         and couple.clashes(couples[blocker])
         and (blocker == holder or is_ahead(couples, blocker, at))
@@ -93,6 +119,12 @@ pub fn is_challenged(couples: [Couple], holder: Size) -> Bool {
       is_reached[at] = true
       to_visit.push(at)
     }
+  }
+
+  prove every at in 0..couples.size {
+    if is_reached[at] { not is_pressing(couples, at) }
+  } by {
+    search_misses_nobody(couples, holder, is_reached, at)
   }
 
   false

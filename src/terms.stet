@@ -119,3 +119,29 @@ pub spec fn nobody_waits_in_vain(couples: [Couple]) -> Bool {
 pub spec fn is_overdue(couple: Couple, now: Moment) -> Bool {
   couple.deadline is some(deadline) and now >= deadline.start + 24h * deadline.days
 }
+
+// Whether a couple is in line, and they or someone behind them is ready to pay.
+pub spec fn is_pressing(couples: [Couple], at: Int) -> Bool {
+  decreases count_later(couples, at)
+
+  couple = couples.get(at) else return false
+  in_line(couples, couple)
+    and (would_pay(couple) or any other, rival in couples {
+      asked_before(couples, at, other)
+        and share_a_day(rival, couple)
+        and is_pressing(couples, other)
+    })
+}
+
+pub spec fn would_pay(couple: Couple) -> Bool {
+  couple.inquiry.interest == :ready or couple.inquiry.has_deposit
+}
+
+pub spec fn count_later(couples: [Couple], at: Int) -> Int {
+  range_list(0, couples.size).count(other => asked_before(couples, at, other))
+}
+
+// Whether someone who is ready to pay is waiting on this holder, directly or behind others.
+pub spec fn is_pressed(couples: [Couple], holder: Couple) -> Bool {
+  any at, rival in couples { share_a_day(rival, holder) and is_pressing(couples, at) }
+}
