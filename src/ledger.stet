@@ -10,7 +10,8 @@ import ./line
 import ./problem { Problem }
 import ./terms {
   has_date, has_had, has_someone_ahead, in_line, is_day_taken, is_fairly_shut_out, is_news,
-  is_overdue, may_send, nobody_jumped, nobody_waits_in_vain, was_offered,
+  is_overdue, is_pressed, is_pressing, count_later, asked_before, may_send, nobody_jumped,
+  nobody_waits_in_vain, was_offered,
 }
 
 // The couples are in the order that they were first seen, and none is ever removed.
@@ -33,6 +34,13 @@ pub type Ledger { pub readonly couples: List<Couple> = [] }
       any letter in couple.sent { letter.kind == :notice and letter.at == deadline.start }
     } else {
       couple.stage != :lapsed
+    }
+  }
+
+  // Rule 3: a deadline is as long as its notice said, and is never moved.
+  claim every pub method {
+    every at, was in old @couples {
+      @couples.get(at) is some(couple) and is_deadline_as_told(was, couple)
     }
   }
 
@@ -72,13 +80,16 @@ spec fn needs(couple: Couple, day: Date) -> Bool {
   (couple.stage == :first or couple.stage == :booked) and couple.inquiry.span.covers(day)
 }
 
-// Whether a hold or a booking has been kept, or else has been released no sooner than its deadline.
-spec fn is_kept_until_deadline(was: Couple, couple: Couple, now: Moment) -> Bool {
-  if was.holds() and couple.stage != was.stage {
-    was.stage == :first
-      and was.deadline is some(deadline)
-      and now >= deadline.start + 24h * deadline.days
-  }
+// Whether a deadline is as it was, or has just been set from a notice that's now confirmed.
+spec fn is_deadline_as_told(was: Couple, couple: Couple) -> Bool {
+  deadline = couple.deadline else return true
+  if was.deadline is not none { return was.deadline == deadline }
+
+  was.unconfirmed is some(notice)
+    and notice.kind == :notice
+    and couple.sent == was.sent + [Sent { kind: :notice, at: deadline.start }]
+    and deadline.start >= notice.at
+    and deadline.days == notice.days
 }
 
 pub fn Ledger.new() -> Ledger { Ledger {} }
@@ -140,7 +151,25 @@ fn clash_problem(couples: [Couple]) -> Problem {
 // Gives the free days to whoever is next, and ends the holds whose deadlines have run out.
 pub fn Ledger.advance(edit self, now: Moment) {
   claim @couples.size == (old @couples).size
-  claim every at, was in old @couples { is_kept_until_deadline(was, @couples[at], now) }
+
+  // Rule 3: a booking is kept, and so is a hold, until its deadline has run out with no deposit and
+  // with a ready couple still waiting.
+  claim every at, was in old @couples {
+    if has_date(was) and @couples[at].stage != was.stage {
+      was.stage == :first
+        and @couples[at].stage == :lapsed
+        and not was.inquiry.has_deposit
+        and is_overdue(was, now)
+        and is_pressed(old @couples, was)
+    }
+  }
+
+  // A deadline that has run out is acted on, and one is lifted just when nobody is ready any more.
+  claim every at, couple in @couples {
+    if couple.stage == :first and (old @couples)[at].deadline is not none {
+      not is_overdue(couple, now) and (couple.deadline is not none) == is_pressed(@couples, couple)
+    }
+  }
 
   // Rule 2: nobody jumps the line, and whoever is next for free days gets them.
   claim nobody_jumped(old @couples, @couples)
@@ -156,44 +185,52 @@ pub fn Ledger.advance(edit self, now: Moment) {
   spec handed_on = @couples
   proof two_rounds_are_fair(old @couples, promoted, released, handed_on, now)
   @lift_needless_deadlines()
+  proof pressure_only_eases(old @couples, promoted)
+  proof pressure_only_eases(promoted, handed_on)
+  proof pressure_only_eases(handed_on, @couples)
+  proof pressure_only_eases(@couples, handed_on)
   proof lifting_keeps_the_line(old @couples, handed_on, @couples)
 }
 
 fn Ledger.release_overdue_holds(edit self, now: Moment) {
-  claim only_releases(old @couples, @couples, now)
+  claim @couples.size == (old @couples).size
+  claim every at, was in old @couples { @couples[at] == after_release(old @couples, was, now) }
 
   for at in 0..@couples.size {
-    invariant only_releases(old @couples, @couples, now)
+    invariant @couples.size == (old @couples).size
+    invariant every i, was in old @couples {
+      @couples[i] == if i < at { after_release(old @couples, was, now) } else { was }
+    }
 
-    @lapse_if_overdue(at, now)
-  }
-}
-
-fn Ledger.lapse_if_overdue(edit self, at: Size, now: Moment) {
-  if @couples[at].stage == :first
-      and @couples[at].deadline is some(deadline)
-      and now >= deadline.end()
-      and line.is_challenged(@couples, at) {
-    @couples[at].stage = :lapsed
+    proof pressure_only_eases(old @couples, @couples)
+    proof pressure_only_eases(@couples, old @couples)
+    if @couples[at].stage == :first
+        and @couples[at].deadline is some(deadline)
+        and now >= deadline.end()
+        and line.is_challenged(@couples, at) {
+      @couples[at].stage = :lapsed
+    }
   }
 }
 
 // A later challenge then needs a notice of its own, and gives the full time again.
 fn Ledger.lift_needless_deadlines(edit self) {
-  claim only_lifts(old @couples, @couples)
+  claim @couples.size == (old @couples).size
+  claim every at, was in old @couples { @couples[at] == after_lifting(old @couples, was) }
 
   for at in 0..@couples.size {
-    invariant only_lifts(old @couples, @couples)
+    invariant @couples.size == (old @couples).size
+    invariant every i, was in old @couples {
+      @couples[i] == if i < at { after_lifting(old @couples, was) } else { was }
+    }
 
-    @lift_if_needless(at)
-  }
-}
-
-fn Ledger.lift_if_needless(edit self, at: Size) {
-  if @couples[at].stage == :first
-      and @couples[at].deadline is not none
-      and not line.is_challenged(@couples, at) {
-    @couples[at].deadline = none
+    proof pressure_only_eases(old @couples, @couples)
+    proof pressure_only_eases(@couples, old @couples)
+    if @couples[at].stage == :first
+        and @couples[at].deadline is not none
+        and not line.is_challenged(@couples, at) {
+      @couples[at].deadline = none
+    }
   }
 }
 
@@ -240,6 +277,11 @@ pub fn Ledger.leave_in_doubt(edit self, at: Size, now: Moment) {
 
 // Notes that the mail server has confirmed sending the couple's unconfirmed letter.
 pub fn Ledger.confirm_letter(edit self, at: Size, now: Moment) {
+  // Rule 3: a notice starts a deadline, no sooner than it's confirmed.
+  claim if (old @couples)[at].unconfirmed?.kind == :notice {
+    @couples[at].deadline is some(deadline) and deadline.start >= now
+  }
+
   edit couple = @couples[at]
   attempt = couple.unconfirmed.take() else panic("only a letter that was begun is confirmed")
 
