@@ -5,15 +5,18 @@ import ./couple { Couple }
 import ./ledger { Ledger }
 import ./letter { Kind }
 import ./line
-import ./terms { may_send }
+import ./terms { may_send, nobody_waits_in_vain }
 
 const check_in_delay: Duration = 24h * 7
 
 pub fn next_letter(ledger: Ledger, at: Size, now: Moment, today: Date) -> Kind? {
   spec couple = ledger.couples[at]
 
-  // Rule 4: no letter is chosen twice.
-  claim if result is some(kind) { may_send(ledger.couples, at, kind) }
+  // Rules 4 and 6: once `Ledger.advance` has given out the free days, no letter is chosen twice, or
+  // unless it's true.
+  claim if nobody_waits_in_vain(ledger.couples) and result is some(kind) {
+    may_send(ledger.couples, at, kind)
+  }
 
   // Only a couple who has first hold is offered it, and just once.
   claim if result == :first_hold {

@@ -98,8 +98,14 @@ fn Studio.send_due_letters<E>(
   edit troubles: List<Text>,
   is_current: fn() -> Bool fails E,
 ) -> Bool {
+  proved require terms.nobody_waits_in_vain(ledger.couples)
+
   for at in 0..ledger.couples.size {
+    invariant terms.nobody_waits_in_vain(ledger.couples)
+
     while @next_letter(ledger, at) is some(kind) {
+      invariant terms.nobody_waits_in_vain(ledger.couples)
+
       if not is_current() { return false }
       if @send_letter(edit ledger, at, kind) is some(reason) {
         troubles.push("Trouble with {describe(ledger.couples[at], kind)}: {reason}")
@@ -114,6 +120,10 @@ fn Studio.send_due_letters<E>(
 // Returns what went wrong, or none if the letter is confirmed sent.
 fn Studio.send_letter(self, edit ledger: Ledger, at: Size, kind: Kind) -> Text? {
   proved require terms.may_send(ledger.couples, at, kind)
+  claim if terms.nobody_waits_in_vain(old ledger.couples) {
+    terms.nobody_waits_in_vain(ledger.couples)
+  }
+
   claim Mailer.send.calls.size <= 1
   claim before Mailer.send(_, mail) {
     last folder.save_ledger(saved) returned _

@@ -1,6 +1,6 @@
 // The words of SPEC.md and NOTES.md, for the claims. They don't call the code that they judge, so
 // that one slip can't change both. Keep them apart from it, however alike they look.
-import ./couple { Couple }
+import ./couple { Couple, Stage }
 import ./letter { Kind, Sent }
 
 // Travel days count. `Span.clashes` has a claim of its own, which says that it means just this.
@@ -38,12 +38,38 @@ pub spec fn is_news(sent: [Sent], kind: Kind) -> Bool {
   }
 }
 
+// Whether the ledger bears out what a letter's template says.
+spec fn is_true(couples: [Couple], at: Int, kind: Kind) -> Bool {
+  couple = couples.get(at) else return false
+  has_paid = couple.inquiry.has_deposit
+  is_deciding = couple.stage == :first and not has_paid
+  match kind {
+    :first_hold => is_deciding
+    :booked => couple.stage == :booked and has_paid
+    :notice => is_deciding and is_pressed(couples, couple)
+    :reminder => is_deciding and is_pressed(couples, couple) and couple.deadline is not none
+    :deadline_lifted => is_deciding and not is_pressed(couples, couple)
+    :check_in => is_deciding and not is_pressed(couples, couple) and couple.deadline is none
+    :released => couple.stage == :lapsed and not has_paid
+    :unavailable => couple.stage == :waiting and has_rival(couples, couple, :booked)
+    :waitlist => in_line(couples, couple) and has_someone_ahead(couples, at)
+    :second_hold => in_line(couples, couple)
+      and not has_someone_ahead(couples, at)
+      and has_rival(couples, couple, :first)
+  }
+}
+
+spec fn has_rival(couples: [Couple], couple: Couple, stage: Stage) -> Bool {
+  any rival in couples { rival.stage == stage and share_a_day(rival, couple) }
+}
+
+// Rules 4, 5 and 6: the letter is true and new, and no other may still be on its way.
 pub spec fn may_send(couples: [Couple], at: Int, kind: Kind) -> Bool {
   couple = couples.get(at) else return false
-  couple.unconfirmed is none
+  is_true(couples, at, kind)
     and is_news(couple.sent, kind)
     and (kind != :notice or couple.deadline is none)
-    and (not is_offer(kind) or has_date(couple))
+    and couple.unconfirmed is none
 }
 
 // ## The line
