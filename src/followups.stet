@@ -5,7 +5,7 @@ import ./couple { Couple }
 import ./ledger { Ledger }
 import ./letter { Kind }
 import ./line
-import ./terms { may_send, nobody_waits_in_vain }
+import ./terms { is_offer, may_send, nobody_waits_in_vain, share_a_day, was_offered }
 
 const check_in_delay: Duration = 24h * 7
 
@@ -16,6 +16,17 @@ pub fn next_letter(ledger: Ledger, at: Size, now: Moment, today: Date) -> Kind? 
   // unless it's true.
   claim if nobody_waits_in_vain(ledger.couples) and result is some(kind) {
     may_send(ledger.couples, at, kind)
+  }
+
+  // Rule 1: a day is only offered if everyone else who was offered it has been released, has seen
+  // their wedding day pass, or has withdrawn with no letter still on its way.
+  claim if is_offer(result) {
+    every other, rival in ledger.couples {
+      if other != at and was_offered(rival) and share_a_day(rival, couple) {
+        rival.stage is :lapsed | :passed
+          or (rival.stage == :withdrawn and rival.unconfirmed is none)
+      }
+    }
   }
 
   // Only a couple who has first hold is offered it, and just once.

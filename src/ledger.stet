@@ -10,8 +10,8 @@ import ./line
 import ./problem { Problem }
 import ./terms {
   has_date, has_had, has_someone_ahead, in_line, is_day_taken, is_fairly_shut_out, is_news,
-  is_overdue, is_pressed, is_pressing, count_later, asked_before, may_send, nobody_jumped,
-  nobody_waits_in_vain, was_offered,
+  is_overdue, is_offer_kept, has_fair_stage, is_up_to_date, is_pressed, is_pressing, count_later,
+  asked_before, may_send, nobody_jumped, nobody_waits_in_vain, was_offered,
 }
 
 // The couples are in the order that they were first seen, and none is ever removed.
@@ -26,6 +26,13 @@ pub type Ledger { pub readonly couples: List<Couple> = [] }
 
   claim every couple in @couples {
     if couple.deadline is not none { has_had(couple, :first_hold) }
+  }
+
+  // Only these two change where anyone stands, and each has claims that say when it may.
+  claim every pub method except [take_in, advance] {
+    @couples.size == (old @couples).size and every at, was in old @couples {
+      @couples[at].stage == was.stage and @couples[at].inquiry == was.inquiry
+    }
   }
 
   // A deadline starts when a notice is confirmed sent, and nobody is released without one.
@@ -99,14 +106,43 @@ pub fn Ledger.new() -> Ledger { Ledger {} }
 pub fn Ledger.take_in(edit self, inquiries: [Inquiry], today: Date) {
   claim if fails { @couples == old @couples }
 
-  rows = Map.of(inquiries, inquiry => (inquiry.id, inquiry))
-  known = Set.of(@couples.map(couple => couple.inquiry.id))
-  var couples = copy @couples
-  for inquiry in inquiries {
-    if not known.has(inquiry.id) { couples.push(Couple { inquiry }) }
+  // Rule 1: an offer stands until the couple withdraws or their day has passed.
+  claim every at, was in old @couples {
+    @couples.get(at) is some(couple) and is_offer_kept(was, couple, inquiries, today)
   }
 
-  for edit couple in couples {
+  // Rule 2: no edit gives back a date that was released or given up, gives one to a couple who
+  // wasn't offered it, or takes anyone out of the line without cause.
+  claim every at, was in old @couples {
+    if was.stage is :lapsed | :withdrawn {
+      @couples.get(at) is some(couple) and not has_date(couple)
+    }
+  }
+
+  claim if succeeds {
+    every couple in @couples { has_fair_stage(couple, today) }
+  }
+
+  // Rules 5 and 6: the ledger has what the sheets now say, such as each deposit and withdrawal.
+  claim if succeeds {
+    every row in inquiries {
+      any couple in @couples { couple.inquiry.id == row.id }
+    }
+  }
+
+  claim if succeeds {
+    every couple in @couples { is_up_to_date(couple, inquiries, today) }
+  }
+
+  rows = Map.of(inquiries, inquiry => (inquiry.id, inquiry))
+  var couples = with_newcomers(@couples, inquiries)
+  spec listed = couples
+  for at, edit couple in couples {
+    invariant couples.size == listed.size
+    invariant every i, was in listed {
+      if i < at { is_taken_in(was, couples[i], inquiries, today) } else { couples[i] == was }
+    }
+
     if rows.get(couple.inquiry.id) is some(row) {
       couple.take_in(row, today)
     } else if couple.stage != :withdrawn and couple.inquiry.span.last >= today {
@@ -119,11 +155,30 @@ pub fn Ledger.take_in(edit self, inquiries: [Inquiry], today: Date) {
   }
 
   for at in 0..couples.size {
+    invariant couples.size == listed.size
+    invariant every i, was in listed { is_taken_in(was, couples[i], inquiries, today) }
+
     if has_missed_wedding(@couples, couples, at, today) { couples[at].stage = :passed }
   }
 
   if not has_no_clash(couples) { fail clash_problem(couples) }
   @couples = couples
+}
+
+fn with_newcomers(known: [Couple], inquiries: [Inquiry]) -> List<Couple> {
+  claim known.is_prefix_of(result)
+  claim every at in known.size..result.size { result[at] == Couple { inquiry: result[at].inquiry } }
+  claim every row in inquiries {
+    any couple in result { couple.inquiry.id == row.id }
+  }
+
+  ids = Set.of(known.map(couple => couple.inquiry.id))
+  var couples = copy known
+  for inquiry in inquiries {
+    if not ids.has(inquiry.id) { couples.push(Couple { inquiry }) }
+  }
+
+  couples
 }
 
 // Whether a wedding went by without the photographer, who then has no journey home from it, even if
@@ -151,6 +206,16 @@ fn clash_problem(couples: [Couple]) -> Problem {
 // Gives the free days to whoever is next, and ends the holds whose deadlines have run out.
 pub fn Ledger.advance(edit self, now: Moment) {
   claim @couples.size == (old @couples).size
+
+  // The sheets' facts are left alone, and a couple without a date can only be promoted from the
+  // line.
+  claim every at, was in old @couples {
+    couple = @couples[at]
+    couple.inquiry == was.inquiry
+      and (has_date(was)
+        or couple.stage == was.stage
+        or (was.stage == :waiting and has_date(couple)))
+  }
 
   // Rule 3: a booking is kept, and so is a hold, until its deadline has run out with no deposit and
   // with a ready couple still waiting.

@@ -1,6 +1,8 @@
 // The words of SPEC.md and NOTES.md, for the claims. They don't call the code that they judge, so
 // that one slip can't change both. Keep them apart from it, however alike they look.
+import time { Date }
 import ./couple { Couple, Stage }
+import ./inquiry { Inquiry }
 import ./letter { Kind, Sent }
 
 // Travel days count. `Span.clashes` has a claim of its own, which says that it means just this.
@@ -19,6 +21,52 @@ pub spec fn is_offer(kind: Kind?) -> Bool { kind == :first_hold or kind == :book
 // Whether a letter that gives them the date has gone out, or may have.
 pub spec fn was_offered(couple: Couple) -> Bool {
   has_had(couple, :first_hold) or has_had(couple, :booked) or is_offer(couple.unconfirmed?.kind)
+}
+
+// ## The sheets
+
+// Whether a couple who had been offered their date and held it still has it, unless their row says
+// that they've withdrawn, or their wedding day has gone by without a booking.
+pub spec fn is_offer_kept(was: Couple, couple: Couple, rows: [Inquiry], today: Date) -> Bool {
+  if not (was_offered(was) and has_date(was)) { return true }
+
+  couple.inquiry.date == was.inquiry.date and match couple.stage {
+    :booked => true
+    :first => was.stage == :first
+    :passed => was.stage == :first and is_past(couple, today)
+    :withdrawn => any row in rows { row.id == was.inquiry.id and row.interest == :withdrawn }
+    :waiting | :lapsed => false
+  }
+}
+
+// A row can be deleted once its last day of travel is over, which is never before the wedding.
+spec fn is_past(couple: Couple, today: Date) -> Bool {
+  couple.inquiry.date < today or couple.inquiry.span.last < today
+}
+
+// Whether a couple is waiting, or has cause not to be. A date that hasn't been offered is no cause.
+pub spec fn has_fair_stage(couple: Couple, today: Date) -> Bool {
+  match couple.stage {
+    :waiting => true
+    :first | :booked | :lapsed => was_offered(couple) or is_past(couple, today)
+    :withdrawn => true  // `is_up_to_date` says when.
+    :passed => is_past(couple, today)
+  }
+}
+
+// Whether a couple's entry has their row. Only a couple who was offered their date stays withdrawn
+// once their row says otherwise.
+pub spec fn is_up_to_date(couple: Couple, rows: [Inquiry], today: Date) -> Bool {
+  if not rows.any(row => row.id == couple.inquiry.id) {
+    return couple.stage == :withdrawn or is_past(couple, today)
+  }
+
+  rows.has(couple.inquiry)
+    and if couple.inquiry.interest == :withdrawn {
+      couple.stage == :withdrawn
+    } else {
+      couple.stage != :withdrawn or was_offered(couple)
+    }
 }
 
 // ## Letters

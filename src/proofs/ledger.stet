@@ -1,5 +1,11 @@
-// What each step of `Ledger.advance` may change, and the lemmas that join those steps.
+// What each step of `take_in` and `advance` may change, and the lemmas that join those steps.
 part of ledger
+
+spec fn is_taken_in(was: Couple, couple: Couple, rows: [Inquiry], today: Date) -> Bool {
+  couple.inquiry.id == was.inquiry.id
+    and has_fair_stage(couple, today)
+    and is_up_to_date(couple, rows, today)
+}
 
 spec fn only_promotes(before: [Couple], couples: [Couple]) -> Bool {
   before.size == couples.size and every at, was in before {
