@@ -67,6 +67,21 @@ pub type Ledger { pub readonly couples: List<Couple> = [] }
     }
   }
 
+  // No couple or sent letter is ever forgotten, and only `drop_letter` forgets an unconfirmed one.
+  claim every pub method {
+    every at, was in old @couples {
+      @couples.get(at) is some(couple)
+        and couple.inquiry.id == was.inquiry.id
+        and was.sent.is_prefix_of(couple.sent)
+    }
+  }
+
+  claim every pub method except [drop_letter] {
+    every at, was in old @couples {
+      @couples.get(at) is some(couple) and is_attempt_kept(was, couple)
+    }
+  }
+
 pub Ledger is Json { is_saved = true }
 
 fn has_no_clash(couples: [Couple]) -> Bool {
@@ -97,6 +112,16 @@ spec fn is_deadline_as_told(was: Couple, couple: Couple) -> Bool {
     and couple.sent == was.sent + [Sent { kind: :notice, at: deadline.start }]
     and deadline.start >= notice.at
     and deadline.days == notice.days
+}
+
+// Whether an unconfirmed letter is still the same letter, or else has been added to those sent.
+spec fn is_attempt_kept(was: Couple, couple: Couple) -> Bool {
+  attempt = was.unconfirmed else return couple.sent == was.sent
+  if couple.unconfirmed is some(kept) {
+    kept == Attempt { ..attempt, at: kept.at } and couple.sent == was.sent
+  } else {
+    couple.sent.size == was.sent.size + 1 and couple.sent.last()?.kind == attempt.kind
+  }
 }
 
 pub fn Ledger.new() -> Ledger { Ledger {} }

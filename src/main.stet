@@ -15,7 +15,11 @@ import ./studio { Studio }
 // There's one way to send a letter, and it saves the attempt first.
 claim never uses mailer.Mailer.send except [Studio.send_letter]
 
-// A letter is only noted as sent by these two, each of which has the mail server's word for it.
+// That's only called for a letter that has just been chosen.
+claim never uses Studio.send_letter except [Studio.send_due_letters]
+
+// A letter is only noted as sent or unsent by these two, which have the mail server's word for it.
+claim never uses Ledger.drop_letter except [Studio.send_letter, Studio.settle_unconfirmed]
 claim never uses Ledger.confirm_letter except [Studio.send_letter, Studio.settle_unconfirmed]
 
 // Keeps first and second holds on wedding dates, for the sheets in the working folder.

@@ -70,8 +70,20 @@ fn Studio.next_letter(self, ledger: Ledger, at: Size) -> Kind? {
 
 // Asks the mail server what became of each letter that it hasn't confirmed.
 fn Studio.settle_unconfirmed(self, edit ledger: Ledger, edit troubles: List<Text>) {
-  claim before Ledger.confirm_letter(_, _, _) { last Mailer.look_up returned :sent }
-  claim before Ledger.drop_letter(_, _) { last Mailer.look_up returned :unsent }
+  // A letter is only settled on the server's word about that same letter, and isn't given up for
+  // lost within an hour of its call.
+  claim before Ledger.confirm_letter(noted, who, _) {
+    noted.couples.get(who)?.unconfirmed is some(open)
+      and last Mailer.look_up(_, id) returned :sent
+      and id == open.id
+  }
+
+  claim before Ledger.drop_letter(noted, who) {
+    noted.couples.get(who)?.unconfirmed is some(open)
+      and last Mailer.look_up(_, id) returned :unsent
+      and id == open.id
+      and any Clock.now() returned asked { asked >= open.at + 1h }
+  }
 
   for at in 0..ledger.couples.size {
     attempt = ledger.couples[at].unconfirmed else continue
@@ -100,6 +112,13 @@ fn Studio.send_due_letters<E>(
 ) -> Bool {
   proved require terms.nobody_waits_in_vain(ledger.couples)
 
+  // Each letter is the one that has just been chosen for that couple.
+  claim before Studio.send_letter(_, current, who, letter) {
+    last followups.next_letter(seen, who, _, _) returned chosen
+      and chosen == letter
+      and seen.couples == current.couples
+  }
+
   for at in 0..ledger.couples.size {
     invariant terms.nobody_waits_in_vain(ledger.couples)
 
@@ -125,19 +144,32 @@ fn Studio.send_letter(self, edit ledger: Ledger, at: Size, kind: Kind) -> Text? 
   }
 
   claim Mailer.send.calls.size <= 1
+
+  // What's saved is what the message was written from, such as the days that a notice gives.
   claim before Mailer.send(_, mail) {
     last folder.save_ledger(saved) returned _
       and saved.couples[at].unconfirmed is some(noted)
       and noted.id == mail.id
+      and noted.kind == kind
+      and noted.days == @deadline_days
+      and mail.to == saved.couples[at].inquiry.email
+      and last Studio.compose(_, _, noted) returned written
+      and written == mail
   }
 
   claim before Ledger.confirm_letter(_, _, _) { Mailer.send returned :sent }
 
-  message = @compose(ledger.couples[at], kind)
+  // Rule 4: a letter is only free to be tried again if it's certain that it didn't go.
+  claim before Ledger.drop_letter(_, _) {
+    any Mailer.send(_, _) failed e { e.had_no_effect() }
+  }
+
+  started = Clock.monotonic()
+  id = "{uuid.v4(Random.bytes(16))}"
+  attempt = Attempt { id, kind, at: Clock.now(), days: @deadline_days }
+  message = @compose(ledger.couples[at], attempt)
 
   // The attempt is saved first, so that after any crash we ask about it and don't send it again.
-  started = Clock.monotonic()
-  attempt = Attempt { id: message.id, kind, at: Clock.now(), days: @deadline_days }
   ledger.begin_letter(at, attempt)
   folder.save_ledger(ledger)
 
@@ -162,23 +194,18 @@ fn Studio.send_letter(self, edit ledger: Ledger, at: Size, kind: Kind) -> Text? 
   none
 }
 
-fn Studio.compose(self, couple: Couple, kind: Kind) -> Message {
-  wording = @templates.fill(kind, blank => match blank {
+fn Studio.compose(self, couple: Couple, attempt: Attempt) -> Message {
+  wording = @templates.fill(attempt.kind, blank => match blank {
     :couple => couple.inquiry.names
     :date => templates.long_date(couple.inquiry.date)
-    :days => @deadline_days.with_noun("day", "days")
+    :days => attempt.days.with_noun("day", "days")
     :deadline => {
       deadline = couple.deadline else panic("only a couple with a deadline is reminded of it")
       templates.long_time(deadline.end(), @local)
     }
   })
 
-  Message {
-    id: "{uuid.v4(Random.bytes(16))}",
-    to: couple.inquiry.email,
-    subject: wording.subject,
-    text: wording.body,
-  }
+  Message { id: attempt.id, to: couple.inquiry.email, subject: wording.subject, text: wording.body }
 }
 
 fn confirm(edit ledger: Ledger, at: Size, kind: Kind, now: Moment) {
