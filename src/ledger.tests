@@ -156,3 +156,12 @@ test "a ledger that the first version saved can still be read" {
   expect json.decode_saved<Ledger>(early_ledger).standings()
     == [:lapsed, :first_hold, :unavailable, :booked, :first_hold]
 }
+
+test "a saved ledger is refused if it repeats an offer, puts one back in line or has lost a deposit" {
+  (right, wrong) = each(
+    (`"kind":"check_in"`, `"kind":"first_hold"`),
+    (`"stage":"first"`, `"stage":"waiting"`),
+    (`"has_deposit":true`, `"has_deposit":false`),
+  )
+  expect json.decode_saved<Ledger>(early_ledger.replace(right, wrong)) fails json.Error { .. }
+}

@@ -49,6 +49,20 @@ fn run_ok() {
   expect run_command("run") is CommandResult { exit_code: 0, stderr: "", .. }
 }
 
+// Calls `meanwhile` while the run is waiting for the mail server's first reply.
+fn run_slowly(delay: Duration = 5s, exit_code: Int = 0, meanwhile: concurrent fn()) {
+  set_peer("mail", :slow(delay))
+  (outcome, _) = tasks.all(
+    () => run_command("run"),
+    () => {
+      wait(2s)
+      meanwhile()
+    },
+  )
+  set_peer("mail", :ok)
+  expect outcome.exit_code == exit_code and outcome.stderr.is_empty() == (exit_code == 0)
+}
+
 fn on_calendar() -> List<Text> { Peers.holds.map(entry => "{entry.id} {entry.rank}").sorted() }
 
 // Returns the subjects of the letters that a couple has had, less the date.
@@ -80,6 +94,18 @@ test "run keeps its decisions, and status changes nothing" {
     write_file("deposits.csv", "id\n")
     refused = run_command("run")
     expect refused.exit_code == 2 and refused.stderr.contains("their deposit is gone")
+  })
+}
+
+test "a run saves what it decided, even if it has no letter to send" {
+  with_studio(() => {
+    no_rows = contents("inquiries.csv")
+    inquire("ann")
+    run_ok()
+    set_status("ann", "withdrawn")
+    run_ok()
+    write_file("inquiries.csv", no_rows)
+    run_ok()
   })
 }
 
@@ -236,15 +262,24 @@ test "a letter that was lost is sent again after an hour, if the server says tha
 test "a deposit that's entered during a run stops the letters that it makes untrue" {
   with_studio(() => {
     for id in ["ann", "bea"] { inquire(id) }
-    set_peer("mail", :slow(5s))
-    _ = tasks.all(
-      () => run_ok(),
-      () => {
-        wait(2s)
-        pay("ann")
-      },
-    )
+    run_slowly(() => pay("ann"))
     expect inbox("ann") == [first_hold, booked] and inbox("bea") == [unavailable]
+  })
+}
+
+test "a withdrawal or travel that's entered during a run stops an offer" {
+  with_studio(() => {
+    inquire("ann")
+    inquire("bea", "2027-06-13")
+    is_withdrawal = each(true, false)
+    run_slowly(() => if is_withdrawal {
+      set_status("bea", "withdrawn")
+    } else {
+      add_row("travel.csv", "ann,0,1")
+    })
+
+    expect inbox("bea").join("")
+      == if is_withdrawal { "" } else { "You have second hold on Sunday 13 June 2027" }
   })
 }
 
@@ -391,6 +426,18 @@ test "after days without running, it skips obsolete reminders and prints each da
 
 // ## Wedding days, and clocks that are wrong
 
+test "a wedding day ends at midnight in the photographer's time zone" {
+  with_studio("EST5EDT,M3.2.0,M11.1.0", () => {
+    inquire("ann", "2027-03-01")
+    move_clock(19h + 59m)
+    run_ok()
+    expect on_calendar() == ["ann first_hold"]
+    move_clock(1m)
+    run_ok()
+    expect on_calendar().is_empty()
+  })
+}
+
 test "a run whose clock is a year ahead doesn't cost a couple their hold" {
   with_studio(() => {
     for id in ["ann", "bea"] { inquire(id) }
@@ -460,6 +507,18 @@ fn recover() {
   _ = run_command("run")
   wait(61m, jumps: 3)
   run_ok()
+}
+
+test "a machine that sleeps during a call doesn't take a late letter for a lost one" {
+  with_studio(() => {
+    inquire("ann")
+    sleeps_while_sending = each(true, false)
+    run_slowly(delay: 20s, exit_code: 1, () => if sleeps_while_sending { move_clock(2h) })
+    run_slowly(exit_code: 1, () => if not sleeps_while_sending { move_clock(2h) })
+    wait(10s)  // Only the clock was moved. In a real sleep, the letter would have arrived by now.
+    recover()
+    expect inbox("ann") == [first_hold]
+  })
 }
 
 test "whatever fails, each couple gets their answer and their notice once" {
