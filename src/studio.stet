@@ -123,8 +123,6 @@ fn Studio.send_due_letters<E>(
     invariant terms.nobody_waits_in_vain(ledger.couples)
 
     while @next_letter(ledger, at) is some(kind) {
-      invariant terms.nobody_waits_in_vain(ledger.couples)
-
       if not is_current() { return false }
       if @send_letter(edit ledger, at, kind) is some(reason) {
         troubles.push("Trouble with {describe(ledger.couples[at], kind)}: {reason}")
