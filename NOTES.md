@@ -4,6 +4,8 @@
 - **Which calendar and mail server?** SPEC.md names none, so the command speaks the small JSON API in README.md to each. A real provider will need an adapter. The calendar is only written to, so a day off that's entered there doesn't block a hold.
 - **How long is a deadline?** Three days, unless the photographer chooses otherwise.
 - **Who gives way when new travel days make two promised dates clash?** The command doesn't choose. It stops, and sends nothing to anyone, until the travel is shortened or one couple is withdrawn.
+- **What if the clock is ahead?** The command can't tell that from days without running, so it may release a hold early, and a release is final.
+- **What if the wedding comes before the deadline?** The notice still gives the full time, but the hold ends with the wedding day.
 - **Does part of a deposit count?** Any row in deposits.csv does, since there's no price to compare it with.
 
 ## Rules that must always hold
@@ -30,7 +32,7 @@ Deadlines:
 - A deadline starts when a run learns that the notice was sent, which may be later than it went. If the clock has been set back, it starts no sooner than the notice was handed to the mail server.
 - If nobody is ready any more, the deadline is lifted, even if it has passed, and the couple is told. A new challenge needs a new notice.
 - A deposit that's entered before a run has released the hold keeps the date, even after the deadline. One that's entered later doesn't, and the photographer is asked to refund it.
-- A release is final, and so is the withdrawal of a couple who was promised their date. To return, they need a new row.
+- A release is final, even if another booking then shuts out the couple who was ready. So is the withdrawal of a couple who was promised their date. To return, they need a new row.
 
 Letters:
 - There are two reminders: one in the last third of a deadline, and one check-in after a week of first hold with no other letter.

@@ -42,11 +42,19 @@ Each call has its server's token, as `Authorization: Bearer`.
 The mail server doesn't have to notice repeats. It does have to remember what it has sent, and to know of a message within an hour of the call, if it ever will.
 
 ## What's proved, and what's tested
-Proved:
-- The ledger never has two couples with a first hold or a booking on the same day, including travel days. When the sheets are edited or the ledger is read, that's checked on every call, and a clash is refused.
-- The letter that's chosen for a couple is an offer of first hold only if they have it, and have no confirmed offer already. It's a reminder only if they have first hold and no deposit, and never one of a deadline that has passed. None is chosen while they have an unconfirmed letter, once they've withdrawn, or after their wedding day.
-- A couple isn't promoted ahead of an earlier one who is in line for one of the same days. Working out who is in line is only tested.
-- A letter is noted as sent only when the mail server says so, and every deadline starts at the time noted for a notice. The step that releases holds never does so before their deadline.
-- Each attempt to send is saved before the mail server is called, and makes just one call.
+The numbers are those of the rules in NOTES.md, and src/terms.stet defines the words that the claims use. These are proved:
+1. **No clashing offers.** A day, including a travel day, is only offered if everyone else who may have been offered it has been released, has seen their wedding day pass, or has withdrawn with no letter still on its way. Nothing else ends an offer, and only a withdrawal ends a booking that the couple may have been told of. When the sheets are edited or the ledger is read, clashes are checked for on every call, and refused.
+2. **Nobody jumps the line.** A couple isn't given a date while an earlier one is waiting for one of its days, unless that one is shut out by a booking that was there already or is for a still earlier couple. A tie goes to whoever is first in the ledger. Nobody is left in line for free days with no one ahead of them.
+3. **A deadline is as long as its notice said.** It starts once the mail server has said that this notice was sent, has the days that the notice was written from, and is never moved. Each run releases a hold just when its deadline has run out with no deposit and a ready couple waiting on it, and lifts the deadline if nobody is.
+4. **No letter is repeated.** A couple gets at most one each of first_hold, booked, released and check_in, and one reminder and one deadline_lifted for each notice. They get no notice while a deadline is running, no other letter twice in a row, and nothing while a letter of theirs is unconfirmed. Each attempt is saved first, and makes one call. It's only given up if that call certainly did nothing, or if the server says that it's unsent and an hour has passed.
+5. **Reminders stop when a deposit arrives.** A couple whose deposit a run has taken in gets no reminder, check-in, notice or release. No reminder is chosen once its deadline has passed.
+6. **Each of the ten kinds of letter is true when it's chosen,** going by the ledger, which has what the sheets said when they were taken in. None is chosen for a couple who has withdrawn, or after their wedding day. The message is written for the letter that was chosen, and goes to that couple's address.
 
-Only tested: that each letter goes out at most once through crashes, power cuts, lost replies and two runs at once; that the letter that's chosen is the one that's sent, and that every letter and promotion that's due does happen; who gets a deadline, and when it's lifted; and the sheets, templates, calendar and report. With 2,000 new inquiries, a run took 7 seconds, and the next under a tenth of a second.
+The proofs stop at the ledger in memory, and take the clock and the mail server at their word. These are only tested:
+- That the ledger is saved and read back, so that each letter goes out at most once through crashes, power cuts, lost replies, sleep and two runs at once.
+- That a run takes in the right sheets and the right date, and decides again if either changes before a letter goes.
+- That fair edits to the sheets are accepted, that new rows enter the ledger in their order, and that a couple leaves the line when their wedding day ends.
+- That every letter that's due does go, and that reminders don't go early.
+- Reading the sheets, filling in the templates (including a notice's `{days}`), the calendar and the report.
+
+Generated seasons run the whole command past wedding days, with deadlines of one to five days and with letters that are refused, lost or left queued. A judge that uses none of the program's rules checks each calendar and letter. With 2,000 new inquiries, a run took about 10 seconds, and the next about a tenth of a second.

@@ -9,9 +9,9 @@ import ./letter { Attempt, Sent }
 import ./line
 import ./problem { Problem }
 import ./terms {
-  has_date, has_had, has_someone_ahead, in_line, is_day_taken, is_fairly_shut_out, is_news,
-  is_overdue, is_offer_kept, has_fair_stage, is_up_to_date, is_pressed, is_pressing, count_later,
-  asked_before, may_send, nobody_jumped, nobody_waits_in_vain, was_offered,
+  asked_before, count_later, has_date, has_fair_stage, has_had, has_someone_ahead, in_line,
+  is_day_taken, is_fairly_shut_out, is_news, is_offer_kept, is_overdue, is_pressed, is_pressing,
+  is_up_to_date, may_send, nobody_jumped, nobody_waits_in_vain, was_offered,
 }
 
 // The couples are in the order that they were first seen, and none is ever removed.
@@ -136,8 +136,8 @@ pub fn Ledger.take_in(edit self, inquiries: [Inquiry], today: Date) {
     @couples.get(at) is some(couple) and is_offer_kept(was, couple, inquiries, today)
   }
 
-  // Rule 2: no edit gives back a date that was released or given up, gives one to a couple who
-  // wasn't offered it, or takes anyone out of the line without cause.
+  // Rule 2: no edit gives back a date that was released or given up, gives an upcoming one to a
+  // couple who wasn't offered it, or takes anyone out of the line without cause.
   claim every at, was in old @couples {
     if was.stage is :lapsed | :withdrawn {
       @couples.get(at) is some(couple) and not has_date(couple)
