@@ -491,6 +491,33 @@ test "a clock that's behind when a notice is confirmed doesn't shorten its deadl
   })
 }
 
+test "a clock that's set back during a call with no reply doesn't shorten a deadline" {
+  with_challenge(() => {
+    run_slowly(delay: 20s, exit_code: 1, () => move_clock(24h * -10))
+    wait(20s)
+    run_ok()
+    move_clock(24h * 10)
+    run_ok()
+    expect on_calendar() == ["ann first_hold", "bea second_hold"]
+    expect inbox("ann") == [first_hold, notice]
+  })
+}
+
+test "a clock that's set back during a call doesn't make a late letter pass for a lost one" {
+  with_studio(() => {
+    inquire("ann")
+    run_slowly(delay: 20s, exit_code: 1, () => move_clock(-2h))
+    move_clock(2h)
+    since = checkpoint()
+    _ = run_command("run")
+    expect since.outgoing_calls("POST").is_empty()
+
+    wait(20s)
+    run_ok()
+    expect inbox("ann") == [first_hold]
+  })
+}
+
 test "a deadline that's far in the future never runs out" {
   with_challenge(() => {
     expect run_command("run --days {each(3_000_000, 200_000_000, Int.max_value())}").exit_code == 0
