@@ -115,12 +115,16 @@ spec fn is_deadline_as_told(was: Couple, couple: Couple) -> Bool {
 }
 
 // Whether an unconfirmed letter is still the same letter, or else has been added to those sent.
+// It's never backdated, since a deadline and the wait for a late call both count from its time.
 spec fn is_attempt_kept(was: Couple, couple: Couple) -> Bool {
   attempt = was.unconfirmed else return couple.sent == was.sent
   if couple.unconfirmed is some(kept) {
-    kept == Attempt { ..attempt, at: kept.at } and couple.sent == was.sent
+    kept == Attempt { ..attempt, at: kept.at } and kept.at >= attempt.at and couple.sent == was.sent
   } else {
-    couple.sent.size == was.sent.size + 1 and couple.sent.last()?.kind == attempt.kind
+    couple.sent.size == was.sent.size + 1
+      and couple.sent.last() is some(letter)
+      and letter.kind == attempt.kind
+      and letter.at >= attempt.at
   }
 }
 
