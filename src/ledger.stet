@@ -366,7 +366,7 @@ pub fn Ledger.begin_letter(edit self, at: Size, attempt: Attempt) {
 // Notes that the call for the couple's unconfirmed letter has only now ended, with no clear answer.
 pub fn Ledger.leave_in_doubt(edit self, at: Size, now: Moment) {
   edit attempt = @couples[at].unconfirmed else panic("only a letter that was begun is in doubt")
-  attempt.at = now
+  attempt.at = max(now, attempt.at)  // The clock may have been set back during the call.
 }
 
 // Notes that the mail server has confirmed sending the couple's unconfirmed letter.
