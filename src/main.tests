@@ -313,6 +313,40 @@ test "a withdrawal that can't be undone is pointed out" {
   })
 }
 
+test "renumbering the rows doesn't hand one couple's hold to another" {
+  with_studio(() => {
+    header = contents("inquiries.csv")
+    ann = "2027-02-01 09:30,ANN,ann@example.com,2027-06-12,"
+    bea = "2027-02-02 09:30,BEA,bea@example.com,2027-06-12,"
+    write_file("inquiries.csv", "{header}1,{ann}\n2,{bea}\n")
+    run_ok()
+
+    move_clock(24h * 8)
+    write_file("inquiries.csv", "{header}1,{bea}\n2,{ann}\n")
+    refused = run_command("run")
+    expect inbox("bea") == [second_hold]
+    expect refused.exit_code == 2 and refused.stderr.contains("1 was ANN, at ann@example.com")
+  })
+}
+
+test "a new couple who is given a deleted row's id isn't left unanswered" {
+  with_studio(() => {
+    inquire("ann")
+    rows = contents("inquiries.csv")
+    inquire("bea")
+    run_ok()
+    set_status("bea", "withdrawn")
+    run_ok()
+
+    cat = "2027-02-02 09:30,CAT,cat@example.com,2027-06-12,"
+    write_file("inquiries.csv", "{rows}bea,{cat}\n")
+    expect run_command("run").exit_code == 2
+    write_file("inquiries.csv", "{rows}cat,{cat}\n")
+    run_ok()
+    expect inbox("cat") == [second_hold]
+  })
+}
+
 test "a setting that's missing stops the run" {
   scenarios.run(main, autostart: false, () => {
     stopped = run_command("run")
