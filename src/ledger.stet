@@ -11,7 +11,7 @@ import ./problem { Problem }
 import ./terms {
   asked_before, count_later, has_date, has_fair_stage, has_had, has_someone_ahead, in_line,
   is_day_taken, is_fairly_shut_out, is_news, is_offer_kept, is_overdue, is_pressed, is_pressing,
-  is_up_to_date, may_send, nobody_jumped, nobody_waits_in_vain, was_offered,
+  is_same_wedding, is_up_to_date, may_send, nobody_jumped, nobody_waits_in_vain, was_offered,
 }
 
 // The couples are in the order that they were first seen, and none is ever removed.
@@ -64,6 +64,13 @@ pub type Ledger { pub readonly couples: List<Couple> = [] }
   claim every couple in @couples {
     if couple.unconfirmed is some(attempt) {
       is_news(couple.sent, attempt.kind) and (attempt.kind != :notice or couple.deadline is none)
+    }
+  }
+
+  // Nobody inherits another couple's hold, deadline or letters.
+  claim every pub method {
+    every at, was in old @couples {
+      @couples.get(at) is some(couple) and is_same_wedding(was, couple)
     }
   }
 

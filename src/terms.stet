@@ -25,6 +25,15 @@ pub spec fn was_offered(couple: Couple) -> Bool {
 
 // ## The sheets
 
+// Whether an entry is still about the wedding that its letters were for. A couple is known by their
+// names and by their address, so either can be corrected while the other vouches for them.
+pub spec fn is_same_wedding(was: Couple, couple: Couple) -> Bool {
+  if was.sent.is_empty() and was.unconfirmed is none { return true }
+
+  couple.inquiry.date == was.inquiry.date
+    and (couple.inquiry.names == was.inquiry.names or couple.inquiry.email == was.inquiry.email)
+}
+
 // Whether a couple who had been offered their date and held it still has it, unless their row says
 // that they've withdrawn, or their wedding day has gone by without a booking.
 pub spec fn is_offer_kept(was: Couple, couple: Couple, rows: [Inquiry], today: Date) -> Bool {
