@@ -45,4 +45,5 @@ Letters:
 The sheets:
 - A mistake in any sheet or template stops the whole run.
 - A couple's date can't change once they've been written to, and a booked couple's deposit can't be removed unless they're withdrawn.
-- A row can be deleted once a run has seen it withdrawn, or its days are over. Its id can't be used for another couple.
+- A row can be deleted once a run has seen it withdrawn, or its days are over.
+- An id can't pass to another couple. So once a couple has been written to, their names and their address can't both change in one run.

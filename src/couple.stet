@@ -54,7 +54,14 @@ pub fn Couple.take_in(edit self, row: Inquiry, today: Date) {
     @holds()
   }
 
-  if row.date != @inquiry.date and not (@sent.is_empty() and @unconfirmed is none) {
+  was_written_to = not @sent.is_empty() or @unconfirmed is not none
+  if was_written_to and row.names != @inquiry.names and row.email != @inquiry.email {
+    fail Problem {
+      message: "inquiries.csv: {row.id} was {@inquiry.names}, at {@inquiry.email}. Another couple needs a new id. If it's the same couple, correct their names in one run and their address in the next",
+    }
+  }
+
+  if was_written_to and row.date != @inquiry.date {
     fail Problem {
       message: "inquiries.csv: {row.id} asked for {@inquiry.date}. For another date, withdraw that row and add one with a new id",
     }

@@ -138,6 +138,20 @@ test "a changed date, a lost deposit and a lost row are refused" {
   expect ledger.refusal([]).contains("a's row is gone")
 }
 
+test "names and an address can each be corrected, and both at once until a letter has gone" {
+  renamed = Inquiry { ..asks("a", 12), names: "Ann & Al" }
+  moved = Inquiry { ..asks("a", 12), email: "al@example.com" }
+  both = Inquiry { ..renamed, email: moved.email }
+  var ledger = ledger_of([asks("a", 12)])
+  expect ledger.refusal([both]).contains("Another couple needs a new id")
+  expect ledger.update([each(renamed, moved)]) == [:first_hold]
+  expect ledger.update([both]) == [:first_hold]
+
+  var untold = Ledger()
+  untold.take_in([asks("a", 12)], march_1)
+  expect untold.update([both]) == [:first_hold]
+}
+
 test "a row can go once its couple has withdrawn, or its days are over" {
   var ledger = ledger_of([asks("a", 12), asks("b", 19, interest: :withdrawn)])
   expect ledger.update([], june(13)) == [:passed, :withdrawn]

@@ -3,6 +3,7 @@ part of ledger
 
 spec fn is_taken_in(was: Couple, couple: Couple, rows: [Inquiry], today: Date) -> Bool {
   couple.inquiry.id == was.inquiry.id
+    and is_same_wedding(was, couple)
     and has_fair_stage(couple, today)
     and is_up_to_date(couple, rows, today)
 }
