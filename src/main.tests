@@ -500,6 +500,21 @@ test "a couple who paid but never got their date isn't booked once it's over" {
   })
 }
 
+test "a booked wedding keeps its days once it has taken place, even if its letter never went" {
+  with_studio(() => {
+    add_row("inquiries.csv", "ann,2027-02-01 09:00,ANN,ann@example.invalid,2027-03-01,")
+    pay("ann")
+    inquire("bea", "2027-03-03")
+    add_row("travel.csv", "bea,2,0")
+    expect run_command("run").stderr.contains("Trouble with the booked letter to ann")
+
+    move_clock(24h)
+    run_ok()
+    expect inbox("bea") == ["I'm no longer free on Wednesday 3 March 2027"]
+    expect on_calendar() == ["ann booked"]
+  })
+}
+
 test "a run that goes past midnight stops the letters that the new day makes untrue" {
   with_studio(() => {
     inquire("ann", "2027-03-01")
