@@ -59,10 +59,12 @@ fn Judge.asked_before(self, one: Int, other: Int) -> Bool {
 }
 
 // Whether they may have been told that the date is theirs, and only a deadline could now end that.
+// A booked wedding that has taken place counts, with or without a letter.
 fn Judge.has_promise(self, who: Int) -> Bool {
   client = @clients[who]
+  has_taken_place = client.rank == :booked and not @is_upcoming(who)
   client.has_date()
-    and (client.has_had(:first_hold) or client.has_had(:booked))
+    and (client.has_had(:first_hold) or client.has_had(:booked) or has_taken_place)
     and client.row.interest != :withdrawn
     and (client.row.has_paid or @is_upcoming(who))
 }

@@ -147,6 +147,13 @@ pub fn Ledger.take_in(edit self, inquiries: [Inquiry], today: Date) {
     @couples.get(at) is some(couple) and is_offer_kept(was, couple, inquiries, today)
   }
 
+  // A booked wedding that has taken place has used its days, whatever the couple was told.
+  claim every at, was in old @couples {
+    if was.stage == :booked and @couples.get(at) is some(couple) and couple.inquiry.date < today {
+      couple.stage == :booked or couple.inquiry.interest == :withdrawn
+    }
+  }
+
   // Rule 2: no edit gives back a date that was released or given up, gives an upcoming one to a
   // couple who wasn't offered it, or takes anyone out of the line without cause.
   claim every at, was in old @couples {
