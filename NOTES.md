@@ -21,7 +21,7 @@ The line:
 - Couples clash if they need any of the same days, even if it's a travel day for both.
 - A tie in `received` goes to the couple who was entered first. Sorting the sheet later doesn't change that.
 - Nobody gets a day that an earlier couple is waiting for, even if no one holds it yet. Behind second hold is a waiting list, which isn't on the calendar.
-- A hold is firm once its letter may have gone out. An earlier inquiry that's entered after that waits behind it.
+- A hold is firm once its letter may have gone out. An earlier inquiry that's entered after that waits behind it. A booking is also firm once its wedding has taken place.
 - A booking makes the couples who clash with it unavailable. If it's withdrawn, they're back in line, and are told so.
 - A deposit from a waiting couple counts as being ready to pay. They're booked as soon as their turn comes.
 - A first hold that nobody challenges lasts through the wedding day. A couple who is still waiting when their day ends leaves the line, even if they've paid.
@@ -44,6 +44,6 @@ Letters:
 
 The sheets:
 - A mistake in any sheet or template stops the whole run.
-- A couple's date can't change once they've been written to, and a booked couple's deposit can't be removed unless they're withdrawn.
+- A couple's date can't change once they've been written to, and a firm booking's deposit can't be removed unless the couple is withdrawn.
 - A row can be deleted once a run has seen it withdrawn, or its days are over.
 - An id can't pass to another couple. So once a couple has been written to, their names and their address can't both change in one run.

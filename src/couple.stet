@@ -67,8 +67,10 @@ pub fn Couple.take_in(edit self, row: Inquiry, today: Date) {
     }
   }
 
-  // Until something has been promised, the couple's place is decided afresh on each run.
-  if not @was_promised() { @stage = :waiting }
+  // Until something has been promised, or a booked wedding has taken place, the couple's place is
+  // decided afresh on each run.
+  has_taken_place = @stage == :booked and row.date < today
+  if not (@was_promised() or has_taken_place) { @stage = :waiting }
 
   // If the day is still to come, then the run that saw it pass had the wrong date.
   if @stage == :passed and row.date >= today { @stage = :first }
