@@ -119,6 +119,17 @@ test "init never replaces a file" {
   })
 }
 
+test "init doesn't put an empty ledger in place of one that was lost" {
+  with_studio(() => {
+    inquire("ann")
+    run_ok()
+    remove_file("ledger.json")
+    refused = run_command("init")
+    expect read_file("ledger.json") is none
+    expect refused.exit_code == 2 and refused.stderr.contains("Restore it")
+  })
+}
+
 test "a file that's missing or damaged stops the run" {
   with_studio(() => {
     remove_file("travel.csv")
