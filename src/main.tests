@@ -130,6 +130,23 @@ test "init doesn't put an empty ledger in place of one that was lost" {
   })
 }
 
+test "whichever files are lost, init leads to no letter being sent again" {
+  with_studio(() => {
+    for id in ["ann", "bea"] { inquire(id) }
+    run_ok()
+    for file in [
+      "ledger.json", "inquiries.csv", "deposits.csv", "travel.csv", "letters/notice.txt",
+    ] {
+      if each(false, true) { remove_file(file) }
+    }
+
+    since = checkpoint()
+    _ = run_command("init")
+    _ = run_command("run")
+    expect since.outgoing_calls("POST").is_empty()
+  })
+}
+
 test "a file that's missing or damaged stops the run" {
   with_studio(() => {
     remove_file("travel.csv")
