@@ -26,7 +26,7 @@ It exits with 0 if all is well, with 1 if something needs your attention, such a
 | deposits.csv | A row with the `id` of each couple who has paid their deposit |
 | travel.csv | `id,days_before,days_after`, for a wedding that needs travel days |
 | letters/ | A template for each kind of letter: a `Subject:` line, and then the text. Any can use `{couple}` and `{date}`. The notice has to use `{days}`, and the reminder can use `{deadline}` |
-| ledger.json | What has been promised and sent. Back it up and don't edit it. With a lost or older one, letters go out again |
+| ledger.json | What has been promised and sent. Back it up and don't edit it. With an older one, letters go out again. If it's lost, `holds run` stops, and so does `holds init` in a folder that has inquiries.csv and letters/ |
 
 The sheets may have other columns, which are ignored. NOTES.md has the finer rules.
 

@@ -15,18 +15,32 @@ pub fn lock() -> io.Lock {
 
 // Creates whichever files are missing, and never replaces one.
 pub fn set_up() {
+  if has_lost_ledger() {
+    fail Problem {
+      message: "this folder has sheets and letters, but no ledger.json. Restore it. If nothing was ever sent for these inquiries, move letters/ aside while you run `holds init`",
+    }
+  }
+
   {
+    // This comes first, so that a folder that's half set up doesn't seem to have lost its ledger.
+    create(ledger_file, ledger_text(Ledger()))
     create("inquiries.csv", "id,received,couple,email,date,status\n")
     create("deposits.csv", "id,amount\n")
     create("travel.csv", "id,days_before,days_after\n")
     io.make_folders("letters")
     for (name, text) in templates.starters { create("letters/{name}", text) }
-    create(ledger_file, ledger_text(Ledger()))
 
     // An earlier try may have been killed before a file that it made had reached the disk.
     io.sync("letters")
     io.sync(".")
   } catch e {
+    fail file_problem(e)
+  }
+}
+
+// Letters may have been sent from any folder that has inquiries and templates.
+fn has_lost_ledger() -> Bool {
+  (not io.exists(ledger_file) and io.exists("inquiries.csv") and io.exists("letters")) catch e {
     fail file_problem(e)
   }
 }

@@ -119,6 +119,15 @@ test "init never replaces a file" {
   })
 }
 
+test "init sets up a folder whose inquiries were written first" {
+  scenarios.run(main, autostart: false, settings: ["TZ=UTC"], () => {
+    write_file("inquiries.csv", "id,received,couple,email,date,status\n")
+    inquire("ann")
+    expect run_command("init").exit_code == 0
+    expect run_command("status").stdout.contains("first_hold letter due")
+  })
+}
+
 test "init doesn't put an empty ledger in place of one that was lost" {
   with_studio(() => {
     inquire("ann")
