@@ -138,6 +138,12 @@ test "a changed date, a lost deposit and a lost row are refused" {
   expect ledger.refusal([]).contains("a's row is gone")
 }
 
+test "a changed date that's still refused after a withdrawal says to put the date back" {
+  var ledger = ledger_of([asks("a", 12)])
+  expect ledger.refusal([asks("a", 19, interest: :withdrawn), asks("a2", 19)])
+    .contains("Put that date back")
+}
+
 test "names and an address can each be corrected, and both at once until a letter has gone" {
   renamed = Inquiry { ..asks("a", 12), names: "Ann & Al" }
   moved = Inquiry { ..asks("a", 12), email: "al@example.com" }
