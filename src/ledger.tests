@@ -144,6 +144,28 @@ test "a changed date that's still refused after a withdrawal says to put the dat
     .contains("Put that date back")
 }
 
+test "each refusal names every edit of a way out, and those edits end it" {
+  a = asks("a", 12, has_deposit: true)
+  gone = Inquiry { ..a, interest: :withdrawn }
+  far = asks("a", 12, after: 2, has_deposit: true)
+  cases: List<(List<Inquiry>, Str, List<Inquiry>)> = [
+    ([], "set its status to withdrawn", [gone]),
+    ([asks("a", 12)], "or set their status to withdrawn", [Inquiry { ..gone, has_deposit: false }]),
+    ([far], "or withdraw one of them", [Inquiry { ..far, interest: :withdrawn }]),
+    ([Inquiry { ..asks("c", 12), id: "a" }], "Another couple needs a new id", [a, asks("c", 12)]),
+    (
+      [asks("a", 19, has_deposit: true)],
+      "Put that date back. For another date, withdraw the row and add one with a new id",
+      [gone, asks("a2", 19)],
+    ),
+  ]
+  (wrong, advice, mended) = cases[each(0..cases.size)]
+  others: List<Inquiry> = [asks("b", 14)]
+  var ledger = ledger_of(others + [a])
+  expect ledger.refusal(others + wrong).contains(advice)
+  expect ledger.refusal(others + mended) == "accepted"
+}
+
 test "names and an address can each be corrected, and both at once until a letter has gone" {
   renamed = Inquiry { ..asks("a", 12), names: "Ann & Al" }
   moved = Inquiry { ..asks("a", 12), email: "al@example.com" }
