@@ -51,6 +51,13 @@ pub type Ledger { pub readonly couples: List<Couple> = [] }
     }
   }
 
+  // Only `advance` lifts a deadline, and it has a claim that says when.
+  claim every pub method except [advance] {
+    every at, was in old @couples {
+      if was.deadline is not none { @couples.get(at)?.deadline == was.deadline }
+    }
+  }
+
   // A deposit is what makes a first hold a booking.
   claim every couple in @couples {
     if has_date(couple) { couple.inquiry.has_deposit == (couple.stage == :booked) }

@@ -150,16 +150,18 @@ fn Studio.send_letter(self, edit ledger: Ledger, at: Size, kind: Kind) -> Text? 
       and noted.id == mail.id
       and noted.kind == kind
       and noted.days == @deadline_days
+      and any Clock.now() returned began { noted.at == began }
       and mail.to == saved.couples[at].inquiry.email
-      and last Studio.compose(_, _, noted) returned written
+      and last Studio.compose(_, reader, noted) returned written
+      and reader.inquiry == saved.couples[at].inquiry
       and written == mail
   }
 
-  claim before Ledger.confirm_letter(_, _, _) { Mailer.send returned :sent }
+  claim before Ledger.confirm_letter(_, who, _) { who == at and Mailer.send returned :sent }
 
   // Rule 4: a letter is only free to be tried again if it's certain that it didn't go.
-  claim before Ledger.drop_letter(_, _) {
-    any Mailer.send(_, _) failed e { e.had_no_effect() }
+  claim before Ledger.drop_letter(_, who) {
+    who == at and any Mailer.send(_, _) failed e { e.had_no_effect() }
   }
 
   started = Clock.monotonic()
