@@ -4,9 +4,14 @@
 - **Which calendar and mail server?** SPEC.md names none, so the command speaks the small JSON API in README.md to each. A real provider will need an adapter. The calendar is only written to, so a day off that's entered there doesn't block a hold.
 - **How long is a deadline?** Three days, unless the photographer chooses otherwise.
 - **Who gives way when new travel days make two promised dates clash?** The command doesn't choose. It stops, and sends nothing to anyone, until the travel is shortened or one couple is withdrawn.
-- **What if the clock is ahead?** The command can't tell that from days without running, so it may release a hold early, and a release is final.
+- **What if the clock is wrong for a whole run?** The command believes it. A hold is released early, and for good, if the clock is ahead, or was behind when the notice went. If it was ahead then, the deadline is that much longer. The alternative is to stop when the clock disagrees with a server's Date header.
+- **Should a queued letter be called back?** It isn't, so a reminder that the mail server has queued can still go after a deposit. That would need a way to cancel one.
+- **Should a corrected address get its letters again?** It doesn't, since each goes at most once. So a couple can be released after a notice that went to the wrong address. The alternative is a new notice and a new deadline.
+- **Should a deposit to refund be pointed out after the wedding day?** It isn't, so nothing is said of a couple who paid and was still waiting when their day ended. The alternative is to warn until they're withdrawn.
+- **Should a new inquiry for a past date be pointed out?** It's taken for an old record, so one with a mistyped year is neither answered nor listed. The alternative is a warning.
+- **Should overdue holds be released one at a time?** They're released together, so one can be released for a couple whom a booking shuts out in that same run. One at a time, that holder could keep their date.
 - **What if the wedding comes before the deadline?** The notice still gives the full time, but the hold ends with the wedding day.
-- **Does part of a deposit count?** Any row in deposits.csv does, since there's no price to compare it with.
+- **Does part of a deposit count?** Any row in deposits.csv does, even for 0, since there's no price to compare it with.
 
 ## Rules that must always hold
 1. Two couples are never offered first hold on clashing dates, including travel days.
@@ -29,7 +34,7 @@ The line:
 
 Deadlines:
 - A holder gets a deadline if a ready couple is waiting on them, directly or behind other couples. Each couple who is promoted gets the full time.
-- A deadline starts when a run learns that the notice was sent, which may be later than it went. If the clock has been set back, it starts no sooner than the notice was handed to the mail server.
+- A deadline starts when a run learns that the notice was sent, which may be later than it went. If the clock has been set back since the notice was handed to the mail server, it starts no sooner than that.
 - If nobody is ready any more, the deadline is lifted, even if it has passed, and the couple is told. A new challenge needs a new notice.
 - A deposit that's entered before a run has released the hold keeps the date, even after the deadline. One that's entered later doesn't, and the photographer is asked to refund it.
 - A release is final, even if another booking then shuts out the couple who was ready. So is the withdrawal of a couple who was promised their date. To return, they need a new row.
@@ -39,7 +44,6 @@ Letters:
 - A couple is told again whenever their standing changes, so they may get two letters of one kind, with another between them. Only a notice can follow another, if its deadline was lifted and a new challenge came before the couple could be told. A couple who withdraws gets none.
 - A letter that the mail server refuses is tried again on each run. One that got no clear answer is only tried again if, an hour or more later, the server says that it's unsent.
 - An unconfirmed letter holds back that couple's later ones. If they've withdrawn, it also holds back those of couples who clash with them.
-- A letter that the mail server has queued can't be called back.
 - Letters still go out while the calendar is down. Each run replaces the calendar's holds, so an edit there doesn't last.
 
 The sheets:

@@ -103,7 +103,7 @@ fn Studio.settle_unconfirmed(self, edit ledger: Ledger, edit troubles: List<Text
   }
 }
 
-// Returns false if it stopped early, because the sheets had changed.
+// Returns false if it stopped early, because the sheets or the date had changed.
 fn Studio.send_due_letters<E>(
   self,
   edit ledger: Ledger,
