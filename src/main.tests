@@ -45,6 +45,10 @@ fn set_status(id: Str, status: Str) {
   write_file("inquiries.csv", rows.join(""))
 }
 
+fn readdress(from: Str, to: Str) {
+  write_file("inquiries.csv", contents("inquiries.csv").replace(",{from}@", ",{to}@"))
+}
+
 fn run_ok() {
   expect run_command("run") is CommandResult { exit_code: 0, stderr: "", .. }
 }
@@ -75,6 +79,7 @@ fn inbox(id: Str) -> List<Text> {
 const first_hold = "You have first hold on …"
 const second_hold = "You have second hold on …"
 const notice = "You have 3 days to decide about …"
+const reminder = "Your hold on … ends soon"
 const released = "I've released your hold on …"
 const booked = "… is yours"
 const unavailable = "I'm no longer free on …"
@@ -438,6 +443,40 @@ test "no deadline runs while the notice is refused, or waits in the mail server'
 
     pay("ann")
     expect run_command("run").stderr.contains("ann has paid, but can't have 2027-06-12")
+  })
+}
+
+test "a corrected address gets a new notice, with the full time and its own reminder" {
+  with_challenge(() => {
+    run_ok()
+    move_clock(50h)
+    run_ok()
+    move_clock(each(1h, 100h))
+    readdress("ann", "anne")
+    run_ok()
+    expect inbox("anne") == [notice]
+
+    move_clock(71h)
+    run_ok()
+    expect on_calendar() == ["ann first_hold", "bea second_hold"]
+    move_clock(2h)
+    run_ok()
+    expect inbox("ann") == [first_hold, notice, reminder]
+    expect inbox("anne") == [notice, reminder, released]
+  })
+}
+
+test "a notice to an old address that's confirmed later starts no deadline" {
+  with_challenge(() => {
+    Peers.is_queueing = true
+    expect run_command("run").exit_code == 1
+    readdress("ann", "anne")
+    for _ in 0..each(0, 1, 2) { expect run_command("run").exit_code == 1 }
+
+    Peers.send_queued()
+    expect run_command("run --days 5").stdout.contains("deadline Sat 2027-03-06 09:00")
+    expect inbox("ann") == [first_hold, notice]
+    expect inbox("anne") == ["You have 5 days to decide about …"]
   })
 }
 
