@@ -4,7 +4,8 @@ import time
 import ./inquiry { Interest }
 import ./letter { Kind }
 
-// `day` is a day number, and `minute` says when the inquiry came.
+// `day` is a day number, `minute` says when the inquiry came, and `mailbox` says which of the
+// couple's addresses the row has.
 pub data Row {
   day: Int,
   minute: Int,
@@ -12,17 +13,20 @@ pub data Row {
   after: Int,
   interest: Interest = :asking,
   has_paid: Bool = false,
+  mailbox: Int = 0,
+  is_in_capitals: Bool = false,
 }
 
 pub type Rank = booked | first_hold | second_hold
 
 // `days` is the number that a notice's own words give.
-pub data Letter { kind: Kind, days: Int, at: Moment }
+pub data Letter { kind: Kind, days: Int, mailbox: Int, at: Moment }
 
 pub data Client {
   row: Row,
   is_new: Bool = true,       // No calendar has been sent since they were entered.
   rank: Rank? = none,        // on the latest calendar
+  mailbox: Int = 0,          // when that calendar was sent
   inbox: List<Letter> = [],  // each at the time that the server confirmed it
   in_doubt: Letter? = none,
   deadline: Moment? = none,
@@ -120,6 +124,8 @@ pub fn Judge.see_calendar(edit self, ranks: [Rank?]) {
     edit client = @clients[who]
     client.rank = if client.row.has_paid { :booked } else { :first_hold }
     if not is_firm[who] { client.rank = none }
+    if client.mailbox != client.row.mailbox and not client.is_released { client.deadline = none }
+    client.mailbox = client.row.mailbox
   }
 
   for who in 0..@clients.size {
@@ -212,7 +218,9 @@ pub fn Judge.see_confirmed(edit self, who: Int) {
   edit client = @clients[who]
   letter = client.in_doubt.take() else return
   client.inbox.push(Letter { ..letter, at: @now })
-  if letter.kind == :notice { client.deadline = @now + 24h * letter.days }
+  if letter.kind == :notice and letter.mailbox == client.mailbox {
+    client.deadline = @now + 24h * letter.days
+  }
 }
 
 // After a run that the mail server took letters in, each couple knows where they stand, unless an

@@ -9,9 +9,10 @@ import ./letter { Attempt, Sent }
 import ./line
 import ./problem { Problem }
 import ./terms {
-  asked_before, count_later, has_date, has_fair_stage, has_had, has_someone_ahead, in_line,
-  is_day_taken, is_fairly_shut_out, is_news, is_offer_kept, is_overdue, is_pressed, is_pressing,
-  is_same_wedding, is_up_to_date, may_send, nobody_jumped, nobody_waits_in_vain, was_offered,
+  asked_before, count_later, destination, has_date, has_fair_stage, has_had, has_someone_ahead,
+  in_line, is_day_taken, is_fairly_shut_out, is_news, is_offer_kept, is_overdue, is_pressed,
+  is_pressing, is_same_address, is_same_wedding, is_up_to_date, may_send, nobody_jumped,
+  nobody_waits_in_vain, was_offered,
 }
 
 // The couples are in the order that they were first seen, and none is ever removed.
@@ -48,6 +49,13 @@ pub type Ledger { pub readonly couples: List<Couple> = [] }
   claim every pub method {
     every at, was in old @couples {
       @couples.get(at) is some(couple) and is_deadline_as_told(was, couple)
+    }
+  }
+
+  // Rule 3: a deadline counts only for the address that its notice went to.
+  claim every pub method {
+    every at, was in old @couples {
+      @couples.get(at) is some(couple) and is_deadline_for_address(was, couple)
     }
   }
 
@@ -128,12 +136,24 @@ spec fn is_deadline_as_told(was: Couple, couple: Couple) -> Bool {
     and deadline.days == notice.days
 }
 
+// Whether any deadline that could still cost a couple their hold comes from a notice to the address
+// that they now have.
+spec fn is_deadline_for_address(was: Couple, couple: Couple) -> Bool {
+  if couple.deadline is none or was.stage == :lapsed { return true }
+
+  told_at = if was.deadline is none { destination(was) } else { was.inquiry.email }
+  is_same_address(told_at, couple.inquiry.email)
+}
+
 // Whether an unconfirmed letter is still the same letter, or else has been added to those sent.
 // It's never backdated, since a deadline and the wait for a late call both count from its time.
 spec fn is_attempt_kept(was: Couple, couple: Couple) -> Bool {
   attempt = was.unconfirmed else return couple.sent == was.sent
   if couple.unconfirmed is some(kept) {
-    kept == Attempt { ..attempt, at: kept.at } and kept.at >= attempt.at and couple.sent == was.sent
+    kept == Attempt { ..attempt, at: kept.at, old_address: kept.old_address }
+      and is_same_address(destination(was), destination(couple))
+      and kept.at >= attempt.at
+      and couple.sent == was.sent
   } else {
     couple.sent.size == was.sent.size + 1
       and couple.sent.last() is some(letter)

@@ -20,4 +20,5 @@ pub data Sent { kind: Kind, at: Moment }
 
 // A letter that the mail server may have been given. `at` is when we last tried to give it.
 // If it's a notice, `days` is how long it gives, whatever a later run is told.
-pub data Attempt { id: Text, kind: Kind, at: Moment, days: Days }
+// `old_address` is where it's going, if the couple's address has changed since it was begun.
+pub data Attempt { id: Text, kind: Kind, at: Moment, days: Days, old_address: Text? = none }

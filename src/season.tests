@@ -56,14 +56,16 @@ fn Servers.replace_holds(edit self, body: Str) -> FakeResponse {
 }
 
 fn Servers.take_mail(edit self, request: PeerRequest) -> FakeResponse {
-  who = request.text_at("to").cut('@').0.to_int() else panic("that's nobody's address")
+  who = request.text_at("to").cut('.').0.to_int() else panic("that's nobody's address")
   kind = Kind.from_name(request.text_at("subject")) else panic("that's no template's subject")
   days = request.text_at("text").cut(' ').0.to_int() else 0
   @judge.check_letter(who, kind)
   if kind == :notice { expect days == @days }
 
+  row = @judge.clients[who].row
+  expect request.text_at("to") == address(who, row)
   if @post != :refused {
-    @judge.clients[who].in_doubt = Letter { kind, days, at: request.at }
+    @judge.clients[who].in_doubt = Letter { kind, days, mailbox: row.mailbox, at: request.at }
   }
 
   id = request.text_at("id")
@@ -97,6 +99,7 @@ with Peers = Servers {}
 type Few = Int where 0 <= it <= 3
 type Who = Int where 0 <= it <= 5
 type Travel = Int where 0 <= it <= 1
+type Mailbox = Int where 0 <= it <= 2
 type NoticeDays = Int where 1 <= it <= 5
 
 table Pause  | length: Duration {
@@ -115,6 +118,7 @@ type Event =
   | say(who: Who, interest: Interest)
   | pay(who: Who)
   | travel(who: Who, before: Travel, after: Travel)
+  | readdress(who: Who, mailbox: Mailbox, is_in_capitals: Bool)
   | queue_is_sent
   | queue_is_dropped
 
@@ -160,9 +164,17 @@ fn Servers.apply(edit self, event: Event, lead: Int) {
       edit row = clients[who % clients.size].row
       (row.before, row.after) = (before, after)
     }
+    :readdress(who, mailbox, is_in_capitals) => {
+      edit row = clients[who % clients.size].row
+      (row.mailbox, row.is_in_capitals) = (mailbox, is_in_capitals)
+    }
     :queue_is_sent => @empty_queue("sent")
     :queue_is_dropped => @empty_queue("unsent")
   }
+}
+
+fn address(who: Int, row: Row) -> Text {
+  "{who}.{row.mailbox}.{if row.is_in_capitals { "ZOË@Example" } else { "zoë@example" }}.com"
 }
 
 fn write_sheets(clients: [Client]) {
@@ -170,7 +182,7 @@ fn write_sheets(clients: [Client]) {
   var deposits = "id\n", travel = "id,days_before,days_after\n"
   for who, client in clients {
     row = client.row
-    inquiries.add("{who},2027-02-01 09:0{row.minute},Couple {who},{who}@example.com,")
+    inquiries.add("{who},2027-02-01 09:0{row.minute},Couple {who},{address(who, row)},")
     inquiries.add("{Date.from_day_number(row.day)},{row.interest.name}\n")
     if row.has_paid { deposits.add("{who}\n") }
     travel.add("{who},{row.before},{row.after}\n")
@@ -215,6 +227,30 @@ test "no season breaks a rule" (crowd: [Ask; 4], rounds: [Round; 12]) {
 
     Peers.empty_queue("sent")
     for _ in 0..3 { run_after(:three_days) }
+  })
+}
+
+// A season seldom changes an address just while a notice is on its way, so these do little else.
+data Correction {
+  mailbox: Mailbox,
+  is_in_capitals: Bool,
+  is_queue_sent: Bool,
+  pause: Pause,
+  post: Post,
+}
+
+test "no change to a challenged holder's address breaks a rule" (corrections: [Correction; 8]) {
+  set_time_limit(120s)
+  with_season(() => {
+    for is_ready in [false, true] {
+      Peers.apply(:inquire(Ask { day: 0, minute: 0, before: 0, after: 0, is_ready }), lead: 120)
+    }
+
+    for it in corrections {
+      Peers.apply(:readdress(0, it.mailbox, it.is_in_capitals), lead: 120)
+      if it.is_queue_sent { Peers.empty_queue("sent") }
+      run_after(it.pause, it.post)
+    }
   })
 }
 

@@ -152,6 +152,7 @@ fn Studio.send_letter(self, edit ledger: Ledger, at: Size, kind: Kind) -> Text? 
       and noted.days == @deadline_days
       and any Clock.now() returned began { noted.at == began }
       and mail.to == saved.couples[at].inquiry.email
+      and mail.to == terms.destination(saved.couples[at])
       and last Studio.compose(_, reader, noted) returned written
       and reader.inquiry == saved.couples[at].inquiry
       and written == mail

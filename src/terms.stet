@@ -1,6 +1,7 @@
 // The words of SPEC.md and NOTES.md, for the claims. They don't call the code that they judge, so
 // that one slip can't change both. Keep them apart from it, however alike they look.
 import time { Date }
+import unicode
 import ./couple { Couple, Stage }
 import ./inquiry { Inquiry }
 import ./letter { Kind, Sent }
@@ -79,6 +80,16 @@ pub spec fn is_up_to_date(couple: Couple, rows: [Inquiry], today: Date) -> Bool 
 }
 
 // ## Letters
+
+// Capitals make no difference to an address.
+pub spec fn is_same_address(one: Str, other: Str) -> Bool {
+  unicode.folded(one) == unicode.folded(other)
+}
+
+// Where a couple's unconfirmed letter is going.
+pub spec fn destination(couple: Couple) -> Str {
+  couple.unconfirmed?.old_address else couple.inquiry.email
+}
 
 // Whether a letter tells a couple something that the ones they've been sent haven't. A notice also
 // has to wait until no deadline is running.
