@@ -6,7 +6,6 @@
 - **Who gives way when new travel days make two promised dates clash?** The command doesn't choose. It stops, and sends nothing to anyone, until the travel is shortened or one couple is withdrawn.
 - **What if the clock is wrong for a whole run?** The command believes it. A hold is released early, and for good, if the clock is ahead, or was behind when the notice went. If it was ahead then, the deadline is that much longer. The alternative is to stop when the clock disagrees with a server's Date header.
 - **Should a queued letter be called back?** It isn't, so a reminder that the mail server has queued can still go after a deposit. That would need a way to cancel one.
-- **Should a corrected address get its letters again?** It doesn't, since each goes at most once. So a couple can be released after a notice that went to the wrong address. The alternative is a new notice and a new deadline.
 - **Should a deposit to refund be pointed out after the wedding day?** It isn't, so nothing is said of a couple who paid and was still waiting when their day ended. The alternative is to warn until they're withdrawn.
 - **Should a new inquiry for a past date be pointed out?** It's taken for an old record, so one with a mistyped year is neither answered nor listed. The alternative is a warning.
 - **Should overdue holds be released one at a time?** They're released together, so one can be released for a couple whom a booking shuts out in that same run. One at a time, that holder could keep their date.
@@ -16,8 +15,8 @@
 ## Rules that must always hold
 1. Two couples are never offered first hold on clashing dates, including travel days.
 2. The earliest couple gets first refusal, and nobody jumps the line.
-3. A couple's deadline starts only once their notice is confirmed sent, and they keep their hold until it has run out.
-4. Each letter goes out at most once.
+3. A couple's deadline starts only once their notice is confirmed sent. They're released only once the full time has run from a confirmed notice to the address that they then have.
+4. Each letter goes out at most once. A notice to a changed address is a new letter.
 5. Reminders stop when a deposit arrives.
 6. A letter is sent only while it's still true, however long the command hasn't run.
 
@@ -36,12 +35,14 @@ Deadlines:
 - A holder gets a deadline if a ready couple is waiting on them, directly or behind other couples. Each couple who is promoted gets the full time.
 - A deadline starts when a run learns that the notice was sent, which may be later than it went. If the clock has been set back since the notice was handed to the mail server, it starts no sooner than that.
 - If nobody is ready any more, the deadline is lifted, even if it has passed, and the couple is told. A new challenge needs a new notice.
+- When a run finds that a holder's address has changed, other than in capitals, their deadline is dropped, even if it has passed. If they're still challenged, they get a new notice, with the full time and its own reminder. If not, they're told that the deadline is lifted. No other letter goes again.
+- A notice to an old address that's confirmed later starts no deadline, unless an earlier run has seen that address put back.
 - A deposit that's entered before a run has released the hold keeps the date, even after the deadline. One that's entered later doesn't, and the photographer is asked to refund it.
-- A release is final, even if another booking then shuts out the couple who was ready. So is the withdrawal of a couple who was promised their date. To return, they need a new row.
+- A release is final, even if their address then changes, or another booking then shuts out the couple who was ready. So is the withdrawal of a couple who was promised their date. To return, they need a new row.
 
 Letters:
 - There are two reminders: one in the last third of a deadline, and one check-in after a week of first hold with no other letter.
-- A couple is told again whenever their standing changes, so they may get two letters of one kind, with another between them. Only a notice can follow another, if its deadline was lifted and a new challenge came before the couple could be told. A couple who withdraws gets none.
+- A couple is told again whenever their standing changes, so they may get two letters of one kind, with another between them. Only a notice can follow another, if the address changed, or if its deadline was lifted and a new challenge came before the couple could be told. A couple who withdraws gets none.
 - A letter that the mail server refuses is tried again on each run. One that got no clear answer is only tried again if, an hour or more later, the server says that it's unsent.
 - An unconfirmed letter holds back that couple's later ones. If they've withdrawn, it also holds back those of couples who clash with them.
 - Letters still go out while the calendar is down. Each run replaces the calendar's holds, so an edit there doesn't last.

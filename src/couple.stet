@@ -1,8 +1,10 @@
 // One couple's entry in the ledger.
 import time { Date }
+import unicode
 import ./inquiry { Inquiry }
 import ./letter { Attempt, Days, Kind, Sent }
 import ./problem { Problem }
+import ./terms
 
 // What has been decided. A waiting couple's place in line isn't kept, since it follows from the
 // other couples.
@@ -45,9 +47,16 @@ pub fn Couple.was_promised(self) -> Bool {
     or (@unconfirmed is some(attempt) and attempt.kind is :first_hold | :booked)
 }
 
+pub fn Couple.has_address(self, email: Str) -> Bool {
+  unicode.equals_no_case(email, @inquiry.email)
+}
+
 // Brings the couple up to date with their rows in the sheets.
 pub fn Couple.take_in(edit self, row: Inquiry, today: Date) {
-  claim @sent == old @sent and @unconfirmed == old @unconfirmed and @deadline == old @deadline
+  claim @sent == old @sent
+  claim if terms.is_same_address(row.email, old @inquiry.email) {
+    @unconfirmed == old @unconfirmed and @deadline == old @deadline
+  }
 
   // No edit but a withdrawal takes away a hold that was promised.
   claim if (old self).holds() and (old self).was_promised() and row.interest != :withdrawn {
@@ -64,6 +73,14 @@ pub fn Couple.take_in(edit self, row: Inquiry, today: Date) {
   if was_written_to and row.date != @inquiry.date {
     fail Problem {
       message: "inquiries.csv: {row.id} asked for {@inquiry.date}. Put that date back. For another date, withdraw the row and add one with a new id",
+    }
+  }
+
+  // They may never have seen a notice that went to their old address, but a release is final.
+  if not @has_address(row.email) {
+    if @stage != :lapsed { @deadline = none }
+    if edit @unconfirmed is some(attempt) and attempt.old_address is none {
+      attempt.old_address = @inquiry.email
     }
   }
 

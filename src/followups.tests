@@ -192,6 +192,48 @@ test "a new challenge gets a new notice, even if the couple never heard that the
   expect desk.ledger.couples[0].deadline?.end() == desk.now + 72h
 }
 
+// ## Addresses
+
+fn a_at(email: Str) -> Inquiry { Inquiry { ..asks("a", 12), email } }
+
+test "capitals don't make an address new, in any alphabet" {
+  var desk = Desk {}
+  expect desk.run([a_at("zoë@example.com"), ready]) == "a first_hold, a notice, b second_hold"
+  desk.now += 72h
+  expect desk.run([a_at("ZOË@Example.com"), ready]) == "a released, b first_hold"
+}
+
+test "a release that's already made outlasts a change of address" {
+  var desk = challenged()
+  desk.now += 72h
+  desk.update([asks("a", 12), ready])
+  expect desk.run([a_at("al@example.com"), ready]) == "a released, b first_hold"
+}
+
+test "a new address gets no notice if the challenger has gone" {
+  var desk = challenged()
+  expect desk.run([a_at("al@example.com"), asks("b", 12)]) == "a deadline_lifted"
+}
+
+test "a notice counts if its address is put back before it's confirmed" {
+  var desk = Desk {}
+  expect desk.run([asks("a", 12)]) == "a first_hold"
+  desk.update([asks("a", 12), ready])
+  expect desk.begin(0) == :notice
+  for name in ["al", "ally", "A"] { desk.update([a_at("{name}@example.com"), ready]) }
+  desk.ledger.confirm_letter(0, desk.now)
+  expect desk.ledger.couples[0].deadline?.end() == desk.now + 72h
+}
+
+test "an address that changes while the clock is wrongly past the wedding gets a new notice" {
+  var desk = challenged()
+  desk.now += 24h * 365
+  expect desk.run([asks("a", 12), ready]) == ""
+  expect desk.run([a_at("al@example.com"), ready]) == ""
+  desk.now -= 24h * 360
+  expect desk.run([a_at("al@example.com"), ready]) == "a notice"
+}
+
 // ## Reminders
 
 test "a reminder goes once, in the last third of the time" {

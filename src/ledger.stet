@@ -59,10 +59,15 @@ pub type Ledger { pub readonly couples: List<Couple> = [] }
     }
   }
 
-  // Only `advance` lifts a deadline, and it has a claim that says when.
+  // While an address stays the same, only `advance` lifts its deadline, and has a claim that says
+  // when.
   claim every pub method except [advance] {
     every at, was in old @couples {
-      if was.deadline is not none { @couples.get(at)?.deadline == was.deadline }
+      if was.deadline is not none {
+        @couples.get(at) is some(couple)
+          and (couple.deadline == was.deadline
+            or not is_same_address(was.inquiry.email, couple.inquiry.email))
+      }
     }
   }
 
@@ -412,8 +417,11 @@ pub fn Ledger.leave_in_doubt(edit self, at: Size, now: Moment) {
 
 // Notes that the mail server has confirmed sending the couple's unconfirmed letter.
 pub fn Ledger.confirm_letter(edit self, at: Size, now: Moment) {
-  // Rule 3: a notice starts a deadline, no sooner than it's confirmed.
-  claim if (old @couples)[at].unconfirmed?.kind == :notice {
+  spec was = (old @couples)[at]
+
+  // Rule 3: a notice to the couple's address starts a deadline, no sooner than it's confirmed.
+  claim if was.unconfirmed?.kind == :notice
+      and is_same_address(destination(was), was.inquiry.email) {
     @couples[at].deadline is some(deadline) and deadline.start >= now
   }
 
@@ -423,7 +431,7 @@ pub fn Ledger.confirm_letter(edit self, at: Size, now: Moment) {
   // The clock may have been set back, but the letter can't have gone before it was handed over.
   sent_at = max(now, attempt.at)
   couple.sent.push(Sent { kind: attempt.kind, at: sent_at })
-  if attempt.kind == :notice {
+  if attempt.kind == :notice and couple.has_address(attempt.old_address else couple.inquiry.email) {
     couple.deadline = Deadline { start: sent_at, days: attempt.days }
   }
 }

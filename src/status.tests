@@ -1,0 +1,90 @@
+// Runs `status` on 2027-03-01, on ledgers that are written out as earlier versions saved them.
+import server/scenarios { CommandResult, run_command, write_file }
+import ./couple { Stage }
+import ./inquiry { Interest }
+import ./letter { Kind }
+import ./main as program
+
+with scenarios
+
+// A couple in the ledger. They asked on that day of January 2026, and were answered on the 10th.
+data Saved {
+  names: Str,
+  asked: Int,
+  date: Str = "2090-06-17",
+  last_day: Str? = none,
+  interest: Interest = :asking,
+  has_deposit: Bool = false,
+  stage: Stage = :waiting,
+  answer: Kind = :second_hold,
+  notice_day: Str? = none,
+}
+
+fn Saved.json(self) -> Text {
+  id = @names.lower_ascii()
+  var notice = "", deadline = ""
+  if @notice_day is some(day) {
+    notice = `,{"kind":"notice","at":"DAYT12:00:00Z"}`.replace("DAY", day)
+    deadline = `,"deadline":{"start":"DAYT12:00:00Z","days":3}`.replace("DAY", day)
+  }
+
+  """
+    \{"inquiry":\{"id":"{id}","names":"{@names}","email":"{id}@example.com",
+    "received":"2026-01-0{@asked}T10:00:00","date":"{@date}",
+    "span":\{"first":"{@date}","last":"{@last_day else @date}"\},
+    "interest":"{@interest.name}","has_deposit":{@has_deposit}\},"stage":"{@stage.name}",
+    "sent":[\{"kind":"{@answer.name}","at":"2026-01-10T12:00:00Z"\}{notice}]{deadline}\}
+    """
+}
+
+fn status(
+  ledger: [Saved],
+  inquiries: [Str],
+  deposits: Str = "",
+  travel: Str = "",
+) -> CommandResult {
+  var outcome: CommandResult? = none
+  scenarios.run(program.main, autostart: false, settings: ["TZ=UTC"], () => {
+    expect run_command("init").exit_code == 0
+    write_file("ledger.json", `{"couples":[` + ledger.map(it => it.json()).join(",") + `]}`)
+    write_file("inquiries.csv", "id,received,couple,email,date,status\n{inquiries.join("\n")}\n")
+    write_file("deposits.csv", "id,amount\n{deposits}")
+    write_file("travel.csv", "id,days_before,days_after\n{travel}")
+    outcome = run_command("status")
+  })
+
+  outcome else panic("the scenario ran")
+}
+
+const ann = Saved {
+  names: "Ann",
+  asked: 5,
+  stage: :first,
+  answer: :first_hold,
+  notice_day: "2026-02-03",
+}
+
+const ready_bea = Saved { names: "Bea", asked: 6, interest: :ready }
+const ready_bea_row = "bea,2026-01-06 10:00,Bea,bea@example.com,2090-06-17,ready"
+
+test "an overdue deadline is dropped when its address changes" {
+  rows = ["ann,2026-01-05 10:00,Ann,anne@example.com,2090-06-17,", ready_bea_row]
+  expect status([ann, ready_bea], rows) == CommandResult {
+    stdout: """
+      Sat 2090-06-17  first hold   Ann (ann)  notice letter due
+                      second hold  Bea (bea)  behind ann; ready to pay
+
+      """,
+  }
+}
+
+test "an overdue deadline stands when only its address's capitals change" {
+  rows = ["ann,2026-01-05 10:00,Ann,Ann@Example.com,2090-06-17,", ready_bea_row]
+  expect status([ann, ready_bea], rows) == CommandResult {
+    stdout: """
+      Sat 2090-06-17  first hold  Bea (bea)  first_hold letter due
+                      released    Ann (ann)  deadline Fri 2026-02-06 12:00; released letter due
+
+      """,
+  }
+}
