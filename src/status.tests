@@ -64,6 +64,7 @@ const ann = Saved {
   notice_day: "2026-02-03",
 }
 
+const ann_row = "ann,2026-01-05 10:00,Ann,ann@example.com,2090-06-17,"
 const ready_bea = Saved { names: "Bea", asked: 6, interest: :ready }
 const ready_bea_row = "bea,2026-01-06 10:00,Bea,bea@example.com,2090-06-17,ready"
 
@@ -84,6 +85,52 @@ test "an overdue deadline stands when only its address's capitals change" {
     stdout: """
       Sat 2090-06-17  first hold  Bea (bea)  first_hold letter due
                       released    Ann (ann)  deadline Fri 2026-02-06 12:00; released letter due
+
+      """,
+  }
+}
+
+// Ann holds Saturday and Bea holds Sunday, and both are overdue. Cat is behind Ann. Dee is ready,
+// behind Cat, and needs both days.
+fn overdue_weekend(has_cat_paid: Bool) -> CommandResult {
+  interest: Interest = if has_cat_paid { :asking } else { :ready }
+  status(
+    [
+      ann,
+      Saved { ..ann, names: "Bea", asked: 4, date: "2090-06-18", notice_day: "2026-02-02" },
+      Saved { names: "Cat", asked: 7, interest, has_deposit: has_cat_paid },
+      Saved { names: "Dee", asked: 8, last_day: "2090-06-18", interest: :ready, answer: :waitlist },
+    ],
+    [
+      ann_row,
+      "bea,2026-01-04 10:00,Bea,bea@example.com,2090-06-18,",
+      "cat,2026-01-07 10:00,Cat,cat@example.com,2090-06-17,{interest.name}",
+      "dee,2026-01-08 10:00,Dee,dee@example.com,2090-06-17,ready",
+    ],
+    deposits: if has_cat_paid { "cat,500\n" } else { "" },
+    travel: "dee,0,1\n",
+  )
+}
+
+test "a hold isn't released for a couple whom another release's booking shuts out" {
+  expect overdue_weekend(has_cat_paid: true) == CommandResult {
+    stdout: """
+      Sat 2090-06-17  booked       Cat (cat)  booked letter due
+                      unavailable  Dee (dee)  away 2090-06-17 to 2090-06-18; unavailable letter due
+                      released     Ann (ann)  deadline Fri 2026-02-06 12:00; released letter due
+      Sun 2090-06-18  first hold   Bea (bea)  deadline_lifted letter due
+
+      """,
+  }
+}
+
+test "a hold is released for a ready couple who is still in line, even if its day stays empty" {
+  expect overdue_weekend(has_cat_paid: false) == CommandResult {
+    stdout: """
+      Sat 2090-06-17  first hold   Cat (cat)  first_hold letter due
+                      second hold  Dee (dee)  away 2090-06-17 to 2090-06-18; behind cat; ready to pay; second_hold letter due
+                      released     Ann (ann)  deadline Fri 2026-02-06 12:00; released letter due
+      Sun 2090-06-18  released     Bea (bea)  deadline Thu 2026-02-05 12:00; released letter due
 
       """,
   }
