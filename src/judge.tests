@@ -106,6 +106,16 @@ fn Judge.is_pressing(self, who: Int) -> Bool {
 
 fn Judge.is_pressed(self, who: Int) -> Bool { @rivals(who).any(other => @is_pressing(other)) }
 
+// Like `is_pressing`, once a run has decided. Those who were waiting and got their date count too.
+fn Judge.stands_to_gain(self, who: Int, was_waiting: [Bool]) -> Bool {
+  client = @clients[who]
+  if not (was_waiting[who] and (client.has_date() or @is_in_line(who))) { return false }
+
+  client.row.interest == :ready
+    or client.row.has_paid
+    or @rivals(who).any(other => @asked_before(who, other) and @stands_to_gain(other, was_waiting))
+}
+
 // ## The calendar
 
 pub fn Judge.see_calendar(edit self, ranks: [Rank?]) {
@@ -135,8 +145,13 @@ pub fn Judge.see_calendar(edit self, ranks: [Rank?]) {
     }
   }
 
+  was_waiting = List.filled_by(@clients.size, who => @is_waiting(who))
   for who, rank in ranks { @clients[who].rank = rank }
   for who in 0..@clients.size {
+    if is_firm[who] and @clients[who].is_released {
+      expect @rivals(who).any(other => @stands_to_gain(other, was_waiting))
+    }
+
     @check_rank(who, is_firm[who])
     if ranks[who] == :first_hold and not @is_pressed(who) { @clients[who].deadline = none }
     @clients[who].is_new = false

@@ -10,8 +10,8 @@ import ./line
 import ./problem { Problem }
 import ./terms {
   asked_before, count_later, destination, has_date, has_fair_stage, has_had, has_someone_ahead,
-  in_line, is_day_taken, is_fairly_shut_out, is_news, is_offer_kept, is_overdue, is_pressed,
-  is_pressing, is_same_address, is_same_wedding, is_up_to_date, may_send, nobody_jumped,
+  in_line, is_day_taken, is_fairly_shut_out, is_hold_wanted, is_news, is_offer_kept, is_overdue,
+  is_pressed, is_pressing, is_same_address, is_same_wedding, is_up_to_date, may_send, nobody_jumped,
   nobody_waits_in_vain, was_offered,
 }
 
@@ -302,6 +302,11 @@ pub fn Ledger.advance(edit self, now: Moment) {
         and is_overdue(was, now)
         and is_pressed(old @couples, was)
     }
+  }
+
+  // Rule 7: a hold is released only for a ready couple who then has their date or is still in line.
+  claim every at, was in old @couples {
+    if has_date(was) and not has_date(@couples[at]) { is_hold_wanted(old @couples, @couples, was) }
   }
 
   // A deadline that has run out is acted on, and one is lifted just when nobody is ready any more.

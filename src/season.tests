@@ -254,6 +254,32 @@ test "no change to a challenged holder's address breaks a rule" (corrections: [C
   })
 }
 
+data Challenger { ask: Ask, has_paid: Bool }
+
+test "no run that finds several holds overdue breaks a rule" (
+  minutes: [Few; 4],
+  challengers: [Challenger; 4],
+) {
+  set_time_limit(120s)
+  with_season(() => {
+    for day in 0..4 {
+      holder = Ask { day, minute: minutes[day], before: 0, after: 0, is_ready: false }
+      Peers.apply(:inquire(holder), lead: 120)
+    }
+
+    // The challengers come one at a time, so the deadlines may end in any order.
+    run_after(:hour)
+    for it in challengers {
+      Peers.apply(:inquire(it.ask), lead: 120)
+      newest = Peers.judge.clients.size - 1
+      Peers.judge.clients[newest].row.has_paid = it.has_paid
+      run_after(:hour)
+    }
+
+    for _ in 0..2 { run_after(:week) }
+  })
+}
+
 test "a clash stops the runs only until one of the offers turns out never to have gone" {
   with_season(() => {
     ask = Ask { day: 0, minute: 0, before: 0, after: 0, is_ready: false }

@@ -239,3 +239,26 @@ pub spec fn count_later(couples: [Couple], at: Int) -> Int {
 pub spec fn is_pressed(couples: [Couple], holder: Couple) -> Bool {
   any at, rival in couples { share_a_day(rival, holder) and is_pressing(couples, at) }
 }
+
+// Whether a couple who was waiting before a run now has their date or is still in line, and is
+// ready to pay, or is ahead of another such couple.
+pub spec fn stands_to_gain(before: [Couple], couples: [Couple], at: Int) -> Bool {
+  decreases count_later(couples, at)
+
+  couple = couples.get(at) else return false
+  before.get(at)?.stage == :waiting
+    and (has_date(couple) or in_line(couples, couple))
+    and (would_pay(couple) or any other, rival in couples {
+      asked_before(couples, at, other)
+        and share_a_day(rival, couple)
+        and stands_to_gain(before, couples, other)
+    })
+}
+
+// Whether a ready couple was waiting on this holder, leaving out everyone whom the run has shut
+// out.
+pub spec fn is_hold_wanted(before: [Couple], couples: [Couple], holder: Couple) -> Bool {
+  any at, rival in couples {
+    share_a_day(rival, holder) and stands_to_gain(before, couples, at)
+  }
+}
