@@ -8,7 +8,6 @@
 - **Should a queued letter be called back?** It isn't, so a reminder that the mail server has queued can still go after a deposit. That would need a way to cancel one.
 - **Should a deposit to refund be pointed out after the wedding day?** It isn't, so nothing is said of a couple who paid and was still waiting when their day ended. The alternative is to warn until they're withdrawn.
 - **Should a new inquiry for a past date be pointed out?** It's taken for an old record, so one with a mistyped year is neither answered nor listed. The alternative is a warning.
-- **Should overdue holds be released one at a time?** They're released together, so one can be released for a couple whom a booking shuts out in that same run. One at a time, that holder could keep their date.
 - **What if the wedding comes before the deadline?** The notice still gives the full time, but the hold ends with the wedding day.
 - **Does part of a deposit count?** Any row in deposits.csv does, even for 0, since there's no price to compare it with.
 
@@ -19,6 +18,7 @@
 4. Each letter goes out at most once. A notice to a changed address is a new letter.
 5. Reminders stop when a deposit arrives.
 6. A letter is sent only while it's still true, however long the command hasn't run.
+7. A hold is released only for a ready couple who, after that run, has their date or is still in line.
 
 ## Other rules
 The line:
@@ -34,11 +34,12 @@ The line:
 Deadlines:
 - A holder gets a deadline if a ready couple is waiting on them, directly or behind other couples. Each couple who is promoted gets the full time.
 - A deadline starts when a run learns that the notice was sent, which may be later than it went. If the clock has been set back since the notice was handed to the mail server, it starts no sooner than that.
+- A couple whom a booking shuts out doesn't count as waiting, even if it's made in the same run, by another hold's release. It makes no difference whose deadline ended first, or which holder asked first.
 - If nobody is ready any more, the deadline is lifted, even if it has passed, and the couple is told. A new challenge needs a new notice.
 - When a run finds that a holder's address has changed, other than in capitals, their deadline is dropped, even if it has passed. If they're still challenged, they get a new notice, with the full time and its own reminder. If not, they're told that the deadline is lifted. No other letter goes again.
 - A notice to an old address that's confirmed later starts no deadline, unless an earlier run has seen that address put back.
 - A deposit that's entered before a run has released the hold keeps the date, even after the deadline. One that's entered later doesn't, and the photographer is asked to refund it.
-- A release is final, even if their address then changes, or another booking then shuts out the couple who was ready. So is the withdrawal of a couple who was promised their date. To return, they need a new row.
+- A release is final, even if their address then changes, or a later run's booking shuts out the couple who was ready. So is the withdrawal of a couple who was promised their date. To return, they need a new row.
 
 Letters:
 - There are two reminders: one in the last third of a deadline, and one check-in after a week of first hold with no other letter.

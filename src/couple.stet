@@ -36,6 +36,10 @@ pub fn Couple.is_over(self, today: Date) -> Bool {
   if @inquiry.has_deposit { @inquiry.span.last < today } else { @inquiry.date < today }
 }
 
+pub fn Couple.is_out_of_time(self, now: Moment) -> Bool {
+  @stage == :first and @deadline is some(deadline) and now >= deadline.end()
+}
+
 pub fn Couple.last_letter(self) -> Kind? { @sent.last()?.kind }
 
 pub fn Couple.was_sent(self, kind: Kind) -> Bool { @sent.any(letter => letter.kind == kind) }

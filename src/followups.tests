@@ -184,6 +184,20 @@ test "a hold isn't released for a challenger whom a promotion shuts out" {
     == "a deadline_lifted, c booked, d unavailable"
 }
 
+test "a hold isn't released when a booking shuts out the couple who linked it to a ready one" {
+  holders = [asks("a", 12, minute: each(0, 2)), asks("b", 14, minute: 1)]
+  rows = each(holders[..], holders.reversed()) + [
+    asks("c", 12, minute: 3, before: 1, has_deposit: true),
+    asks("d", 12, minute: 4, after: 2),
+    asks("e", 13, minute: 5, interest: :ready),
+  ]
+  var desk = Desk {}
+  expect desk.run(rows).contains("b notice")
+  desk.now += 72h
+  expect desk.run(rows).split_text(", ").list().sorted()
+    == ["a released", "b deadline_lifted", "c booked", "d unavailable", "e first_hold"]
+}
+
 test "a new challenge gets a new notice, even if the couple never heard that the last was lifted" {
   var desk = challenged()
   desk.update([asks("a", 12), asks("b", 12)])

@@ -12,7 +12,7 @@ import ./terms {
   asked_before, count_later, destination, has_date, has_fair_stage, has_had, has_someone_ahead,
   in_line, is_day_taken, is_fairly_shut_out, is_hold_wanted, is_news, is_offer_kept, is_overdue,
   is_pressed, is_pressing, is_same_address, is_same_wedding, is_up_to_date, may_send, nobody_jumped,
-  nobody_waits_in_vain, was_offered,
+  nobody_waits_in_vain, share_a_day, stands_to_gain, was_offered,
 }
 
 // The couples are in the order that they were first seen, and none is ever removed.
@@ -320,21 +320,72 @@ pub fn Ledger.advance(edit self, now: Moment) {
   claim nobody_jumped(old @couples, @couples)
   claim nobody_waits_in_vain(@couples)
 
-  // A promotion may be a booking that shuts out a challenger, so it comes before any hold is ended
-  // for that challenger's sake.
-  @promote()
-  spec promoted = @couples
+  // A booking may shut out a challenger, so all the bookings come before any other hold is ended.
+  @book_payers(now)
+  spec booked = @couples
   @release_overdue_holds(now)
   spec released = @couples
   @promote()
   spec handed_on = @couples
-  proof two_rounds_are_fair(old @couples, promoted, released, handed_on, now)
+  proof two_rounds_are_fair(old @couples, booked, released, handed_on, now)
   @lift_needless_deadlines()
-  proof pressure_only_eases(old @couples, promoted)
-  proof pressure_only_eases(promoted, handed_on)
+  proof pressure_only_eases(booked, handed_on)
   proof pressure_only_eases(handed_on, @couples)
   proof pressure_only_eases(@couples, handed_on)
   proof lifting_keeps_the_line(old @couples, handed_on, @couples)
+  proof releases_are_wanted(old @couples, booked, @couples, now)
+}
+
+// Goes in the order of the line, since a booking can clear the way for those behind it.
+fn Ledger.book_payers(edit self, now: Moment) {
+  claim only_books(old @couples, @couples, now)
+  claim nobody_jumped(old @couples, @couples)
+  claim every at in 0..@couples.size { not is_bookable(@couples, at, now) }
+
+  order = line.in_order(@couples)
+  for done, at in order {
+    invariant only_books(old @couples, @couples, now)
+    invariant nobody_jumped(old @couples, @couples)
+    invariant every i in 0..done { not is_bookable(@couples, order[i], now) }
+
+    if can_book(@couples, at, now) {
+      spec before = @couples
+      @book(at, now)
+      proof booking_is_fair(old @couples, before, @couples, at, now)
+    }
+  }
+}
+
+// Whether a waiting couple has paid, and only overdue holds are in their way.
+fn can_book(couples: [Couple], at: Size, now: Moment) -> Bool {
+  claim result == is_bookable(couples, at, now)
+
+  payer = couples[at]
+  payer.stage == :waiting
+    and payer.inquiry.has_deposit
+    and not couples.any(
+      other => other.holds() and other.clashes(payer) and not other.is_out_of_time(now)
+    )
+    and line.find_ahead(couples, at) is none
+}
+
+// Releases the overdue holds that are in a couple's way, and books them.
+fn Ledger.book(edit self, payer: Size, now: Moment) {
+  proved require is_bookable(@couples, payer, now)
+  claim books_one(old @couples, @couples, payer, now)
+
+  for at in 0..@couples.size {
+    invariant @couples.size == (old @couples).size
+    invariant every i, was in old @couples {
+      @couples[i] == if i < at { after_giving_way(was, (old @couples)[payer], now) } else { was }
+    }
+
+    if @couples[at].is_out_of_time(now) and @couples[at].clashes(@couples[payer]) {
+      @couples[at].stage = :lapsed
+    }
+  }
+
+  @couples[payer].stage = :booked
 }
 
 fn Ledger.release_overdue_holds(edit self, now: Moment) {
@@ -349,10 +400,7 @@ fn Ledger.release_overdue_holds(edit self, now: Moment) {
 
     proof pressure_only_eases(old @couples, @couples)
     proof pressure_only_eases(@couples, old @couples)
-    if @couples[at].stage == :first
-        and @couples[at].deadline is some(deadline)
-        and now >= deadline.end()
-        and line.is_challenged(@couples, at) {
+    if @couples[at].is_out_of_time(now) and line.is_challenged(@couples, at) {
       @couples[at].stage = :lapsed
     }
   }
@@ -379,8 +427,9 @@ fn Ledger.lift_needless_deadlines(edit self) {
   }
 }
 
-// Goes in the order of the line, since a booking can clear the way for those behind it.
+// Gives first hold to whoever is next for free days.
 fn Ledger.promote(edit self) {
+  proved require no_payer_is_next(@couples)
   claim only_promotes(old @couples, @couples)
   claim nobody_jumped(old @couples, @couples)
   claim nobody_waits_in_vain(@couples)
@@ -388,6 +437,7 @@ fn Ledger.promote(edit self) {
   order = line.in_order(@couples)
   for done, at in order {
     invariant only_promotes(old @couples, @couples)
+    invariant no_payer_is_next(@couples)
     invariant nobody_jumped(old @couples, @couples)
     invariant every i in 0..done {
       if in_line(@couples, @couples[order[i]]) {
@@ -400,10 +450,12 @@ fn Ledger.promote(edit self) {
 }
 
 fn Ledger.promote_if_next(edit self, at: Size) {
+  proved require no_payer_is_next(@couples)
+
   if @couples[at].stage == :waiting
       and line.find_holder(@couples, at) is none
       and line.find_ahead(@couples, at) is none {
-    @couples[at].stage = if @couples[at].inquiry.has_deposit { :booked } else { :first }
+    @couples[at].stage = :first
   }
 }
 
