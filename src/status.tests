@@ -135,3 +135,30 @@ test "a hold is released for a ready couple who is still in line, even if its da
       """,
   }
 }
+
+// Ann's hold lasted through the wedding day, and Bea had paid.
+const past_ann = Saved { ..ann, date: "2026-06-13", notice_day: "2026-06-11" }
+const past_ann_row = "ann,2026-01-05 10:00,Ann,ann@example.com,2026-06-13,"
+const past_bea = Saved { names: "Bea", asked: 6, date: "2026-06-13", has_deposit: true }
+const past_bea_row = "bea,2026-01-06 10:00,Bea,bea@example.com,2026-06-13,"
+
+test "a refund is pointed out after the wedding day" {
+  expect status([past_ann, past_bea], [past_ann_row, past_bea_row], "bea,500\n") == CommandResult {
+    exit_code: 1,
+    stdout: "No upcoming dates.\n",
+    stderr: "holds: bea has paid, but can't have 2026-06-13. Refund them, and set their status to withdrawn.\n",
+  }
+}
+
+test "withdrawn couples, old records and a wedding on the day of its inquiry get no warning" {
+  rows: [Str] = [
+    past_ann_row,
+    "{past_bea_row}withdrawn",
+    "cat,2025-01-05 10:00,Cat,cat@example.com,2025-06-14,",
+    "dee,2026-03-01 10:00,Dee,dee@example.com,2025-06-21,withdrawn",
+    "eve,2026-03-07 10:00,Eve,eve@example.com,2026-03-07,",
+  ]
+  bea = Saved { ..past_bea, interest: :withdrawn, stage: :withdrawn }
+  expect status([past_ann, bea], rows, "bea,500\ncat,500\n")
+    == CommandResult { stdout: "No upcoming dates.\n" }
+}
