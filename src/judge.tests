@@ -1,6 +1,6 @@
-// Judges each calendar and each letter by SPEC.md and NOTES.md. It knows only what the photographer
+// Judges each calendar, letter and warning by SPEC.md and NOTES.md. It knows only what the photographer
 // entered and what the servers saw and said, and uses none of the program's rules.
-import time
+import time { Date }
 import ./inquiry { Interest }
 import ./letter { Kind }
 
@@ -15,6 +15,7 @@ pub data Row {
   has_paid: Bool = false,
   mailbox: Int = 0,
   is_in_capitals: Bool = false,
+  is_deleted: Bool = false,
 }
 
 pub type Rank = booked | first_hold | second_hold
@@ -260,4 +261,30 @@ pub fn Judge.check_everyone_is_answered(self) {
       expect latest == if @is_in_line(who) { Kind.waitlist } else { Kind.unavailable }
     }
   }
+}
+
+// ## The warnings
+
+fn Judge.is_owed_refund(self, who: Int) -> Bool {
+  client = @clients[who]
+  if not client.row.has_paid or client.rank == :booked { return false }
+  if @is_upcoming(who) { return not @is_in_line(who) }
+
+  was_written_to = Kind.all.any(kind => client.has_had(kind))
+  client.is_released or (was_written_to and not client.has_had(:first_hold))
+}
+
+// Returns all that a run should warn of, apart from trouble with its letters.
+pub fn Judge.warnings(self) -> List<Text> {
+  var due = List<Text>()
+  for who, client in @clients {
+    if client.row.is_deleted or client.row.interest == :withdrawn { continue }
+
+    date = Date.from_day_number(client.row.day)
+    if @is_owed_refund(who) {
+      due.push("{who} has paid, but can't have {date}. Refund them, and set their status to withdrawn.")
+    }
+  }
+
+  due
 }

@@ -173,6 +173,13 @@ fn Servers.apply(edit self, event: Event, lead: Int) {
   }
 }
 
+fn Servers.delete_old_rows(edit self) {
+  today = time.date(@judge.now).day_number()
+  for edit client in @judge.clients {
+    client.row.is_deleted = client.row.day + client.row.after < today
+  }
+}
+
 fn address(who: Int, row: Row) -> Text {
   "{who}.{row.mailbox}.{if row.is_in_capitals { "ZOË@Example" } else { "zoë@example" }}.com"
 }
@@ -182,6 +189,7 @@ fn write_sheets(clients: [Client]) {
   var deposits = "id\n", travel = "id,days_before,days_after\n"
   for who, client in clients {
     row = client.row
+    if row.is_deleted { continue }
     inquiries.add("{who},2027-02-01 09:0{row.minute},Couple {who},{address(who, row)},")
     inquiries.add("{Date.from_day_number(row.day)},{row.interest.name}\n")
     if row.has_paid { deposits.add("{who}\n") }
@@ -209,6 +217,9 @@ fn run_after(pause: Pause, post: Post = :confirmed, days: Int = 3) {
   } else {
     expect outcome.exit_code == if outcome.stderr.is_empty() { 0 } else { 1 }
     if post != :refused { Peers.judge.check_everyone_is_answered() }
+
+    warnings = outcome.stderr.lines().filter(line => not line.contains(" letter to "))
+    expect warnings.join("\n") == Peers.judge.warnings().map(it => "holds: {it}").join("\n")
   }
 }
 
@@ -227,6 +238,10 @@ test "no season breaks a rule" (crowd: [Ask; 4], rounds: [Round; 12]) {
 
     Peers.empty_queue("sent")
     for _ in 0..3 { run_after(:three_days) }
+    if not Peers.judge.do_promises_clash() {
+      Peers.delete_old_rows()
+      run_after(:hour)
+    }
   })
 }
 
