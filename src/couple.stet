@@ -44,6 +44,8 @@ pub fn Couple.last_letter(self) -> Kind? { @sent.last()?.kind }
 
 pub fn Couple.was_sent(self, kind: Kind) -> Bool { @sent.any(letter => letter.kind == kind) }
 
+pub fn Couple.was_written_to(self) -> Bool { not @sent.is_empty() or @unconfirmed is not none }
+
 // Whether the couple may have been told that the date is theirs.
 pub fn Couple.was_promised(self) -> Bool {
   @was_sent(:first_hold)
@@ -67,14 +69,13 @@ pub fn Couple.take_in(edit self, row: Inquiry, today: Date) {
     @holds()
   }
 
-  was_written_to = not @sent.is_empty() or @unconfirmed is not none
-  if was_written_to and row.names != @inquiry.names and row.email != @inquiry.email {
+  if @was_written_to() and row.names != @inquiry.names and row.email != @inquiry.email {
     fail Problem {
       message: "inquiries.csv: {row.id} was {@inquiry.names}, at {@inquiry.email}. Another couple needs a new id. If it's the same couple, correct their names in one run and their address in the next",
     }
   }
 
-  if was_written_to and row.date != @inquiry.date {
+  if @was_written_to() and row.date != @inquiry.date {
     fail Problem {
       message: "inquiries.csv: {row.id} asked for {@inquiry.date}. Put that date back. For another date, withdraw the row and add one with a new id",
     }

@@ -1,5 +1,5 @@
-// Judges each calendar, letter and warning by SPEC.md and NOTES.md. It knows only what the photographer
-// entered and what the servers saw and said, and uses none of the program's rules.
+// Judges each calendar, letter and warning by SPEC.md and NOTES.md. It knows only what the
+// photographer entered and what the servers saw and said, and uses none of the program's rules.
 import time { Date }
 import ./inquiry { Interest }
 import ./letter { Kind }
@@ -282,7 +282,9 @@ pub fn Judge.warnings(self) -> List<Text> {
 
     date = Date.from_day_number(client.row.day)
     if @is_owed_refund(who) {
-      due.push("{who} has paid, but can't have {date}. Refund them, and set their status to withdrawn.")
+      due.push(
+        "{who} has paid, but can't have {date}. Refund them, and set their status to withdrawn."
+      )
     }
   }
 

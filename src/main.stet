@@ -5,6 +5,7 @@ import system
 import zone
 import ./calendar
 import ./folder
+import ./inquiry { Inquiry }
 import ./ledger { Ledger }
 import ./letter
 import ./mailer
@@ -58,8 +59,8 @@ fn run(options: RunOptions) -> u8 {
     deadline_days: options.days,
   }
 
-  troubles = studio.run(edit ledger)
-  print_report(ledger, studio.local, troubles)
+  outcome = studio.run(edit ledger)
+  print_report(ledger, outcome.rows, studio.local, outcome.troubles)
 }
 
 fn status() -> u8 {
@@ -67,9 +68,10 @@ fn status() -> u8 {
   now = Clock.now()
   var ledger = folder.load_ledger()
   _ = folder.read_templates()  // A mistake there would stop a run, so it's reported here too.
-  ledger.take_in(folder.read_sheets().parse(), local.to_local(now).date)
+  rows = folder.read_sheets().parse()
+  ledger.take_in(rows, local.to_local(now).date)
   ledger.advance(now)
-  print_report(ledger, local, [])
+  print_report(ledger, rows, local, [])
 }
 
 fn local_zone() -> zone.Zone {
@@ -77,10 +79,10 @@ fn local_zone() -> zone.Zone {
 }
 
 // Returns the exit code, which is 1 if anything needs the photographer's attention.
-fn print_report(ledger: Ledger, local: zone.Zone, troubles: List<Text>) -> u8 {
+fn print_report(ledger: Ledger, rows: [Inquiry], local: zone.Zone, troubles: List<Text>) -> u8 {
   now = Clock.now()
   Console.print(report.standings(ledger, now, local).trim_end())
-  warnings = troubles + report.warnings(ledger.couples, local.to_local(now).date)
+  warnings = troubles + report.warnings(ledger.couples, rows, local.to_local(now).date)
   for warning in warnings { io.print_error("holds: {warning}") }
   if warnings.is_empty() { 0 } else { 1 }
 }

@@ -570,9 +570,49 @@ test "a couple who paid but never got their date isn't booked once it's over" {
     run_ok()
     move_clock(48h)
     for _ in 0..2 {
-      run_ok()
+      warned = run_command("run")
+      expect warned.exit_code == 1
+      expect warned.stderr
+        == "holds: bea has paid, but can't have 2027-03-02. Refund them, and set their status to withdrawn.\n"
       expect on_calendar() == ["cat first_hold"]
     }
+  })
+}
+
+test "a released couple's refund is pointed out after their day, until it's dealt with" {
+  with_challenge(() => {
+    run_ok()
+    move_clock(73h)
+    run_ok()
+    pay("ann")
+    move_clock(24h * 365)
+    for command in ["run", "status"] {
+      warned = run_command(command)
+      expect warned.exit_code == 1 and warned.stderr.contains("ann has paid, but can't have")
+    }
+
+    if each(true, false) {
+      set_status("ann", "withdrawn")
+    } else {
+      write_file("deposits.csv", "id\n")
+      if each(true, false) {
+        write_file("inquiries.csv", "id,received,couple,email,date,status\n")
+      }
+    }
+
+    expect run_command("status") == CommandResult { stdout: "No upcoming dates.\n" }
+    run_ok()
+  })
+}
+
+test "a first holder whose deposit is entered after the wedding is owed no refund" {
+  with_studio(() => {
+    inquire("ann")
+    run_ok()
+    move_clock(24h * 365)
+    if each(true, false) { run_ok() }
+    pay("ann")
+    run_ok()
   })
 }
 

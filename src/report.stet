@@ -4,6 +4,7 @@ import unicode
 import zone
 import ./couple { Couple }
 import ./followups
+import ./inquiry { Inquiry }
 import ./ledger { Ledger }
 import ./line
 
@@ -58,7 +59,8 @@ fn remarks(ledger: Ledger, at: Size, now: Moment, local: zone.Zone) -> List<Text
 }
 
 // Returns what the photographer should look into.
-pub fn warnings(couples: [Couple], today: Date) -> List<Text> {
+pub fn warnings(couples: [Couple], rows: [Inquiry], today: Date) -> List<Text> {
+  listed = Set.of(rows.map(row => row.id))  // The ledger also has the rows that were deleted.
   var found = List<Text>()
   for at, couple in couples {
     id = couple.inquiry.id
@@ -75,9 +77,7 @@ pub fn warnings(couples: [Couple], today: Date) -> List<Text> {
       )
     }
 
-    if is_upcoming
-        and couple.inquiry.has_deposit
-        and line.standing(couples, at) is :unavailable | :lapsed {
+    if listed.has(id) and is_owed_refund(couples, at, today) {
       found.push(
         "{id} has paid, but can't have {couple.inquiry.date}. Refund them, and set their status to withdrawn."
       )
@@ -85,4 +85,17 @@ pub fn warnings(couples: [Couple], today: Date) -> List<Text> {
   }
 
   found
+}
+
+fn is_owed_refund(couples: [Couple], at: Size, today: Date) -> Bool {
+  couple = couples[at]
+  if not couple.inquiry.has_deposit { return false }
+
+  match couple.stage {
+    :lapsed => true
+    :waiting if couple.inquiry.date >= today => not line.is_in_line(couples, couple)
+    // A couple who was never written to is only an old record.
+    :waiting | :passed => couple.was_written_to() and not couple.was_promised()
+    :first | :booked | :withdrawn => false
+  }
 }

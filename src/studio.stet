@@ -22,16 +22,21 @@ pub data Studio {
   deadline_days: Days,
 }
 
-// Returns what went wrong with the servers, which the next run tries again. The caller has to hold
-// the folder's lock.
-pub fn Studio.run(self, edit ledger: Ledger) -> List<Text> {
+pub data Outcome {
+  rows: List<Inquiry>,   // as they were last taken in
+  troubles: List<Text>,  // what went wrong with the servers, which the next run tries again
+}
+
+// The caller has to hold the folder's lock.
+pub fn Studio.run(self, edit ledger: Ledger) -> Outcome {
   loop {
     var troubles = List<Text>()
     @settle_unconfirmed(edit ledger, edit troubles)
 
     now = Clock.now()
     sheets = folder.read_sheets()
-    @decide(edit ledger, sheets.parse(), now)
+    rows = sheets.parse()
+    @decide(edit ledger, rows, now)
 
     @calendar.sync(ledger.couples) catch e {
       troubles.push("The calendar is out of date: {e.operator_message()}")
@@ -43,7 +48,7 @@ pub fn Studio.run(self, edit ledger: Ledger) -> List<Text> {
       folder.read_sheets() == sheets and @date_at(Clock.now()) == @date_at(now)
     })
 
-    if is_done { return troubles }
+    if is_done { return Outcome { rows, troubles } }
   }
 }
 
