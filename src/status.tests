@@ -162,3 +162,15 @@ test "withdrawn couples, old records and a wedding on the day of its inquiry get
   expect status([past_ann, bea], rows, "bea,500\ncat,500\n")
     == CommandResult { stdout: "No upcoming dates.\n" }
 }
+
+test "an inquiry with a mistyped year is pointed out" {
+  rows: [Str] = [
+    "ann,2027-01-05 14:30,Ann,ann@example.com,2026-06-15,",
+    "bea,2027-01-06 09:10,Bea,bea@example.com,2090-06-17,",
+  ]
+  expect status([], rows) == CommandResult {
+    exit_code: 1,
+    stdout: "Sat 2090-06-17  first hold  Bea (bea)  first_hold letter due\n",
+    stderr: "holds: ann asks for 2026-06-15, which is before their inquiry came. Check the date.\n",
+  }
+}
