@@ -1,9 +1,11 @@
 // Runs `status` on 2027-03-01, on ledgers that are written out as earlier versions saved them.
+import time { Date }
 import server/scenarios { CommandResult, run_command, write_file }
 import ./couple { Stage }
 import ./inquiry { Interest }
 import ./letter { Kind }
 import ./main as program
+import ./samples { march_1 }
 
 with scenarios
 
@@ -173,4 +175,37 @@ test "an inquiry with a mistyped year is pointed out" {
     stdout: "Sat 2090-06-17  first hold  Bea (bea)  first_hold letter due\n",
     stderr: "holds: ann asks for 2026-06-15, which is before their inquiry came. Check the date.\n",
   }
+}
+
+// Days from today.
+type Offset = Int where -2 <= it <= 2
+
+data Row {
+  received: Offset,
+  date: Offset,
+  is_late_at_night: Bool,
+  interest: Interest,
+  has_paid: Bool,
+}
+
+test "a row is pointed out just if it's not withdrawn and its date is before its inquiry" (
+  drawn: [Row; 4],
+) {
+  var rows = List<Text>(), deposits = "", warnings = ""
+  for id, row in drawn {
+    received = Date.from_day_number(march_1.day_number() + row.received)
+    date = Date.from_day_number(march_1.day_number() + row.date)
+    hour = if row.is_late_at_night { "23:59" } else { "00:00" }
+    rows.push("{id},{received} {hour},Couple {id},{id}@example.com,{date},{row.interest.name}")
+    if row.has_paid { deposits.add("{id},500\n") }
+    if row.interest != :withdrawn and row.date < row.received {
+      warnings.add(
+        "holds: {id} asks for {date}, which is before their inquiry came. Check the date.\n"
+      )
+    }
+  }
+
+  outcome = status([], [rows.join("\n")], deposits)
+  expect outcome.stderr.lines().filter(line => not line.contains("Refund")) == warnings.lines()
+  expect outcome.exit_code == if outcome.stderr.is_empty() { 0 } else { 1 }
 }
