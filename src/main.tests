@@ -548,6 +548,21 @@ test "a wedding day ends at midnight in the photographer's time zone" {
   })
 }
 
+test "a mistyped year is pointed out until it's corrected or its row is deleted" {
+  with_studio(() => {
+    no_rows = contents("inquiries.csv")
+    inquire("ann", "2026-06-12")
+    warned = run_command("run")
+    expect warned.exit_code == 1 and warned.stderr.contains("ann asks for 2026-06-12")
+
+    write_file("inquiries.csv", no_rows)
+    if each(true, false) { run_ok() }
+    inquire("ann")
+    run_ok()
+    expect inbox("ann") == [first_hold]
+  })
+}
+
 test "a run whose clock is a year ahead doesn't cost a couple their hold" {
   with_studio(() => {
     for id in ["ann", "bea"] { inquire(id) }

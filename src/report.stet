@@ -70,6 +70,12 @@ pub fn warnings(couples: [Couple], rows: [Inquiry], today: Date) -> List<Text> {
       )
     }
 
+    if listed.has(id) and has_impossible_date(couple.inquiry) {
+      found.push(
+        "{id} asks for {couple.inquiry.date}, which is before their inquiry came. Check the date."
+      )
+    }
+
     is_upcoming = couple.inquiry.date >= today
     if is_upcoming and couple.stage == :withdrawn and couple.inquiry.interest != :withdrawn {
       found.push(
@@ -85,6 +91,10 @@ pub fn warnings(couples: [Couple], rows: [Inquiry], today: Date) -> List<Text> {
   }
 
   found
+}
+
+fn has_impossible_date(row: Inquiry) -> Bool {
+  row.interest != :withdrawn and row.date < row.received.date
 }
 
 fn is_owed_refund(couples: [Couple], at: Size, today: Date) -> Bool {
