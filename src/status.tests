@@ -209,3 +209,16 @@ test "a row is pointed out just if it's not withdrawn and its date is before its
   expect outcome.stderr.lines().filter(line => not line.contains("Refund")) == warnings.lines()
   expect outcome.exit_code == if outcome.stderr.is_empty() { 0 } else { 1 }
 }
+
+test "a deadline that ends on the wedding day is pointed out" {
+  ledger = [Saved { ..ann, notice_day: "2090-06-14" }, ready_bea]
+  expect status(ledger, [ann_row, ready_bea_row]) == CommandResult {
+    exit_code: 1,
+    stdout: """
+      Sat 2090-06-17  first hold   Ann (ann)  deadline Sat 2090-06-17 12:00
+                      second hold  Bea (bea)  behind ann; ready to pay
+
+      """,
+    stderr: "holds: ann's deadline ends too late for 2090-06-17. Settle it with them yourself.\n",
+  }
+}
