@@ -281,6 +281,10 @@ pub fn Judge.warnings(self) -> List<Text> {
     if client.row.is_deleted or client.row.interest == :withdrawn { continue }
 
     date = Date.from_day_number(client.row.day)
+    if client.rank == :first_hold and client.deadline is some(end) and end >= date.start_of_day() {
+      due.push("{who}'s deadline ends too late for {date}. Settle it with them yourself.")
+    }
+
     if @is_owed_refund(who) {
       due.push(
         "{who} has paid, but can't have {date}. Refund them, and set their status to withdrawn."
