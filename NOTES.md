@@ -6,7 +6,6 @@
 - **Who gives way when new travel days make two promised dates clash?** The command doesn't choose. It stops, and sends nothing to anyone, until the travel is shortened or one couple is withdrawn.
 - **What if the clock is wrong for a whole run?** The command believes it. A hold is released early, and for good, if the clock is ahead, or was behind when the notice went. If it was ahead then, the deadline is that much longer. The alternative is to stop when the clock disagrees with a server's Date header.
 - **Should a queued letter be called back?** It isn't, so a reminder that the mail server has queued can still go after a deposit. That would need a way to cancel one.
-- **What if the wedding comes before the deadline?** The notice still gives the full time, but the hold ends with the wedding day.
 - **Does part of a deposit count?** Any row in deposits.csv does, even for 0, since there's no price to compare it with.
 
 ## Rules that must always hold
@@ -55,3 +54,4 @@ The sheets:
 Warnings:
 - A refund is pointed out for a paid couple who is unavailable or was released. After the wedding day, it's for one who was released, or who was written to but never given the date. It stops when they're withdrawn, or their deposit or inquiry is deleted. An old record that was never written to gets none.
 - A row that isn't withdrawn is pointed out if its date is before the day that it was received.
+- A first holder's deadline is pointed out while it ends on or after their wedding day, in the photographer's time zone. The notice still gives the full time, but the hold ends with the wedding day.

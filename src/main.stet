@@ -82,7 +82,7 @@ fn local_zone() -> zone.Zone {
 fn print_report(ledger: Ledger, rows: [Inquiry], local: zone.Zone, troubles: List<Text>) -> u8 {
   now = Clock.now()
   Console.print(report.standings(ledger, now, local).trim_end())
-  warnings = troubles + report.warnings(ledger.couples, rows, local.to_local(now).date)
+  warnings = troubles + report.warnings(ledger.couples, rows, now, local)
   for warning in warnings { io.print_error("holds: {warning}") }
   if warnings.is_empty() { 0 } else { 1 }
 }

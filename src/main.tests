@@ -53,6 +53,14 @@ fn run_ok() {
   expect run_command("run") is CommandResult { exit_code: 0, stderr: "", .. }
 }
 
+// Expects just the warning that Ann's deadline ends too late.
+fn run_too_late(date: Str, command: Str = "run") {
+  warned = run_command(command)
+  expect warned.exit_code == 1
+  expect warned.stderr
+    == "holds: ann's deadline ends too late for {date}. Settle it with them yourself.\n"
+}
+
 // Calls `meanwhile` while the run is waiting for the mail server's first reply.
 fn run_slowly(delay: Duration = 5s, exit_code: Int = 0, meanwhile: concurrent fn()) {
   set_peer("mail", :slow(delay))
@@ -582,7 +590,7 @@ test "a couple who paid but never got their date isn't booked once it's over" {
     inquire("cat", "2027-03-04")
     add_row("travel.csv", "bea,0,2")
     pay("bea")
-    run_ok()
+    run_too_late("2027-03-02")
     move_clock(48h)
     for _ in 0..2 {
       warned = run_command("run")
@@ -698,11 +706,25 @@ test "a clock that's set back during a call doesn't make a late letter pass for 
   })
 }
 
+test "a deadline is too late from midnight in the photographer's time zone, until it's settled" {
+  with_studio("EST5EDT,M3.2.0,M11.1.0", () => {
+    for id in ["ann", "bea"] { inquire(id, "2027-03-05") }
+    set_status("bea", "ready")
+    is_midnight = each(false, true)
+    move_clock(if is_midnight { 20h } else { 20h - 1m })
+    if is_midnight { run_too_late("2027-03-05") } else { run_ok() }
+    expect inbox("ann").last() == "You have 3 days to decide about Friday 5 March 2027"
+
+    if each(true, false) { pay("ann") } else { set_status(each("ann", "bea"), "withdrawn") }
+    run_ok()
+  })
+}
+
 test "a deadline that's far in the future never runs out" {
   with_challenge(() => {
-    expect run_command("run --days {each(3_000_000, 200_000_000, Int.max_value())}").exit_code == 0
+    run_too_late("2027-06-12", "run --days {each(3_000_000, 200_000_000, Int.max_value())}")
     move_clock(24h * 100)
-    run_ok()
+    run_too_late("2027-06-12")
     expect on_calendar() == ["ann first_hold", "bea second_hold"] and inbox("ann").size == 2
   })
 }

@@ -59,7 +59,8 @@ fn remarks(ledger: Ledger, at: Size, now: Moment, local: zone.Zone) -> List<Text
 }
 
 // Returns what the photographer should look into.
-pub fn warnings(couples: [Couple], rows: [Inquiry], today: Date) -> List<Text> {
+pub fn warnings(couples: [Couple], rows: [Inquiry], now: Moment, local: zone.Zone) -> List<Text> {
+  today = local.to_local(now).date
   listed = Set.of(rows.map(row => row.id))  // The ledger also has the rows that were deleted.
   var found = List<Text>()
   for at, couple in couples {
@@ -83,6 +84,12 @@ pub fn warnings(couples: [Couple], rows: [Inquiry], today: Date) -> List<Text> {
       )
     }
 
+    if is_deadline_too_late(couple, local) {
+      found.push(
+        "{id}'s deadline ends too late for {couple.inquiry.date}. Settle it with them yourself."
+      )
+    }
+
     if listed.has(id) and is_owed_refund(couples, at, today) {
       found.push(
         "{id} has paid, but can't have {couple.inquiry.date}. Refund them, and set their status to withdrawn."
@@ -95,6 +102,12 @@ pub fn warnings(couples: [Couple], rows: [Inquiry], today: Date) -> List<Text> {
 
 fn has_impossible_date(row: Inquiry) -> Bool {
   row.interest != :withdrawn and row.date < row.received.date
+}
+
+fn is_deadline_too_late(couple: Couple, local: zone.Zone) -> Bool {
+  couple.stage == :first
+    and couple.deadline is some(deadline)
+    and local.to_local(deadline.end()).date >= couple.inquiry.date
 }
 
 fn is_owed_refund(couples: [Couple], at: Size, today: Date) -> Bool {
