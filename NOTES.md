@@ -1,12 +1,7 @@
 # Notes
 
 ## Open questions
-- **Which calendar and mail server?** SPEC.md names none, so the command speaks the small JSON API in README.md to each. A real provider will need an adapter. The calendar is only written to, so a day off that's entered there doesn't block a hold.
-- **How long is a deadline?** Three days, unless the photographer chooses otherwise.
-- **Who gives way when new travel days make two promised dates clash?** The command doesn't choose. It stops, and sends nothing to anyone, until the travel is shortened or one couple is withdrawn.
-- **What if the clock is wrong for a whole run?** The command believes it. A hold is released early, and for good, if the clock is ahead, or was behind when the notice went. If it was ahead then, the deadline is that much longer. The alternative is to stop when the clock disagrees with a server's Date header.
-- **Should a queued letter be called back?** It isn't, so a reminder that the mail server has queued can still go after a deposit. That would need a way to cancel one.
-- **Does part of a deposit count?** Any row in deposits.csv does, even for 0, since there's no price to compare it with.
+- **Should an edit during a run undo that run's release?** It doesn't. If the sheets or the date change while a run is waiting for a server, it decides again, and for rule 7 that counts as a later run. So a deposit that's entered just then can shut out the couple whom a hold was released for. The alternative is to give the hold back if its letter hasn't gone.
 
 ## Rules that must always hold
 1. Two couples are never offered first hold on clashing dates, including travel days.
@@ -40,9 +35,9 @@ Deadlines:
 
 Letters:
 - There are two reminders: one in the last third of a deadline, and one check-in after a week of first hold with no other letter.
-- A couple is told again whenever their standing changes, so they may get two letters of one kind, with another between them. Only a notice can follow another, if the address changed, or if its deadline was lifted and a new challenge came before the couple could be told. A couple who withdraws gets none.
+- A couple is told again whenever their standing changes, so they may get two letters of one kind, with another between them. Only a notice can follow another. A couple who withdraws gets none.
 - A letter that the mail server refuses is tried again on each run. One that got no clear answer is only tried again if, an hour or more later, the server says that it's unsent.
-- An unconfirmed letter holds back that couple's later ones. If they've withdrawn, it also holds back those of couples who clash with them.
+- An unconfirmed letter holds back that couple's later ones.
 - Letters still go out while the calendar is down. Each run replaces the calendar's holds, so an edit there doesn't last.
 
 The sheets:

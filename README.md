@@ -18,7 +18,7 @@ That prints each date's standing, and changes nothing:
 
 Put your own words and name in letters/, and set `CALENDAR_URL`, `CALENDAR_TOKEN`, `MAIL_URL` and `MAIL_TOKEN`. Then `holds run` updates the calendar, sends what's due and prints the standings. Run it daily or more often, and enter deposits first. A notice gives three days, or five with `holds run --days 5`. Times are in the machine's zone, or in `TZ`.
 
-It exits with 0 if all is well, with 1 if something needs your attention, such as an unconfirmed letter or a deposit to refund for an upcoming date, and with 2 if it had to stop, as for a mistake in a file.
+It exits with 0 if all is well, with 1 if something needs your attention, and with 2 if it had to stop, as for a mistake in a file. `run` and `status` warn on standard error of such things as an unconfirmed letter, a deposit to refund, a date that's before its inquiry came, or a deadline that ends too late for the wedding, and still do everything else.
 
 | File | What's in it |
 |-|-|
@@ -41,21 +41,33 @@ Each call has its server's token, as `Authorization: Bearer`.
 
 The mail server doesn't have to notice repeats. It does have to remember what it has sent, and to know of a message within an hour of the call, if it ever will.
 
+## Limits
+- It speaks only these two APIs, so a real provider needs an adapter. The calendar is only written to, so a day off that's entered there doesn't block a hold.
+- The clock is believed. A hold is released early, and for good, if the clock is ahead for a whole run, or was behind when the notice went. If it was ahead then, the deadline is that much longer.
+- A queued letter isn't called back, so a reminder that the mail server has queued can still go after a deposit.
+- Travel that makes two promises clash stops the run. Nothing is sent to anyone until the travel is shortened or one couple is withdrawn.
+- Any row in deposits.csv counts, even for 0.
+- A notice may follow another, if the first was lifted and a new challenge came before the couple could be told.
+- A withdrawn couple's unconfirmed letter holds back the letters of couples who clash with them.
+- A row that's added to a header with no final newline joins the header, and isn't seen.
+- Earlier versions didn't record a change of address. If one of them took in the change, its notice is taken to have gone to the new address.
+
 ## What's proved, and what's tested
 The numbers are those of the rules in NOTES.md, and src/terms.stet defines the words that the claims use. These are proved:
 1. **No clashing offers.** A day, including a travel day, is only offered if everyone else who may have been offered it has been released, has seen their wedding day pass, or has withdrawn with no letter still on its way. Nothing else ends an offer that may have gone out, and only a withdrawal ends a booking that the couple may have been told of, or whose wedding has taken place. Once a couple has been written to, no edit changes their date, or both their names and their address at once. When the sheets are edited or the ledger is read, clashes are checked for on every call, and refused.
 2. **Nobody jumps the line.** A couple isn't given a date while an earlier one is waiting for one of its days, unless that one is shut out by a booking that was there already or is for a still earlier couple. A tie goes to whoever is first in the ledger. Nobody is left in line for free days with no one ahead of them.
-3. **A deadline is as long as its notice said.** It starts once the mail server has said that this notice was sent, has the days that the notice was written from, and is never moved. Each run releases a hold just when its deadline has run out with no deposit and a ready couple waiting on it, and lifts the deadline if nobody is.
+3. **A deadline is as long as its notice said, and counts only for the address that it went to.** It starts once the mail server has said that this notice was sent, has the days that the notice was written from, and is never moved. It's dropped when a holder's address changes, other than in capitals, and a notice to another address starts none. A hold is released only if its deadline has run out with no deposit. No overdue hold is kept if a ready couple is left waiting on it, and a deadline is lifted if nobody is.
 4. **No letter is repeated.** A couple gets at most one each of first_hold, booked, released and check_in, and one reminder and one deadline_lifted for each notice. They get no notice while a deadline is running, no other letter twice in a row, and nothing while a letter of theirs is unconfirmed. Each attempt is saved first, and makes one call. It's only given up if that call certainly did nothing, or if the server says that it's unsent and an hour has passed since the attempt, whose time is never moved back.
 5. **Reminders stop when a deposit arrives.** A couple whose deposit a run has taken in gets no reminder, check-in, notice or release. No reminder is chosen once its deadline has passed.
 6. **Each of the ten kinds of letter is true when it's chosen,** going by the ledger, which has what the sheets said when they were taken in. None is chosen for a couple who has withdrawn, or after their wedding day. The message is written for the letter that was chosen, and goes to that couple's address.
+7. **No hold is released for nobody.** When a run decides to release one, a ready couple who was waiting on it has their date or is still in line, and so does each couple through whom they waited. That doesn't cover a later edit, even one during the same run.
 
 The proofs stop at the ledger in memory, and take the clock and the mail server at their word. These are only tested:
 - That the ledger is saved and read back, so that each letter goes out at most once through crashes, power cuts, lost replies, sleep and two runs at once, and that a lost one isn't taken for an empty one.
 - That a run takes in the right sheets and the right date, and decides again if either changes before a letter goes.
 - That a deadline counts from the very moment of the confirmation. It's proved to be no sooner than the clock read just before the notice was handed over.
 - That fair edits to the sheets are accepted, that new rows enter the ledger in their order, and that a couple leaves the line when their wedding day ends.
-- That every letter that's due does go, and that reminders don't go early.
-- Reading the sheets, filling in the templates (including a notice's `{days}`), the calendar and the report.
+- That every letter that's due does go, including the notice to a changed address, and that reminders don't go early.
+- Reading the sheets, filling in the templates (including a notice's `{days}`), the calendar, the report and its warnings.
 
-Generated seasons run the whole command past wedding days, with deadlines of one to five days and with letters that are refused, lost or left queued. A judge that uses none of the program's rules checks each calendar and letter. With 2,000 new inquiries, a run took about 10 seconds, and the next about a tenth of a second.
+Generated seasons run the whole command past wedding days, with deadlines of one to five days, addresses that change, and letters that are refused, lost or left queued. A judge that uses none of the program's rules checks each calendar and letter, and the warnings of refunds and late deadlines. With 2,000 new inquiries, a run took about 10 seconds, and the next about a tenth of a second.
