@@ -436,8 +436,9 @@ fn Ledger.promote(edit self) {
 
   order = line.in_order(@couples)
   for done, at in order {
-    invariant only_promotes(old @couples, @couples)
+    // A couple who is promoted is still in the way of those behind them, so no payer's turn comes.
     invariant no_payer_is_next(@couples)
+    invariant only_promotes(old @couples, @couples)
     invariant nobody_jumped(old @couples, @couples)
     invariant every i in 0..done {
       if in_line(@couples, @couples[order[i]]) {

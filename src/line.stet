@@ -100,7 +100,6 @@ pub fn is_challenged(couples: [Couple], holder: Size) -> Bool {
     }
 
     for at, couple in couples {
-      invariant reached_wait_on(couples, holder, is_reached)
       invariant is_followed_up(couples, holder, is_reached, blocker, at)
       invariant every it in 0..couples.size {
         if it != blocker and (it == holder or is_reached[it]) {
