@@ -1,7 +1,7 @@
 # Notes
 
 ## Open questions
-- **Should an edit during a run undo that run's release?** It doesn't. If the sheets or the date change while a run is waiting for a server, it decides again, and for rule 7 that counts as a later run. So a deposit that's entered just then can shut out the couple whom a hold was released for. The alternative is to give the hold back if its letter hasn't gone.
+- **Should `init` replace a days_off.csv that was lost?** It does, with an empty one, as for travel.csv, and the next run then takes it that there are no days off. The alternative is to refuse, as for a lost ledger.
 
 ## Rules that must always hold
 1. Two couples are never offered first hold on clashing dates, including travel days.
@@ -11,6 +11,9 @@
 5. Reminders stop when a deposit arrives.
 6. A letter is sent only while it's still true, however long the command hasn't run.
 7. A hold is released only for a ready couple who, after that run, has their date or is still in line.
+8. A couple who hasn't been promised their date is never offered it, or booked, while they need a day off.
+9. A day off never takes away a hold or a booking that has been promised.
+10. Nobody gets a notice, or is released, for a couple whom a day off shuts out.
 
 ## Other rules
 The line:
@@ -23,6 +26,15 @@ The line:
 - A first hold that nobody challenges lasts through the wedding day. A couple who is still waiting when their day ends leaves the line, even if they've paid.
 - A hold that ended because the clock was wrongly past its wedding day is given back once the clock is right. If one of its days has been promised to someone else meanwhile, the command stops, as for any clash.
 
+Days off:
+- A couple needs a day off if one falls on their wedding or their travel, even if it has passed.
+- Unless their hold or booking is firm, they're then unavailable, just as if a booking shut them out. They hold nobody up, and put no deadline on anyone. Once nothing shuts them out, they're back in line by when they asked, behind any promise made meanwhile, and are told so.
+- They get the day_off letter, or the unavailable letter if a booking shuts them out too. After either, they get no other while they stay unavailable.
+- A couple whose hold or booking is firm keeps it. An unconfirmed offer counts, until it's known not to have gone, and so does a booked wedding that has taken place with no letter.
+- A first holder who needs a day off can still pay or be challenged. Their check-in waits until they no longer need one.
+- In the standings, each row has a line until its `last` has passed. It's dated by its `first`, and comes before that date's couples, with ties in the sheet's order. A first holder, or a booked or unavailable couple, has a remark with the first day off that they need.
+- Days off don't go on the calendar, and a reason never reaches a letter.
+
 Deadlines:
 - A holder gets a deadline if a ready couple is waiting on them, directly or behind other couples. Each couple who is promoted gets the full time.
 - A deadline starts when a run learns that the notice was sent, which may be later than it went. If the clock has been set back since the notice was handed to the mail server, it starts no sooner than that.
@@ -31,7 +43,7 @@ Deadlines:
 - When a run finds that a holder's address has changed, other than in capitals, their deadline is dropped, even if it has passed. If they're still challenged, they get a new notice, with the full time and its own reminder. If not, they're told that the deadline is lifted. No other letter goes again.
 - A notice to an old address that's confirmed later starts no deadline, unless an earlier run has seen that address put back.
 - A deposit that's entered before a run has released the hold keeps the date, even after the deadline. One that's entered later doesn't, and the photographer is asked to refund it.
-- A release is final, even if their address then changes, or a later run's booking shuts out the couple who was ready. So is the withdrawal of a couple who was promised their date. To return, they need a new row.
+- A release is final, even if their address then changes, or a later booking or day off shuts out the couple who was ready. So is the withdrawal of a couple who was promised their date. To return, they need a new row.
 
 Letters:
 - There are two reminders: one in the last third of a deadline, and one check-in after a week of first hold with no other letter.
@@ -41,7 +53,9 @@ Letters:
 - Letters still go out while the calendar is down. Each run replaces the calendar's holds, so an edit there doesn't last.
 
 The sheets:
-- A mistake in any sheet or template stops the whole run.
+- A mistake in any sheet or template stops the whole run. letters/day_off.txt is only read while days_off.csv has a row, even one that has passed.
+- A row of days_off.csv is a mistake if it covers no day, has weekdays but no `last`, or has a reason of more than one line. A weekday is its first three letters, in any capitals, and may be repeated.
+- A folder without days_off.csv has no days off, unless the last run that took in the sheets saw a row in it. Then that's a mistake.
 - A couple's date can't change once they've been written to, and a firm booking's deposit can't be removed unless the couple is withdrawn.
 - A row can be deleted once a run has seen it withdrawn, or its days are over.
 - An id can't pass to another couple. So once a couple has been written to, their names and their address can't both change in one run.
@@ -50,3 +64,4 @@ Warnings:
 - A refund is pointed out for a paid couple who is unavailable or was released. After the wedding day, it's for one who was released, or who was written to but never given the date. It stops when they're withdrawn, or their deposit or inquiry is deleted. An old record that was never written to gets none.
 - A row that isn't withdrawn is pointed out if its date is before the day that it was received.
 - A first holder's deadline is pointed out while it ends on or after their wedding day, in the photographer's time zone. The notice still gives the full time, but the hold ends with the wedding day.
+- A couple who needs a day off is pointed out while the standings show them as first hold or booked.

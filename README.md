@@ -44,6 +44,7 @@ The mail server doesn't have to notice repeats. It does have to remember what it
 ## Limits
 - It speaks only these two APIs, so a real provider needs an adapter. The calendar is only written to, so a day off that's entered there doesn't block a hold.
 - The clock is believed. A hold is released early, and for good, if the clock is ahead for a whole run, or was behind when the notice went. If it was ahead then, the deadline is that much longer.
+- A release that's been saved stays, even if a sheet is edited during that run. So a deposit or a day off that's entered just then can shut out the couple whom the hold was released for.
 - A queued letter isn't called back, so a reminder that the mail server has queued can still go after a deposit.
 - Travel that makes two promises clash stops the run. Nothing is sent to anyone until the travel is shortened or one couple is withdrawn.
 - Any row in deposits.csv counts, even for 0.
