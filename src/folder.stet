@@ -27,6 +27,7 @@ pub fn set_up() {
     create("inquiries.csv", "id,received,couple,email,date,status\n")
     create("deposits.csv", "id,amount\n")
     create("travel.csv", "id,days_before,days_after\n")
+    create("days_off.csv", "first,last,weekdays,reason\n")
     io.make_folders("letters")
     for (name, text) in templates.starters { create("letters/{name}", text) }
 
@@ -74,6 +75,7 @@ pub fn read_sheets() -> Sheets {
     inquiries: read("inquiries.csv"),
     deposits: read("deposits.csv"),
     travel: read("travel.csv"),
+    days_off: read_if_there("days_off.csv"),
   }
 }
 
@@ -81,6 +83,13 @@ pub fn read_templates() -> Templates { Templates.load(kind => read("letters/{kin
 
 fn read(path: Path) -> Text {
   io.read_text(path) catch e { fail file_problem(e) }
+}
+
+fn read_if_there(path: Path) -> Text? {
+  io.read_text(path) catch e {
+    if e.reason is not :missing { fail file_problem(e) }
+    return none
+  }
 }
 
 fn file_problem(e: io.Error) -> Problem { Problem { message: e.unquoted() } }

@@ -5,13 +5,12 @@ import system
 import zone
 import ./calendar
 import ./folder
-import ./inquiry { Inquiry }
 import ./ledger { Ledger }
 import ./letter
 import ./mailer
 import ./problem { Problem }
 import ./report
-import ./studio { Studio }
+import ./studio { Outcome, Studio }
 
 // There's one way to send a letter, and it saves the attempt first.
 claim never uses mailer.Mailer.send except [Studio.send_letter]
@@ -60,7 +59,7 @@ fn run(options: RunOptions) -> u8 {
   }
 
   outcome = studio.run(edit ledger)
-  print_report(ledger, outcome.rows, studio.local, outcome.troubles)
+  print_report(ledger, outcome, studio.local)
 }
 
 fn status() -> u8 {
@@ -68,10 +67,12 @@ fn status() -> u8 {
   now = Clock.now()
   var ledger = folder.load_ledger()
   _ = folder.read_templates()  // A mistake there would stop a run, so it's reported here too.
-  rows = folder.read_sheets().parse()
+  sheets = folder.read_sheets()
+  days_off = sheets.parse_days_off()
+  rows = sheets.parse()
   ledger.take_in(rows, local.to_local(now).date)
   ledger.advance(now)
-  print_report(ledger, rows, local, [])
+  print_report(ledger, Outcome { rows, days_off, troubles: [] }, local)
 }
 
 fn local_zone() -> zone.Zone {
@@ -79,10 +80,10 @@ fn local_zone() -> zone.Zone {
 }
 
 // Returns the exit code, which is 1 if anything needs the photographer's attention.
-fn print_report(ledger: Ledger, rows: [Inquiry], local: zone.Zone, troubles: List<Text>) -> u8 {
+fn print_report(ledger: Ledger, outcome: Outcome, local: zone.Zone) -> u8 {
   now = Clock.now()
-  Console.print(report.standings(ledger, now, local).trim_end())
-  warnings = troubles + report.warnings(ledger.couples, rows, now, local)
+  Console.print(report.standings(ledger, outcome.days_off, now, local).trim_end())
+  warnings = outcome.troubles + report.warnings(ledger.couples, outcome.rows, now, local)
   for warning in warnings { io.print_error("holds: {warning}") }
   if warnings.is_empty() { 0 } else { 1 }
 }

@@ -542,6 +542,46 @@ test "after days without running, it skips obsolete reminders and prints each da
   })
 }
 
+// ## Days off
+
+const no_days_off = "first,last,weekdays,reason\n"
+
+test "init creates the sheet of days off, which a folder can do without" {
+  with_studio(() => {
+    expect contents("days_off.csv") == no_days_off
+    run_ok()
+    remove_file("days_off.csv")
+    inquire("ann")
+    run_ok()
+    expect inbox("ann") == [first_hold]
+  })
+}
+
+test "days off are in the standings, and not on the calendar" {
+  with_studio(() => {
+    add_row("days_off.csv", "2027-06-12,,,Rome")
+    expect run_command(each("run", "status"))
+      == CommandResult { stdout: "Sat 2027-06-12  day off  Rome\n" }
+    expect on_calendar().is_empty()
+  })
+}
+
+test "a mistake in the days off stops everything" {
+  with_studio(() => {
+    inquire("ann")
+    add_row("days_off.csv", "2027-07-02,2027-07-01,,Rome")
+    before = contents("ledger.json")
+    expect run_command(each("run", "status")) == CommandResult {
+      exit_code: 2,
+      stderr: "holds: days_off.csv: the row for 2027-07-02 covers no day\n",
+    }
+
+    expect contents("ledger.json") == before
+      and on_calendar().is_empty()
+      and inbox("ann").is_empty()
+  })
+}
+
 // ## Wedding days, and clocks that are wrong
 
 test "a wedding day ends at midnight in the photographer's time zone" {

@@ -3,32 +3,59 @@ import time { Date }
 import unicode
 import zone
 import ./couple { Couple }
+import ./days_off { DaysOff, weekday_names }
 import ./followups
 import ./inquiry { Inquiry }
 import ./ledger { Ledger }
 import ./line
 
-pub fn standings(ledger: Ledger, now: Moment, local: zone.Zone) -> Text {
+// One line of the standings.
+data Entry { date: Date, standing: Text, title: Text, remarks: List<Text> }
+
+pub fn standings(ledger: Ledger, days_off: [DaysOff], now: Moment, local: zone.Zone) -> Text {
   couples = ledger.couples
   today = local.to_local(now).date
   upcoming = line.in_order(couples)
     .filter(at => couples[at].inquiry.span.last >= today)
-    .sorted_by(at => (couples[at].inquiry.date, Int(line.standing(couples, at))))
-  if upcoming.is_empty() { return "No upcoming dates.\n" }
+    .sorted_by(at => Int(line.standing(couples, at)))
 
-  var rows = List<List<Text>>(), previous: Date? = none
+  // The sort by date is stable, so each date's days off stay ahead of its couples.
+  var entries = days_off.filter(row => row.span.last >= today).map(row => days_off_entry(row))
   for at in upcoming {
     inquiry = couples[at].inquiry
+    entries.push(Entry {
+      date: inquiry.date,
+      standing: line.standing(couples, at).label,
+      title: "{inquiry.names} ({inquiry.id})",
+      remarks: remarks(ledger, at, now, local),
+    })
+  }
+
+  if entries.is_empty() { return "No upcoming dates.\n" }
+  entries.sort_by(entry => entry.date)
+
+  var rows = List<List<Text>>(), previous: Date? = none
+  for entry in entries {
     rows.push([
-      if previous == inquiry.date { "" } else { zone.format("%a %F", inquiry.date.start_of_day()) },
-      line.standing(couples, at).label,
-      "{inquiry.names} ({inquiry.id})",
-      remarks(ledger, at, now, local).join("; "),
+      if previous == entry.date { "" } else { zone.format("%a %F", entry.date.start_of_day()) },
+      entry.standing,
+      entry.title,
+      entry.remarks.join("; "),
     ])
-    previous = inquiry.date
+    previous = entry.date
   }
 
   unicode.format_table(rows, [])
+}
+
+fn days_off_entry(row: DaysOff) -> Entry {
+  var found = List<Text>()
+  if row.span.last > row.span.first { found.push("to {row.span.last}") }
+  if not row.weekdays.is_empty() {
+    found.push("{row.weekdays.map(day => weekday_names[day - 1]).join(" ")} only")
+  }
+
+  Entry { date: row.span.first, standing: "day off", title: row.reason, remarks: found }
 }
 
 fn remarks(ledger: Ledger, at: Size, now: Moment, local: zone.Zone) -> List<Text> {

@@ -1,17 +1,19 @@
-// Reads the three spreadsheets that the photographer keeps.
+// Reads the spreadsheets that the photographer keeps.
 import csv
 import smtp
 import time { Date }
 import zone
+import ./days_off { DaysOff, Weekday, weekday_names }
 import ./inquiry { Id, Inquiry, Interest, Span }
 import ./problem { Problem }
 
-// The text of inquiries.csv, deposits.csv and travel.csv.
-pub data Sheets { inquiries: Text, deposits: Text, travel: Text }
+// The text of inquiries.csv, deposits.csv, travel.csv and, if there is one, days_off.csv.
+pub data Sheets { inquiries: Text, deposits: Text, travel: Text, days_off: Text? = none }
 
-type Names = Text
-  where not it.is_blank() and not it.chars.any(c => Int(c) < 32), "must be one line, and not blank"
+fn is_one_line(text: Str) -> Bool { not text.chars.any(c => Int(c) < 32) }
 
+type Names = Text where not it.is_blank() and is_one_line(it), "must be one line, and not blank"
+type Reason = Text where is_one_line(it), "must be one line"
 type Email = Text where smtp.Address.parse_international(it) is not none, "isn't an email address"
 type TravelDays = Int where it >= 0, "can't be negative"
 
@@ -30,6 +32,7 @@ data InquiryRow is csv.Csv {
 
 data DepositRow is csv.Csv { id: Id }
 data TravelRow is csv.Csv { id: Id, days_before: TravelDays, days_after: TravelDays }
+data DaysOffRow is csv.Csv { first: Date, last: Date?, weekdays: Text, reason: Reason }
 
 // Joins the sheets by id, and returns the inquiries in the order of their rows.
 pub fn Sheets.parse(self) -> List<Inquiry> {
@@ -82,12 +85,41 @@ fn unknown_id(file: Str, id: Str) -> Problem {
   Problem { message: "{file}: inquiries.csv has no row for {id}" }
 }
 
-fn rows<Row: csv.Csv + Owned>(file: Str, text: Str) -> List<Row> {
+// Returns the days off in the order of their rows.
+pub fn Sheets.parse_days_off(self) -> List<DaysOff> {
+  text = @days_off else return []
+  rows<DaysOffRow>("days_off.csv", text, key: "first").map(row => row.days_off())
+}
+
+fn DaysOffRow.days_off(self) -> DaysOff {
+  var weekdays = List<Weekday>()
+  for word in @weekdays.words() {
+    at = weekday_names.find_where(name => name.equals_no_case_ascii(word))
+      else fail @mistake("has {word} for a weekday. Write them as in Mon Tue")
+    weekdays.push_unique(at + 1)
+  }
+
+  if @last is none and not weekdays.is_empty() { fail @mistake("has weekdays, so it needs a last") }
+
+  last = @last else @first
+  if last < @first { fail @mistake("covers no day") }
+
+  span = Span { first: @first, last }
+  found = DaysOff { span, weekdays: weekdays.sorted(), reason: @reason }
+  if found.first_in(span) is none { fail @mistake("covers no day") }
+  found
+}
+
+fn DaysOffRow.mistake(self, fault: Str) -> Problem {
+  Problem { message: "days_off.csv: the row for {@first} {fault}" }
+}
+
+fn rows<Row: csv.Csv + Owned>(file: Str, text: Str, key: Str = "id") -> List<Row> {
   {
     // A file that's being saved may be empty for a moment, and one whose header was deleted loses
     // its first row. Neither may pass for "nobody has paid".
-    if not csv.named_reader(text, ',').names.any(name => name.trim() == "id") {
-      fail Problem { message: "{file}: the first line must name the columns, including id" }
+    if not csv.named_reader(text, ',').names.any(name => name.trim() == key) {
+      fail Problem { message: "{file}: the first line must name the columns, including {key}" }
     }
 
     records = csv.RecordOptions { trim_cells: true }

@@ -56,3 +56,66 @@ test "damaged sheets are read or refused, and never panic" (position: u16, byte:
   bytes[Int(position) % bytes.size] = byte
   _ = refusal(sheets(bytes.utf8_lossy()))
 }
+
+// ## Days off
+
+fn with_days_off(text: Str) -> Sheets { Sheets { ..sheets(), days_off: text } }
+
+fn days_off_refusal(text: Str, columns: Str = "first,last,weekdays,reason\n") -> Text {
+  _ = with_days_off("{columns}{text}").parse_days_off() catch e { return e.message }
+  "accepted"
+}
+
+test "days off are read like the other sheets, with their weekdays in order" {
+  found = with_days_off("""
+    reason,first,pay,last,weekdays
+    " Rome, again ", 2027-06-12 ,0, ,
+    ,,,,
+    ,2027-06-01,,9999-12-31, SUN  mon Sun
+    ,2027-06-12,,2027-06-12,sat
+    """)
+    .parse_days_off()
+  expect found.map(it => "{it.span.first} {it.span.last} {it.weekdays} {it.reason}") == [
+    "2027-06-12 2027-06-12 [] Rome, again",
+    "2027-06-01 9999-12-31 [1, 7] ",
+    "2027-06-12 2027-06-12 [6] ",
+  ]
+}
+
+test "a row that covers no day is refused" {
+  expect days_off_refusal(each("2027-06-14,2027-06-13,,", "2027-06-14,2027-06-19,Sun,"))
+    == "days_off.csv: the row for 2027-06-14 covers no day"
+  expect days_off_refusal("9999-12-31,9999-12-31,Sat,").ends_with("covers no day")
+  expect days_off_refusal("2027-06-14,2027-06-20,Sun,") == "accepted"
+}
+
+test "weekdays need a last, and have to be weekdays" {
+  expect days_off_refusal("2027-06-12,,Sat,")
+    == "days_off.csv: the row for 2027-06-12 has weekdays, so it needs a last"
+  word = each("Sunday", "Mon-Fri", "7")
+  expect days_off_refusal("2027-06-01,2027-06-30,Sat {word},")
+    == "days_off.csv: the row for 2027-06-01 has {word} for a weekday. Write them as in Mon Tue"
+}
+
+test "a bad cell among the days off is refused with its line and column" {
+  (row, column) = each(
+    (",2027-06-12,,Rome", "first"),
+    ("2027-06-12,2027-06-31,,Rome", "last"),
+    ("2027-06-12,,,\"Rome\nParis\"", "reason"),
+  )
+  message = days_off_refusal(row)
+  expect message.starts_with("days_off.csv: {column}: ") and message.contains("on line 2")
+}
+
+test "days off whose header is lost or misspelled aren't taken for fewer" {
+  expect days_off_refusal(each("", "2027-06-12,2027-06-13,,Rome\n"), columns: "")
+    == "days_off.csv: the first line must name the columns, including first"
+  expect days_off_refusal("2027-06-12,2027-06-19,,", columns: "first,lats,weekdays,reason\n")
+    .starts_with("days_off.csv: last: ")
+}
+
+test "damaged days off are read or refused, and never panic" (position: u16, byte: u8) {
+  var bytes = copy "2027-06-12,9999-12-31,Sat sun,Rome\n".bytes
+  bytes[Int(position) % bytes.size] = byte
+  _ = days_off_refusal(bytes.utf8_lossy())
+}

@@ -5,6 +5,7 @@ import uuid
 import zone
 import ./calendar { Calendar }
 import ./couple { Couple }
+import ./days_off { DaysOff }
 import ./folder
 import ./followups
 import ./inquiry { Inquiry }
@@ -23,8 +24,9 @@ pub data Studio {
 }
 
 pub data Outcome {
-  rows: List<Inquiry>,   // as they were last taken in
-  troubles: List<Text>,  // what went wrong with the servers, which the next run tries again
+  rows: List<Inquiry>,      // as they were last taken in
+  days_off: List<DaysOff>,  // likewise
+  troubles: List<Text>,     // what went wrong with the servers, which the next run tries again
 }
 
 // The caller has to hold the folder's lock.
@@ -35,6 +37,7 @@ pub fn Studio.run(self, edit ledger: Ledger) -> Outcome {
 
     now = Clock.now()
     sheets = folder.read_sheets()
+    days_off = sheets.parse_days_off()
     rows = sheets.parse()
     @decide(edit ledger, rows, now)
 
@@ -48,7 +51,7 @@ pub fn Studio.run(self, edit ledger: Ledger) -> Outcome {
       folder.read_sheets() == sheets and @date_at(Clock.now()) == @date_at(now)
     })
 
-    if is_done { return Outcome { rows, troubles } }
+    if is_done { return Outcome { rows, days_off, troubles } }
   }
 }
 

@@ -1,0 +1,22 @@
+// The days that the photographer isn't free.
+import time { Date }
+import ./inquiry { Span }
+
+// In the order of `Date.weekday`, which counts from 1.
+pub const weekday_names: [Str; 7] = ["Mon", "Tue", "Wed", "Thu", "Fri", "Sat", "Sun"]
+
+pub type Weekday = Int where 1 <= it <= 7
+
+// One row of days_off.csv. If it has weekdays, only those days of its span are off.
+pub data DaysOff { span: Span, weekdays: List<Weekday> = [], reason: Text = "" }
+
+// However long the spans are, this looks at no more than a week.
+pub fn DaysOff.first_in(self, needed: Span) -> Date? {
+  var day = max(@span.first, needed.first)
+  while day <= @span.last and day <= needed.last {
+    if @weekdays.is_empty() or @weekdays.has(day.weekday()) { return day }
+    day = try day.plus_days(1)
+  }
+
+  none
+}
