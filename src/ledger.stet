@@ -15,8 +15,9 @@ import ./terms {
   nobody_waits_in_vain, share_a_day, stands_to_gain, was_offered,
 }
 
-// The couples are in the order that they were first seen, and none is ever removed.
-pub type Ledger { pub readonly couples: List<Couple> = [] }
+// The couples are in the order that they were first seen, and none is ever removed. `had_days_off`
+// is whether the last run saw a row in days_off.csv.
+pub type Ledger { pub readonly couples: List<Couple> = [], pub had_days_off: Bool = false }
   // No two couples hold clashing days.
   claim has_no_clash(@couples)
 

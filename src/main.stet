@@ -68,7 +68,7 @@ fn status() -> u8 {
   var ledger = folder.load_ledger()
   _ = folder.read_templates()  // A mistake there would stop a run, so it's reported here too.
   sheets = folder.read_sheets()
-  days_off = sheets.parse_days_off()
+  days_off = sheets.parse_days_off(ledger.had_days_off)
   rows = sheets.parse()
   ledger.take_in(rows, local.to_local(now).date)
   ledger.advance(now)

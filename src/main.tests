@@ -582,6 +582,44 @@ test "a mistake in the days off stops everything" {
   })
 }
 
+test "a lost sheet stops everything if the last run saw a row in it, even one that has passed" {
+  with_studio(() => {
+    add_row("days_off.csv", each("2027-06-12,,,Rome", "2020-06-12,,,Rome"))
+    run_ok()
+    remove_file("days_off.csv")
+    inquire("ann")
+    for command in ["run", "status", "run"] {
+      refused = run_command(command)
+      expect refused.exit_code == 2 and refused.stderr.starts_with("holds: days_off.csv is gone")
+    }
+
+    expect inbox("ann").is_empty()
+    expect run_command("init").exit_code == 0
+    run_ok()
+    remove_file("days_off.csv")
+    run_ok()
+    expect inbox("ann") == [first_hold]
+  })
+}
+
+test "a sheet of days off that's lost during a run stops its letters" {
+  with_studio(() => {
+    for id in ["ann", "bea"] { inquire(id) }
+    add_row("days_off.csv", "2027-07-01,,,Rome")
+    run_slowly(exit_code: 2, () => remove_file("days_off.csv"))
+    expect inbox("ann") == [first_hold] and inbox("bea").is_empty()
+  })
+}
+
+test "days off that only status has seen aren't missed" {
+  with_studio(() => {
+    add_row("days_off.csv", "2027-06-12,,,Rome")
+    expect run_command("status").exit_code == 0
+    remove_file("days_off.csv")
+    run_ok()
+  })
+}
+
 // ## Wedding days, and clocks that are wrong
 
 test "a wedding day ends at midnight in the photographer's time zone" {

@@ -85,8 +85,15 @@ fn unknown_id(file: Str, id: Str) -> Problem {
   Problem { message: "{file}: inquiries.csv has no row for {id}" }
 }
 
-// Returns the days off in the order of their rows.
-pub fn Sheets.parse_days_off(self) -> List<DaysOff> {
+// Returns the days off in the order of their rows. A sheet that had some isn't taken for an empty
+// one when it goes missing, since its days would then be offered.
+pub fn Sheets.parse_days_off(self, had_days_off: Bool) -> List<DaysOff> {
+  if had_days_off and @days_off is none {
+    fail Problem {
+      message: "days_off.csv is gone, but the last run saw days off in it. Restore it. If you no longer have any, run `holds init`",
+    }
+  }
+
   text = @days_off else return []
   rows<DaysOffRow>("days_off.csv", text, key: "first").map(row => row.days_off())
 }

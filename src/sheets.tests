@@ -62,7 +62,10 @@ test "damaged sheets are read or refused, and never panic" (position: u16, byte:
 fn with_days_off(text: Str) -> Sheets { Sheets { ..sheets(), days_off: text } }
 
 fn days_off_refusal(text: Str, columns: Str = "first,last,weekdays,reason\n") -> Text {
-  _ = with_days_off("{columns}{text}").parse_days_off() catch e { return e.message }
+  _ = with_days_off("{columns}{text}").parse_days_off(had_days_off: false) catch e {
+    return e.message
+  }
+
   "accepted"
 }
 
@@ -74,7 +77,7 @@ test "days off are read like the other sheets, with their weekdays in order" {
     ,2027-06-01,,9999-12-31, SUN  mon Sun
     ,2027-06-12,,2027-06-12,sat
     """)
-    .parse_days_off()
+    .parse_days_off(had_days_off: false)
   expect found.map(it => "{it.span.first} {it.span.last} {it.weekdays} {it.reason}") == [
     "2027-06-12 2027-06-12 [] Rome, again",
     "2027-06-01 9999-12-31 [1, 7] ",

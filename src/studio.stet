@@ -37,8 +37,9 @@ pub fn Studio.run(self, edit ledger: Ledger) -> Outcome {
 
     now = Clock.now()
     sheets = folder.read_sheets()
-    days_off = sheets.parse_days_off()
+    days_off = sheets.parse_days_off(ledger.had_days_off)
     rows = sheets.parse()
+    ledger.had_days_off = not days_off.is_empty()
     @decide(edit ledger, rows, now)
 
     @calendar.sync(ledger.couples) catch e {
