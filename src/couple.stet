@@ -28,6 +28,8 @@ pub fn Couple.holds(self) -> Bool { @stage is :first | :booked }
 
 pub fn Couple.clashes(self, other: Couple) -> Bool { @inquiry.span.clashes(other.inquiry.span) }
 
+pub fn Couple.needs_day_off(self) -> Bool { @inquiry.day_off is not none }
+
 // A deposit from a couple who is still in line shows that they're ready, too.
 pub fn Couple.is_ready(self) -> Bool { @inquiry.interest == :ready or @inquiry.has_deposit }
 

@@ -20,3 +20,8 @@ pub fn DaysOff.first_in(self, needed: Span) -> Date? {
 
   none
 }
+
+// Returns the earliest of the needed days that any row has off.
+pub fn first_day_off(rows: [DaysOff], needed: Span) -> Date? {
+  rows.filter_map(row => row.first_in(needed)).min()
+}

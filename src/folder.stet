@@ -2,6 +2,7 @@
 import io
 import json
 import ./ledger { Ledger }
+import ./letter { Kind }
 import ./problem { Problem }
 import ./sheets { Sheets }
 import ./templates { Templates }
@@ -79,7 +80,9 @@ pub fn read_sheets() -> Sheets {
   }
 }
 
-pub fn read_templates() -> Templates { Templates.load(kind => read("letters/{kind.name}.txt")) }
+pub fn read_templates() -> Templates { Templates.load(kind => read_template(kind)) }
+
+pub fn read_template(kind: Kind) -> Text { read("letters/{kind.name}.txt") }
 
 fn read(path: Path) -> Text {
   io.read_text(path) catch e { fail file_problem(e) }

@@ -64,11 +64,16 @@ pub fn true_letter(couples: [Couple], at: Size, now: Moment, today: Date) -> Kin
     :first_hold => next_for_first_hold(couple, line.is_challenged(couples, at), now)
     :second_hold => unless_told(couple, :second_hold)
     :waitlist => unless_told(couple, :waitlist)
-    :unavailable => unless_told(couple, :unavailable)
+    :unavailable => next_for_unavailable(couples, couple)
     // That letter says that no deposit came. If one has since, it's for the photographer to answer.
     :lapsed => if couple.inquiry.has_deposit { none } else { once(couple, :released) }
     :withdrawn | :passed => none
   }
+}
+
+fn next_for_unavailable(couples: [Couple], couple: Couple) -> Kind? {
+  if couple.last_letter() is some(:unavailable | :day_off) { return none }
+  if line.needs_booked_day(couples, couple) { :unavailable } else { :day_off }
 }
 
 fn next_for_first_hold(couple: Couple, is_challenged: Bool, now: Moment) -> Kind? {

@@ -1,7 +1,7 @@
 import ./inquiry { Inquiry }
 import ./ledger { Ledger }
 import ./letter { Attempt }
-import ./samples { asks, june, march_1 }
+import ./samples { asks, june, march_1, off }
 
 // A ledger and a clock, with a mail server that confirms at once.
 type Desk { ledger: Ledger = Ledger(), now: Moment = march_1.start_of_day() }
@@ -283,4 +283,43 @@ test "a deposit or a notice takes the place of a check-in" {
   var paid = copy desk
   expect paid.run([asks("a", 12, has_deposit: true)]) == "a booked"
   expect desk.run([asks("a", 12), ready]) == "a notice, b second_hold"
+}
+
+// ## Days off
+
+test "once a day off is gone, a couple is back in line, behind any promise made meanwhile" {
+  var desk = Desk {}
+  (a, b, c) = (asks("a", 12, after: 1), asks("b", 12), asks("c", 12))
+  expect desk.run([off(a), b, c]) == "a day_off, b first_hold, c second_hold"
+  expect desk.run([off(a), b, c]) == ""
+  expect desk.run([a, b, c]) == "a second_hold, c waitlist"
+  expect desk.run([off(a), b, c]) == "a day_off, c second_hold"
+}
+
+test "a couple who stays unavailable gets one letter, whichever cause came first" {
+  a = asks("a", 12, has_deposit: true)
+  b = asks("b", 12, after: 1)
+  var desk = Desk {}
+  expect desk.run([a, off(b)]) == "a booked, b unavailable"
+  expect desk.run([Inquiry { ..a, interest: :withdrawn }, off(b)]) == ""
+
+  desk = Desk {}
+  expect desk.run([off(b)]) == "b day_off"
+  expect desk.run([a, off(b)]) == "a booked"
+  expect desk.run([a, b]) == ""
+  expect desk.run([Inquiry { ..a, interest: :withdrawn }, b]) == "b first_hold"
+}
+
+test "a day off for the challenger lifts a deadline, even one that has passed" {
+  var desk = challenged()
+  desk.now += each(1h, 100h)
+  b = asks("b", 12, after: 1, interest: :ready, has_deposit: each(false, true))
+  expect desk.run([asks("a", 12), off(b)]) == "a deadline_lifted, b day_off"
+  expect desk.run([asks("a", 12), b]) == "a notice, b second_hold"
+}
+
+test "a couple who needs a day off passes on no challenge" {
+  var desk = Desk {}
+  rows = [asks("a", 11), off(asks("b", 12, before: 1, after: 1)), asks("c", 12, interest: :ready)]
+  expect desk.run(rows) == "a first_hold, b day_off, c first_hold"
 }

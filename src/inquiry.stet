@@ -32,4 +32,5 @@ pub data Inquiry {
   span: Span,
   interest: Interest,
   has_deposit: Bool,
+  day_off: Date? = none,  // the first day of the span that the photographer has off
 }

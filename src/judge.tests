@@ -212,6 +212,7 @@ pub fn Judge.check_letter(self, who: Int, kind: Kind) {
     :reminder | :check_in => expect @reminder_due(who) == kind
     :released => expect client.is_released and @is_overdue(who) and not client.row.has_paid
     :unavailable => expect @is_waiting(who) and not @is_in_line(who)
+    :day_off => panic("no season has a day off")
     :second_hold => expect @is_next(who)
     :waitlist => expect @is_in_line(who) and not @is_next(who)
   }

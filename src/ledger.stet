@@ -11,8 +11,8 @@ import ./problem { Problem }
 import ./terms {
   asked_before, count_later, destination, has_date, has_fair_stage, has_had, has_someone_ahead,
   in_line, is_day_taken, is_fairly_shut_out, is_hold_wanted, is_news, is_offer_kept, is_overdue,
-  is_pressed, is_pressing, is_same_address, is_same_wedding, is_up_to_date, may_send, nobody_jumped,
-  nobody_waits_in_vain, share_a_day, stands_to_gain, was_offered,
+  is_pressed, is_pressing, is_same_address, is_same_wedding, is_up_to_date, may_send, needs_day_off,
+  nobody_jumped, nobody_waits_in_vain, share_a_day, stands_to_gain, was_offered,
 }
 
 // The couples are in the order that they were first seen, and none is ever removed. `had_days_off`
@@ -258,11 +258,13 @@ fn with_newcomers(known: [Couple], inquiries: [Inquiry]) -> List<Couple> {
 }
 
 // Whether a wedding went by without the photographer, who then has no journey home from it, even if
-// it was paid for. One that's only entered afterward counts as missed if anyone is in its way.
+// it was paid for. One that's only entered afterward counts as missed if anyone, or a day off, is
+// in its way.
 fn has_missed_wedding(before: [Couple], couples: [Couple], at: Size, today: Date) -> Bool {
   if couples[at].stage != :waiting or couples[at].inquiry.date >= today { return false }
 
   (before.get(at) is some(was) and not was.holds())
+    or couples[at].needs_day_off()
     or line.find_holder(couples, at) is not none
     or line.find_ahead(couples, at) is not none
 }
@@ -364,6 +366,7 @@ fn can_book(couples: [Couple], at: Size, now: Moment) -> Bool {
   payer = couples[at]
   payer.stage == :waiting
     and payer.inquiry.has_deposit
+    and not payer.needs_day_off()
     and not couples.any(
       other => other.holds() and other.clashes(payer) and not other.is_out_of_time(now)
     )
@@ -455,6 +458,7 @@ fn Ledger.promote_if_next(edit self, at: Size) {
   proved require no_payer_is_next(@couples)
 
   if @couples[at].stage == :waiting
+      and not @couples[at].needs_day_off()
       and line.find_holder(@couples, at) is none
       and line.find_ahead(@couples, at) is none {
     @couples[at].stage = :first

@@ -1,4 +1,4 @@
-import ./samples { asks, june, march_1 }
+import ./samples { asks, june, march_1, off }
 
 fn Ledger.standings(self) -> List<line.Standing> {
   List.filled_by(@couples.size, at => line.standing(@couples, at))
@@ -67,6 +67,16 @@ test "nobody gets a day that an earlier couple is waiting for" {
 test "a couple who is shut out by a booking holds nobody up" {
   expect decided([asks("a", 11, has_deposit: true), asks("b", 12, before: 1), asks("c", 12)])
     == [:booked, :unavailable, :first_hold]
+}
+
+test "a couple who needs a day off gets no hold or booking, and holds nobody up" {
+  expect decided([off(asks("a", 12, after: 1, has_deposit: each(false, true))), asks("b", 12)])
+    == [:unavailable, :first_hold]
+}
+
+test "a paid wedding that's entered after its day isn't booked over a day off" {
+  late = off(asks("a", 12, after: 2, has_deposit: true))
+  expect decided([late, asks("b", 13)], june(13)) == [:passed, :first_hold]
 }
 
 test "a deposit doesn't jump the line" {

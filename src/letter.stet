@@ -12,6 +12,7 @@ pub type Kind =
   | released
   | check_in  // A reminder, for a first hold with no deadline.
   | reminder  // The deadline is near.
+  | day_off   // Like `unavailable`, but it gives no reason.
 
 pub type Days = Int where it >= 1, "must be at least 1"
 

@@ -44,12 +44,15 @@ pub fn in_order(couples: [Couple]) -> List<Size> {
   })
 }
 
-// A couple who needs a day that's booked is out of the line, and holds nobody up.
+// A couple who needs a day off, or one that's booked, is out of the line, and holds nobody up.
 pub fn is_in_line(couples: [Couple], couple: Couple) -> Bool {
   claim result == in_line(couples, couple)
 
-  couple.stage == :waiting
-    and not couples.any(other => other.stage == :booked and other.clashes(couple))
+  couple.stage == :waiting and not couple.needs_day_off() and not needs_booked_day(couples, couple)
+}
+
+pub fn needs_booked_day(couples: [Couple], couple: Couple) -> Bool {
+  couples.any(other => other.stage == :booked and other.clashes(couple))
 }
 
 // Returns the position of an earlier couple who is in line for one of the same days.

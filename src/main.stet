@@ -50,7 +50,7 @@ fn run(options: RunOptions) -> u8 {
 
   _lock = folder.lock()
   var ledger = folder.load_ledger()
-  studio = Studio {
+  var studio = Studio {
     calendar: holds,
     mailer: mail,
     templates: folder.read_templates(),
@@ -66,10 +66,11 @@ fn status() -> u8 {
   local = local_zone()
   now = Clock.now()
   var ledger = folder.load_ledger()
-  _ = folder.read_templates()  // A mistake there would stop a run, so it's reported here too.
+  var templates = folder.read_templates()  // A mistake there would stop a run, so it's reported.
   sheets = folder.read_sheets()
   days_off = sheets.parse_days_off(ledger.had_days_off)
-  rows = sheets.parse()
+  rows = sheets.parse(days_off)
+  if not days_off.is_empty() { templates.add(:day_off, folder.read_template(:day_off)) }
   ledger.take_in(rows, local.to_local(now).date)
   ledger.advance(now)
   print_report(ledger, Outcome { rows, days_off, troubles: [] }, local)

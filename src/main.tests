@@ -91,6 +91,7 @@ const reminder = "Your hold on … ends soon"
 const released = "I've released your hold on …"
 const booked = "… is yours"
 const unavailable = "I'm no longer free on …"
+const day_off = "I'm not free on …"
 
 // ## The folder
 
@@ -617,6 +618,61 @@ test "days off that only status has seen aren't missed" {
     expect run_command("status").exit_code == 0
     remove_file("days_off.csv")
     run_ok()
+  })
+}
+
+test "a couple who needs a day off is given no reason, and is booked once it's gone" {
+  with_studio(() => {
+    inquire("ann")
+    pay("ann")
+    add_row("days_off.csv", "2027-06-12,,,Rome")
+    warned = run_command("run")
+    expect warned.exit_code == 1 and warned.stderr.contains("ann has paid, but can't have")
+    expect on_calendar().is_empty() and not Peers.sent[0].text.contains("Rome")
+
+    write_file("days_off.csv", no_days_off)
+    run_ok()
+    expect inbox("ann") == [day_off, booked] and on_calendar() == ["ann booked"]
+  })
+}
+
+test "a day off that has passed still shuts out a couple who would have traveled on it" {
+  with_studio(() => {
+    inquire("ann", "2027-03-02")
+    add_row("travel.csv", "ann,2,0")
+    add_row("days_off.csv", "2027-02-28,,,Rome")
+    run_ok()
+    expect inbox("ann") == ["I'm not free on Tuesday 2 March 2027"]
+  })
+}
+
+test "the day_off template is needed only while the sheet has a row" {
+  with_studio(() => {
+    file = "letters/day_off.txt"
+    if each(true, false) { remove_file(file) } else { write_file(file, "Hello") }
+    command = each("run", "status")
+    expect run_command(command).exit_code == 0
+
+    add_row("days_off.csv", "2020-06-12,,,Rome")
+    refused = run_command(command)
+    expect refused.exit_code == 2 and refused.stderr.starts_with("holds: letters/day_off.txt: ")
+  })
+}
+
+test "a day off that's entered during a run stops an offer, with or without its template" {
+  with_studio(() => {
+    inquire("ann", "2027-06-19")
+    inquire("bea")
+    remove_file("letters/day_off.txt")
+    has_template = each(true, false)
+    run_slowly(exit_code: if has_template { 0 } else { 2 }, () => {
+      add_row("days_off.csv", "2027-06-12,,,Rome")
+      if has_template {
+        write_file("letters/day_off.txt", "Subject: Sorry\n\nI'm not free.")
+      }
+    })
+
+    expect inbox("bea").join(", ") == if has_template { "Sorry" } else { "" }
   })
 }
 

@@ -31,3 +31,6 @@ pub fn asks(
     has_deposit,
   }
 }
+
+// The same inquiry, once the last day that it needs is a day off.
+pub fn off(inquiry: Inquiry) -> Inquiry { Inquiry { ..inquiry, day_off: inquiry.span.last } }

@@ -3,7 +3,7 @@ import csv
 import smtp
 import time { Date }
 import zone
-import ./days_off { DaysOff, Weekday, weekday_names }
+import ./days_off { DaysOff, Weekday, first_day_off, weekday_names }
 import ./inquiry { Id, Inquiry, Interest, Span }
 import ./problem { Problem }
 
@@ -35,7 +35,7 @@ data TravelRow is csv.Csv { id: Id, days_before: TravelDays, days_after: TravelD
 data DaysOffRow is csv.Csv { first: Date, last: Date?, weekdays: Text, reason: Reason }
 
 // Joins the sheets by id, and returns the inquiries in the order of their rows.
-pub fn Sheets.parse(self) -> List<Inquiry> {
+pub fn Sheets.parse(self, days_off: [DaysOff]) -> List<Inquiry> {
   var inquiries = Map<Text, Inquiry>()
   for row in rows<InquiryRow>("inquiries.csv", @inquiries) {
     if inquiries.has(row.id) {
@@ -71,6 +71,7 @@ pub fn Sheets.parse(self) -> List<Inquiry> {
       else fail Problem { message: "travel.csv: {row.id} would travel outside the years 0 to 9999" }
   }
 
+  for _, edit inquiry in inquiries { inquiry.day_off = first_day_off(days_off, inquiry.span) }
   inquiries.values()
 }
 

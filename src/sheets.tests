@@ -6,13 +6,13 @@ fn sheets(inquiries: Str = ann, deposits: Str = "id\n", travel: Str = "") -> She
 }
 
 fn refusal(given: Sheets) -> Text {
-  _ = given.parse() catch e { return e.message }
+  _ = given.parse([]) catch e { return e.message }
   "accepted"
 }
 
 test "the sheets are joined by id, and other columns and blank rows are ignored" {
   bea = ` bea ,2027-02-02 10:00,"Bea, Bo",bea@example.com,2027-07-01,ready`
-  found = sheets("{ann},,,,,\n{bea}", "amount,id\n500,bea\n250,bea\n", "bea,1,2\n").parse()
+  found = sheets("{ann},,,,,\n{bea}", "amount,id\n500,bea\n250,bea\n", "bea,1,2\n").parse([])
   expect found.map(
     it => "{it.names} {it.span.first} {it.span.last} {it.interest.name} {it.has_deposit}"
   ) == ["Ann & Al 2027-06-12 2027-06-12 asking false", "Bea, Bo 2027-06-30 2027-07-03 ready true"]

@@ -30,7 +30,7 @@ pub data Outcome {
 }
 
 // The caller has to hold the folder's lock.
-pub fn Studio.run(self, edit ledger: Ledger) -> Outcome {
+pub fn Studio.run(edit self, edit ledger: Ledger) -> Outcome {
   loop {
     var troubles = List<Text>()
     @settle_unconfirmed(edit ledger, edit troubles)
@@ -38,7 +38,10 @@ pub fn Studio.run(self, edit ledger: Ledger) -> Outcome {
     now = Clock.now()
     sheets = folder.read_sheets()
     days_off = sheets.parse_days_off(ledger.had_days_off)
-    rows = sheets.parse()
+    rows = sheets.parse(days_off)
+
+    // The first day off may be entered during a run, so its template is read along with the sheets.
+    if not days_off.is_empty() { @templates.add(:day_off, folder.read_template(:day_off)) }
     ledger.had_days_off = not days_off.is_empty()
     @decide(edit ledger, rows, now)
 

@@ -25,14 +25,20 @@ pub type Templates { by_kind: Map<Kind, Template> }
 pub data Wording { subject: Text, body: Text }
 
 // Checks every template at once, so that a mistake shows before the day that its letter is due.
+// That leaves out day_off, which a folder needs only while it has days off.
 pub fn Templates.load(read: fn(Kind) -> Text fails Problem) -> Templates {
   var by_kind = Map<Kind, Template>()
-  for kind in Kind.all { by_kind[kind] = parse(kind, read(kind)) }
+  for kind in Kind.all {
+    if kind != :day_off { by_kind[kind] = parse(kind, read(kind)) }
+  }
+
   Templates { by_kind }
 }
 
+pub fn Templates.add(edit self, kind: Kind, text: Str) { @by_kind[kind] = parse(kind, text) }
+
 pub fn Templates.fill(self, kind: Kind, value: fn(Blank) -> Text) -> Wording {
-  template = @by_kind.get(kind) else panic("every kind of letter has a template")
+  template = @by_kind.get(kind) else panic("every kind of letter that can be due has a template")
   Wording { subject: filled(template.subject, value), body: filled(template.body, value) }
 }
 

@@ -11,7 +11,9 @@ fn refusal(kind: Kind, text: Str) -> Text {
 }
 
 test "every kind of letter has a starter that names the couple and the date" {
-  wording = Templates.load(kind => starter(kind)).fill(each(Kind.all), blank => "<{blank.name}>")
+  var templates = Templates.load(kind => starter(kind))
+  templates.add(:day_off, starter(:day_off))
+  wording = templates.fill(each(Kind.all), blank => "<{blank.name}>")
   expect wording.body.starts_with("Dear <couple>,\n") and wording.subject.contains("<date>")
 }
 

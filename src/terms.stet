@@ -13,6 +13,9 @@ pub spec fn share_a_day(one: Couple, other: Couple) -> Bool {
 
 pub spec fn has_date(couple: Couple) -> Bool { couple.stage == :first or couple.stage == :booked }
 
+// `first_day_off` has claims of its own, which say what this field is given.
+pub spec fn needs_day_off(couple: Couple) -> Bool { couple.inquiry.day_off is not none }
+
 pub spec fn has_had(couple: Couple, kind: Kind) -> Bool {
   any letter in couple.sent { letter.kind == kind }
 }
@@ -99,7 +102,8 @@ pub spec fn is_news(sent: [Sent], kind: Kind) -> Bool {
   match kind {
     :first_hold | :booked | :released => is_first
     :check_in => is_first and latest == :first_hold
-    :second_hold | :waitlist | :unavailable => latest != kind
+    :second_hold | :waitlist => latest != kind
+    :unavailable | :day_off => latest != :unavailable and latest != :day_off
     :notice => any letter in sent { letter.kind == :first_hold }
     :reminder => latest == :notice
     :deadline_lifted => latest == :notice or latest == :reminder
@@ -120,6 +124,8 @@ spec fn is_true(couples: [Couple], at: Int, kind: Kind) -> Bool {
     :check_in => is_deciding and not is_pressed(couples, couple) and couple.deadline is none
     :released => couple.stage == :lapsed and not has_paid
     :unavailable => couple.stage == :waiting and has_rival(couples, couple, :booked)
+    :day_off =>
+      couple.stage == :waiting and needs_day_off(couple) and not has_rival(couples, couple, :booked)
     :waitlist => in_line(couples, couple) and has_someone_ahead(couples, at)
     :second_hold => in_line(couples, couple)
       and not has_someone_ahead(couples, at)
@@ -159,6 +165,7 @@ pub spec fn asked_before(couples: [Couple], one: Int, other: Int) -> Bool {
 
 pub spec fn in_line(couples: [Couple], couple: Couple) -> Bool {
   couple.stage == :waiting
+    and not needs_day_off(couple)
     and every other in couples { other.stage != :booked or not share_a_day(other, couple) }
 }
 
@@ -173,10 +180,12 @@ pub spec fn is_day_taken(couples: [Couple], couple: Couple) -> Bool {
   any other in couples { has_date(other) and share_a_day(other, couple) }
 }
 
-// Whether a day that they need is booked by someone who had booked it already, or asked before
-// them.
+// Whether a day that they need is a day off, or is booked by someone who had booked it already, or
+// asked before them.
 pub spec fn is_fairly_shut_out(before: [Couple], couples: [Couple], at: Int) -> Bool {
-  0 <= at < couples.size and before.size == couples.size and any other, rival in couples {
+  if not (0 <= at < couples.size and before.size == couples.size) { return false }
+
+  needs_day_off(couples[at]) or any other, rival in couples {
     rival.stage == :booked
       and share_a_day(rival, couples[at])
       and (before[other].stage == :booked or asked_before(couples, other, at))

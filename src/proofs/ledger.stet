@@ -12,6 +12,7 @@ spec fn is_bookable(couples: [Couple], at: Int, now: Moment) -> Bool {
   payer = couples.get(at) else return false
   payer.stage == :waiting
     and payer.inquiry.has_deposit
+    and not needs_day_off(payer)
     and not has_someone_ahead(couples, at)
     and every other in couples {
       if has_date(other) and share_a_day(other, payer) {
@@ -57,7 +58,7 @@ spec fn is_newly_booked_over(before: [Couple], couples: [Couple], holder: Couple
 
 spec fn no_payer_is_next(couples: [Couple]) -> Bool {
   every at, couple in couples {
-    if couple.stage == :waiting and couple.inquiry.has_deposit {
+    if couple.stage == :waiting and couple.inquiry.has_deposit and not needs_day_off(couple) {
       is_day_taken(couples, couple) or has_someone_ahead(couples, at)
     }
   }
