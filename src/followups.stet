@@ -99,7 +99,8 @@ pub fn scheduled_reminder(couple: Couple, now: Moment) -> Kind? {
     last_third = deadline.start + 16h * deadline.days
     if latest.kind == :notice and now >= last_third { :reminder } else { none }
   } else {
-    if latest.kind == :first_hold and now >= latest.at + check_in_delay { :check_in } else { none }
+    is_quiet = latest.kind == :first_hold and now >= latest.at + check_in_delay
+    if is_quiet and not couple.needs_day_off() { :check_in } else { none }
   }
 }
 

@@ -323,3 +323,17 @@ test "a couple who needs a day off passes on no challenge" {
   rows = [asks("a", 11), off(asks("b", 12, before: 1, after: 1)), asks("c", 12, interest: :ready)]
   expect desk.run(rows) == "a first_hold, b day_off, c first_hold"
 }
+
+test "a holder who needs a day off can pay, or be challenged as usual" {
+  var desk = Desk {}
+  expect desk.run([asks("a", 12)]) == "a first_hold"
+  a = off(asks("a", 12, after: 1))
+  var paid = copy desk
+  expect paid.run([Inquiry { ..a, has_deposit: true }]) == "a booked"
+
+  expect desk.run([a, ready]) == "a notice, b second_hold"
+  desk.now += 48h
+  expect desk.run([a, ready]) == "a reminder"
+  desk.now += 24h
+  expect desk.run([a, ready]) == "a released, b first_hold"
+}

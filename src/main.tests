@@ -676,6 +676,67 @@ test "a day off that's entered during a run stops an offer, with or without its 
   })
 }
 
+// Expects just the warning that Ann has been promised her date, but needs this day off.
+fn run_promised(day: Str, date: Str = "2027-06-12") -> Text {
+  warned = run_command("run")
+  expect warned.exit_code == 1
+  expect warned.stderr
+    == "holds: ann has been promised {date}, but {day} is a day off. Settle it with them yourself.\n"
+  warned.stdout
+}
+
+test "a holder whose new travel needs a day off keeps their hold, and their check-in waits" {
+  with_studio(() => {
+    inquire("ann")
+    add_row("days_off.csv", "2027-06-13,2027-06-30,,Rome")
+    run_ok()
+    add_row("travel.csv", "ann,0,2")
+    move_clock(24h * 8)
+    expect run_promised("2027-06-13").contains("Skipped the check_in letter to ann")
+    expect not run_promised("2027-06-13").contains("Skipped")
+    expect inbox("ann") == [first_hold] and on_calendar() == ["ann first_hold"]
+
+    write_file("days_off.csv", no_days_off)
+    run_ok()
+    expect inbox("ann") == [first_hold, "Still thinking about …?"]
+  })
+}
+
+test "an unconfirmed offer outlasts a day off, until it's known not to have gone" {
+  with_studio(() => {
+    inquire("ann")
+    Peers.is_queueing = true
+    expect run_command("run").exit_code == 1
+    add_row("days_off.csv", "2027-06-12,,,Rome")
+    move_clock(2h)
+    expect run_command("run").stderr.contains("ann has been promised")
+    expect on_calendar() == ["ann first_hold"]
+
+    has_gone = each(true, false)
+    if not has_gone { Peers.queue = [] }
+    Peers.send_queued()
+    if has_gone { _ = run_promised("2027-06-12") } else { run_ok() }
+    expect inbox("ann") == [if has_gone { first_hold } else { day_off }]
+    expect on_calendar().size == if has_gone { 1 } else { 0 }
+  })
+}
+
+test "a booking on a day off is pointed out until its travel is over, even with no letter" {
+  with_studio(() => {
+    add_row("inquiries.csv", "ann,2027-02-01 09:00,ANN,ann@example.invalid,2027-03-01,")
+    pay("ann")
+    add_row("travel.csv", "ann,0,1")
+    expect run_command("run").stderr.contains("Trouble with the booked letter to ann")
+
+    move_clock(24h)
+    add_row("days_off.csv", "2027-03-01,,,Rome")
+    _ = run_promised("2027-03-01", date: "2027-03-01")
+    move_clock(24h)
+    run_ok()
+    expect on_calendar() == ["ann booked"]
+  })
+}
+
 // ## Wedding days, and clocks that are wrong
 
 test "a wedding day ends at midnight in the photographer's time zone" {

@@ -64,6 +64,10 @@ fn remarks(ledger: Ledger, at: Size, now: Moment, local: zone.Zone) -> List<Text
   span = couple.inquiry.span
   var found = List<Text>()
   if span.first != span.last { found.push("away {span.first} to {span.last}") }
+  if couple.stage is :first | :booked | :waiting and couple.inquiry.day_off is some(day) {
+    found.push("day off {day}")
+  }
+
   if line.is_in_line(couples, couple) {
     if (line.find_holder(couples, at) else line.find_ahead(couples, at)) is some(other) {
       found.push("behind {couples[other].inquiry.id}")
@@ -114,6 +118,14 @@ pub fn warnings(couples: [Couple], rows: [Inquiry], now: Moment, local: zone.Zon
     if is_deadline_too_late(couple, local) {
       found.push(
         "{id}'s deadline ends too late for {couple.inquiry.date}. Settle it with them yourself."
+      )
+    }
+
+    if couple.holds()
+        and couple.inquiry.span.last >= today
+        and couple.inquiry.day_off is some(day) {
+      found.push(
+        "{id} has been promised {couple.inquiry.date}, but {day} is a day off. Settle it with them yourself."
       )
     }
 

@@ -1,6 +1,6 @@
 // Runs `status` on 2027-03-01, on ledgers that are written out as earlier versions saved them.
 import time { Date }
-import server/scenarios { CommandResult, run_command, write_file }
+import server/scenarios { CommandResult, remove_file, run_command, write_file }
 import ./couple { Stage }
 import ./inquiry { Interest }
 import ./letter { Kind }
@@ -18,13 +18,17 @@ data Saved {
   interest: Interest = :asking,
   has_deposit: Bool = false,
   stage: Stage = :waiting,
-  answer: Kind = :second_hold,
+  answer: Kind? = :second_hold,
   notice_day: Str? = none,
 }
 
 fn Saved.json(self) -> Text {
   id = @names.lower_ascii()
-  var notice = "", deadline = ""
+  var answer = "", notice = "", deadline = ""
+  if @answer is some(kind) {
+    answer = `{"kind":"KIND","at":"2026-01-10T12:00:00Z"}`.replace("KIND", kind.name)
+  }
+
   if @notice_day is some(day) {
     notice = `,{"kind":"notice","at":"DAYT12:00:00Z"}`.replace("DAY", day)
     deadline = `,"deadline":{"start":"DAYT12:00:00Z","days":3}`.replace("DAY", day)
@@ -35,7 +39,7 @@ fn Saved.json(self) -> Text {
     "received":"2026-01-0{@asked}T10:00:00","date":"{@date}",
     "span":\{"first":"{@date}","last":"{@last_day else @date}"\},
     "interest":"{@interest.name}","has_deposit":{@has_deposit}\},"stage":"{@stage.name}",
-    "sent":[\{"kind":"{@answer.name}","at":"2026-01-10T12:00:00Z"\}{notice}]{deadline}\}
+    "sent":[{answer}{notice}]{deadline}\}
     """
 }
 
@@ -44,6 +48,8 @@ fn status(
   inquiries: [Str],
   deposits: Str = "",
   travel: Str = "",
+  days_off: Str? = none,
+  has_day_off_template: Bool = true,
 ) -> CommandResult {
   var outcome: CommandResult? = none
   scenarios.run(program.main, autostart: false, settings: ["TZ=UTC"], () => {
@@ -52,6 +58,12 @@ fn status(
     write_file("inquiries.csv", "id,received,couple,email,date,status\n{inquiries.join("\n")}\n")
     write_file("deposits.csv", "id,amount\n{deposits}")
     write_file("travel.csv", "id,days_before,days_after\n{travel}")
+    remove_file("days_off.csv")
+    if days_off is some(rows) {
+      write_file("days_off.csv", "first,last,weekdays,reason\n{rows}")
+    }
+
+    if days_off is none or not has_day_off_template { remove_file("letters/day_off.txt") }
     outcome = run_command("status")
   })
 
@@ -221,4 +233,170 @@ test "a deadline that ends on the wedding day is pointed out" {
       """,
     stderr: "holds: ann's deadline ends too late for 2090-06-17. Settle it with them yourself.\n",
   }
+}
+
+// ## Days off
+
+// An inquiry that came on that day of January 2026.
+fn asks(names: Str, asked: Int, date: Str = "2090-06-17", interest: Str = "") -> Text {
+  id = names.lower_ascii()
+  "{id},2026-01-0{asked} 10:00,{names},{id}@example.com,{date},{interest}"
+}
+
+test "a couple who needs a day off for their wedding or travel holds nobody up" {
+  rows: [Str] = [
+    asks("Ann", 1),
+    asks("Bea", 2, "2090-06-18"),
+    asks("Cat", 3, "2090-06-11"),
+    asks("Dee", 4, "2090-06-11"),
+  ]
+  outcome = status([], rows, travel: "cat,0,2\n", days_off: "2090-06-12,2090-06-17,,Holiday\n")
+  expect outcome == CommandResult {
+    stdout: """
+      Sun 2090-06-11  first hold   Dee (dee)  first_hold letter due
+                      unavailable  Cat (cat)  away 2090-06-11 to 2090-06-13; day off 2090-06-12; day_off letter due
+      Mon 2090-06-12  day off      Holiday    to 2090-06-17
+      Sat 2090-06-17  unavailable  Ann (ann)  day off 2090-06-17; day_off letter due
+      Sun 2090-06-18  first hold   Bea (bea)  first_hold letter due
+
+      """,
+  }
+}
+
+test "a booking that the couple was never told of gives way to a day off" {
+  untold = Saved { names: "Ann", asked: 1, has_deposit: true, stage: :booked, answer: none }
+  days_off = "2090-06-17,,,My sister's wedding\n"
+  expect status([untold], [asks("Ann", 1)], "ann,500\n", days_off: days_off) == CommandResult {
+    exit_code: 1,
+    stdout: """
+      Sat 2090-06-17  day off      My sister's wedding
+                      unavailable  Ann (ann)            day off 2090-06-17; day_off letter due
+
+      """,
+    stderr: "holds: ann has paid, but can't have 2090-06-17. Refund them, and set their status to withdrawn.\n",
+  }
+}
+
+test "an overdue hold isn't released for a couple whom a day off shuts out" {
+  ledger = [
+    Saved { ..ann, asked: 1, notice_day: "2026-01-10" },
+    Saved { ..ready_bea, asked: 2, last_day: "2090-06-18" },
+    Saved { names: "Cat", asked: 3, answer: :waitlist },
+  ]
+  rows: [Str] = [asks("Ann", 1), asks("Bea", 2, interest: "ready"), asks("Cat", 3)]
+  outcome = status(ledger, rows, travel: "bea,0,1\n", days_off: "2090-06-18,,,Christening\n")
+  expect outcome == CommandResult {
+    stdout: """
+      Sat 2090-06-17  first hold   Ann (ann)    deadline_lifted letter due
+                      second hold  Cat (cat)    behind ann; second_hold letter due
+                      unavailable  Bea (bea)    away 2090-06-17 to 2090-06-18; day off 2090-06-18; day_off letter due
+      Sun 2090-06-18  day off      Christening
+
+      """,
+  }
+}
+
+test "couples who have been promised their dates keep them, and are pointed out" {
+  ledger = [
+    Saved { ..ann, asked: 1, last_day: "2090-06-18", notice_day: none },
+    Saved { ..ready_bea, asked: 2, date: "2090-06-18" },
+    Saved {
+      names: "Cat",
+      asked: 3,
+      date: "2090-06-24",
+      has_deposit: true,
+      stage: :booked,
+      answer: :first_hold,
+    },
+  ]
+  rows: [Str] = [
+    asks("Ann", 1),
+    asks("Bea", 2, "2090-06-18", "ready"),
+    asks("Cat", 3, "2090-06-24"),
+  ]
+  outcome = status(ledger, rows, "cat,500\n", "ann,0,1\n", "2090-06-18,2090-06-25,,Holiday\n")
+  expect outcome == CommandResult {
+    exit_code: 1,
+    stdout: """
+      Sat 2090-06-17  first hold   Ann (ann)  away 2090-06-17 to 2090-06-18; day off 2090-06-18
+      Sun 2090-06-18  day off      Holiday    to 2090-06-25
+                      unavailable  Bea (bea)  day off 2090-06-18; day_off letter due
+      Sat 2090-06-24  booked       Cat (cat)  day off 2090-06-24; booked letter due
+
+      """,
+    stderr: """
+      holds: ann has been promised 2090-06-17, but 2090-06-18 is a day off. Settle it with them yourself.
+      holds: cat has been promised 2090-06-24, but 2090-06-24 is a day off. Settle it with them yourself.
+
+      """,
+  }
+}
+
+test "weekdays keep only those days of a range" {
+  rows: [Str] = [asks("Ann", 1, "2090-06-10"), asks("Bea", 2), asks("Cat", 3, "2090-07-02")]
+  days_off = """
+    2090-06-01,2090-06-30,SUN mon,Teaching
+    2020-08-01,2020-08-14,,Old holiday
+    2090-06-01,2090-06-01,,Dentist
+    """
+  expect status([], rows, travel: "bea,0,2\n", days_off: days_off) == CommandResult {
+    stdout: """
+      Thu 2090-06-01  day off      Teaching   to 2090-06-30; Mon Sun only
+                      day off      Dentist
+      Sat 2090-06-10  first hold   Ann (ann)  first_hold letter due
+      Sat 2090-06-17  unavailable  Bea (bea)  away 2090-06-17 to 2090-06-19; day off 2090-06-18; day_off letter due
+      Sun 2090-07-02  first hold   Cat (cat)  first_hold letter due
+
+      """,
+  }
+}
+
+test "a booking's letter comes before a day off's, and neither follows the other" {
+  paid = Saved { names: "Ann", asked: 1, has_deposit: true, stage: :booked, answer: :booked }
+  ledger = [
+    paid,
+    Saved {
+      ..paid,
+      names: "Cat",
+      asked: 3,
+      date: "2090-06-25",
+      interest: :withdrawn,
+      stage: :withdrawn,
+    },
+    Saved { names: "Dee", asked: 4, date: "2090-06-25", answer: :unavailable },
+  ]
+  rows: [Str] = [
+    asks("Ann", 1),
+    asks("Bea", 2),
+    asks("Cat", 3, "2090-06-25", "withdrawn"),
+    asks("Dee", 4, "2090-06-25"),
+  ]
+  days_off = "2090-06-18,9999-12-31,Sun,Sundays\n"
+  expect status(ledger, rows, "ann,500\ncat,500\n", "bea,0,1\n", days_off) == CommandResult {
+    stdout: """
+      Sat 2090-06-17  booked       Ann (ann)
+                      unavailable  Bea (bea)  away 2090-06-17 to 2090-06-18; day off 2090-06-18; unavailable letter due
+      Sun 2090-06-18  day off      Sundays    to 9999-12-31; Sun only
+      Sun 2090-06-25  unavailable  Dee (dee)  day off 2090-06-25
+                      withdrawn    Cat (cat)
+
+      """,
+  }
+}
+
+test "a row whose weekdays aren't in its range is a mistake" {
+  expect status([], [asks("Ann", 1)], days_off: "2090-06-12,2090-06-17,Sun,Holiday\n")
+    == CommandResult {
+      exit_code: 2,
+      stderr: "holds: days_off.csv: the row for 2090-06-12 covers no day\n",
+    }
+}
+
+test "a row needs the day_off template, even if nobody is due that letter" {
+  days_off = "2090-08-01,2090-08-14,,Holiday\n"
+  expect status([], [asks("Ann", 1)], days_off: days_off, has_day_off_template: false)
+    == CommandResult {
+      exit_code: 2,
+      stderr: "holds: letters/day_off.txt: no such file or folder\n",
+    }
 }

@@ -121,7 +121,10 @@ spec fn is_true(couples: [Couple], at: Int, kind: Kind) -> Bool {
     :notice => is_deciding and is_pressed(couples, couple)
     :reminder => is_deciding and is_pressed(couples, couple) and couple.deadline is not none
     :deadline_lifted => is_deciding and not is_pressed(couples, couple)
-    :check_in => is_deciding and not is_pressed(couples, couple) and couple.deadline is none
+    :check_in => is_deciding
+      and not is_pressed(couples, couple)
+      and couple.deadline is none
+      and not needs_day_off(couple)
     :released => couple.stage == :lapsed and not has_paid
     :unavailable => couple.stage == :waiting and has_rival(couples, couple, :booked)
     :day_off =>
