@@ -40,13 +40,28 @@ fn Client.has_had(self, kind: Kind) -> Bool {
   @inbox.any(letter => letter.kind == kind) or @in_doubt?.kind == kind
 }
 
-pub data Judge { clients: List<Client> = [], now: Moment }
+// A row of days_off.csv, in day numbers. With `only`, it has just that day's weekday.
+pub data Leave { first: Int, last: Int, only: Int? = none }
+
+pub data Judge { clients: List<Client> = [], leaves: List<Leave> = [], now: Moment }
 
 fn Judge.is_upcoming(self, who: Int) -> Bool {
   @clients[who].row.day >= time.date(@now).day_number()
 }
 
 fn Judge.is_overdue(self, who: Int) -> Bool { @clients[who].deadline is some(end) and @now >= end }
+
+// Returns the first day off that they need.
+fn Judge.day_off(self, who: Int) -> Int? {
+  row = @clients[who].row
+  for day in (row.day - row.before)..=(row.day + row.after) {
+    for leave in @leaves {
+      if leave.first <= day <= leave.last and (day - (leave.only else day)) % 7 == 0 { return day }
+    }
+  }
+
+  none
+}
 
 // Returns the other couples who need one of the same days.
 fn Judge.rivals(self, who: Int) -> List<Int> {
@@ -86,8 +101,12 @@ fn Judge.is_waiting(self, who: Int) -> Bool {
     and not (client.has_date() or client.is_released or client.row.interest == :withdrawn)
 }
 
+fn Judge.has_booked_rival(self, who: Int) -> Bool {
+  @rivals(who).any(other => @clients[other].rank == :booked)
+}
+
 fn Judge.is_in_line(self, who: Int) -> Bool {
-  @is_waiting(who) and @rivals(who).all(other => @clients[other].rank != :booked)
+  @is_waiting(who) and not @has_booked_rival(who) and @day_off(who) is none
 }
 
 fn Judge.is_next(self, who: Int) -> Bool {
@@ -170,6 +189,7 @@ fn Judge.check_rank(self, who: Int, is_firm: Bool) {
 
   expect client.row.interest != :withdrawn and not client.is_released
   expect client.row.has_paid == (client.rank == :booked)
+  expect is_firm or @day_off(who) is none
   if client.rank == :first_hold {
     expect @is_upcoming(who) and not (@is_overdue(who) and @is_pressed(who))
   }
@@ -177,8 +197,12 @@ fn Judge.check_rank(self, who: Int, is_firm: Bool) {
   for other in @rivals(who) {
     expect not @clients[other].has_date()
 
-    // An earlier couple is only passed over if someone else's booking has shut them out.
-    if not is_firm and @is_waiting(other) and @asked_before(other, who) {
+    // An earlier couple is only passed over if a day off or someone else's booking has shut them
+    // out.
+    if not is_firm
+        and @is_waiting(other)
+        and @asked_before(other, who)
+        and @day_off(other) is none {
       expect @rivals(other).any(third => third != who and @clients[third].rank == :booked)
     }
   }
@@ -200,6 +224,7 @@ pub fn Judge.check_letter(self, who: Int, kind: Kind) {
   match kind {
     :first_hold | :booked => {
       expect client.has_date() and client.row.has_paid == (kind == :booked)
+      expect client.has_had(:first_hold) or @day_off(who) is none
       for other in @rivals(who) {
         expect not @has_promise(other)
         if @is_upcoming(other) {
@@ -211,8 +236,11 @@ pub fn Judge.check_letter(self, who: Int, kind: Kind) {
     :deadline_lifted => expect latest is some(:notice | :reminder) and not @is_pressed(who)
     :reminder | :check_in => expect @reminder_due(who) == kind
     :released => expect client.is_released and @is_overdue(who) and not client.row.has_paid
-    :unavailable => expect @is_waiting(who) and not @is_in_line(who)
-    :day_off => panic("no season has a day off")
+    :unavailable | :day_off => {
+      expect @is_waiting(who) and not @is_in_line(who)
+      expect (kind == :unavailable) == @has_booked_rival(who)
+      expect latest is not some(:unavailable | :day_off)
+    }
     :second_hold => expect @is_next(who)
     :waitlist => expect @is_in_line(who) and not @is_next(who)
   }
@@ -226,7 +254,8 @@ fn Judge.reminder_due(self, who: Int) -> Kind? {
     is_running = @clients[who].deadline is not none
     if latest.kind == :notice and is_running and is_last_third { :reminder } else { none }
   } else {
-    if latest.kind == :first_hold and waited >= 168h { :check_in } else { none }
+    is_due = latest.kind == :first_hold and waited >= 168h and @day_off(who) is none
+    if is_due { :check_in } else { none }
   }
 }
 
@@ -258,8 +287,10 @@ pub fn Judge.check_everyone_is_answered(self) {
       expect latest?.name == rank.name
     } else if client.is_released {
       expect latest == :released or client.row.has_paid
+    } else if @is_in_line(who) {
+      expect latest == :waitlist
     } else {
-      expect latest == if @is_in_line(who) { Kind.waitlist } else { Kind.unavailable }
+      expect latest is some(:unavailable | :day_off)  // `check_letter` has said which.
     }
   }
 }
@@ -284,6 +315,13 @@ pub fn Judge.warnings(self) -> List<Text> {
     date = Date.from_day_number(client.row.day)
     if client.rank == :first_hold and client.deadline is some(end) and end >= date.start_of_day() {
       due.push("{who}'s deadline ends too late for {date}. Settle it with them yourself.")
+    }
+
+    is_shown = client.row.day + client.row.after >= time.date(@now).day_number()
+    if client.has_date() and is_shown and @day_off(who) is some(day) {
+      due.push(
+        "{who} has been promised {date}, but {Date.from_day_number(day)} is a day off. Settle it with them yourself."
+      )
     }
 
     if @is_owed_refund(who) {

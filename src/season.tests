@@ -2,12 +2,13 @@
 // servers that show every call to the judge.
 import json
 import time { Date }
+import zone
 import server/scenarios {
   FakeResponse, PeerRequest, Peers, move_clock, peer_address, run_command, write_file,
 }
 
 import ./inquiry { Interest }
-import ./judge { Client, Judge, Letter, Rank, Row }
+import ./judge { Client, Judge, Leave, Letter, Rank, Row }
 import ./letter { Kind }
 import ./main as program
 import ./samples { march_1 }
@@ -201,12 +202,24 @@ fn write_sheets(clients: [Client]) {
   write_file("travel.csv", travel)
 }
 
+fn write_days_off(leaves: [Leave]) {
+  var text = "first,last,weekdays,reason\n"
+  for leave in leaves {
+    weekday = leave.only.map(day => zone.format("%a", Date.from_day_number(day).start_of_day()))
+    text.add("{Date.from_day_number(leave.first)},{Date.from_day_number(leave.last)},")
+    text.add("{weekday else ""},Holiday\n")
+  }
+
+  write_file("days_off.csv", text)
+}
+
 fn run_after(pause: Pause, post: Post = :confirmed, days: Int = 3) {
   // The program learns of a letter a moment after the judge does. These extra seconds keep a run
   // from falling between their two deadlines, and followups.tests has the exact limits.
   elapsed = pause.length + 20s
   move_clock(elapsed)
   write_sheets(Peers.judge.clients)
+  write_days_off(Peers.judge.leaves)
   Peers.post = post
   Peers.days = days
   Peers.judge.now += elapsed
@@ -242,6 +255,44 @@ test "no season breaks a rule" (crowd: [Ask; 4], rounds: [Round; 12]) {
       Peers.delete_old_rows()
       run_after(:hour)
     }
+  })
+}
+
+// The couples' travel reaches from the day before the first wedding to the day after the last.
+type Reach = Int where -1 <= it <= 4
+
+type Plan = keep | take_days(first: Reach, extra: Travel) | take_weekday(Reach) | drop_oldest
+
+fn Servers.follow(edit self, plan: Plan, lead: Int) {
+  edit leaves = @judge.leaves
+  start = march_1.day_number() + lead
+  match plan {
+    :keep => {}
+    :take_days(first, extra) =>
+      leaves.push(Leave { first: start + first, last: start + first + extra })
+    :take_weekday(day) =>
+      leaves.push(Leave { first: start - 30, last: start + 30, only: start + day })
+    :drop_oldest => if not leaves.is_empty() { _ = leaves.remove(0) }
+  }
+}
+
+test "no season with days off breaks a rule" (crowd: [Ask; 5], rounds: [(Round, Plan); 12]) {
+  set_time_limit(120s)
+  lead = each(2, 7, 120)
+  with_season(() => {
+    for ask in crowd { Peers.apply(:inquire(ask), lead) }
+    for (round, plan) in rounds {
+      if round.event is some(event) { Peers.apply(event, lead) }
+
+      // With more than two rows, nearly everyone would be shut out for the rest of the season.
+      Peers.follow(plan, lead)
+      if Peers.judge.leaves.size > 2 { Peers.follow(:drop_oldest, lead) }
+      run_after(round.pause, round.trouble else :confirmed, round.days)
+    }
+
+    Peers.empty_queue("sent")
+    Peers.judge.leaves = []
+    for _ in 0..2 { run_after(:three_days) }
   })
 }
 
