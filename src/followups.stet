@@ -5,7 +5,10 @@ import ./couple { Couple }
 import ./ledger { Ledger }
 import ./letter { Kind }
 import ./line
-import ./terms { is_offer, may_send, nobody_waits_in_vain, share_a_day, was_offered }
+import ./terms {
+  has_real_challenger, is_offer, may_send, needs_day_off, nobody_waits_in_vain, share_a_day,
+  was_offered,
+}
 
 const check_in_delay: Duration = 24h * 7
 
@@ -29,6 +32,12 @@ pub fn next_letter(ledger: Ledger, at: Size, now: Moment, today: Date) -> Kind? 
     }
   }
 
+  // Rule 8: a couple who needs a day off only hears that the date is theirs if they had already.
+  claim if is_offer(result) and needs_day_off(couple) { result == :booked and was_offered(couple) }
+
+  // Rule 10: nobody gets a notice if a day off shuts out everyone who is ready.
+  claim if result == :notice { has_real_challenger(ledger.couples) }
+
   // Only a couple who has first hold is offered it, and just once.
   claim if result == :first_hold {
     couple.stage == :first and every letter in couple.sent { letter.kind != :first_hold }
@@ -51,6 +60,7 @@ pub fn next_letter(ledger: Ledger, at: Size, now: Moment, today: Date) -> Kind? 
   }
 
   couples = ledger.couples
+  proof line.pressure_has_a_source(couples)
   if is_held_back(couples, couples[at]) { none } else { true_letter(couples, at, now, today) }
 }
 
@@ -58,6 +68,9 @@ pub fn next_letter(ledger: Ledger, at: Size, now: Moment, today: Date) -> Kind? 
 pub fn true_letter(couples: [Couple], at: Size, now: Moment, today: Date) -> Kind? {
   couple = couples[at]
   if couple.inquiry.date < today { return none }
+
+  // A day off is never offered, even by a letter that's being tried again because it didn't go.
+  if couple.holds() and couple.needs_day_off() and not couple.was_sent(:first_hold) { return none }
 
   match line.standing(couples, at) {
     :booked => once(couple, :booked)

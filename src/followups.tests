@@ -337,3 +337,14 @@ test "a holder who needs a day off can pay, or be challenged as usual" {
   desk.now += 24h
   expect desk.run([a, ready]) == "a released, b first_hold"
 }
+
+test "an offer that never went isn't tried again once its couple needs a day off" {
+  var desk = Desk {}
+  a = asks("a", 12, has_deposit: each(false, true))
+  desk.update([a])
+  expect desk.begin(0) is some(:first_hold | :booked)
+  desk.update([off(a)])
+  desk.ledger.drop_letter(0)
+  expect desk.begin(0) is none
+  expect desk.run([off(a)]) == "a day_off"
+}

@@ -9,10 +9,11 @@ import ./letter { Attempt, Sent }
 import ./line
 import ./problem { Problem }
 import ./terms {
-  asked_before, count_later, destination, has_date, has_fair_stage, has_had, has_someone_ahead,
-  in_line, is_day_taken, is_fairly_shut_out, is_hold_wanted, is_news, is_offer_kept, is_overdue,
-  is_pressed, is_pressing, is_same_address, is_same_wedding, is_up_to_date, may_send, needs_day_off,
-  nobody_jumped, nobody_waits_in_vain, share_a_day, stands_to_gain, was_offered,
+  asked_before, count_later, destination, has_date, has_fair_stage, has_had, has_real_challenger,
+  has_someone_ahead, in_line, is_day_taken, is_fairly_shut_out, is_hold_wanted, is_news,
+  is_offer_kept, is_overdue, is_pressed, is_pressing, is_same_address, is_same_wedding,
+  is_up_to_date, may_send, needs_day_off, nobody_jumped, nobody_waits_in_vain, share_a_day,
+  stands_to_gain, was_offered,
 }
 
 // The couples are in the order that they were first seen, and none is ever removed. `had_days_off`
@@ -35,6 +36,10 @@ pub type Ledger { pub readonly couples: List<Couple> = [], pub had_days_off: Boo
     @couples.size == (old @couples).size and every at, was in old @couples {
       @couples[at].stage == was.stage and @couples[at].inquiry == was.inquiry
     }
+  }
+
+  claim every pub method except [take_in, advance] {
+    if nobody_waits_in_vain(old @couples) { nobody_waits_in_vain(@couples) }
   }
 
   // A deadline starts when a notice is confirmed sent, and nobody is released without one.
@@ -175,7 +180,8 @@ pub fn Ledger.new() -> Ledger { Ledger {} }
 pub fn Ledger.take_in(edit self, inquiries: [Inquiry], today: Date) {
   claim if fails { @couples == old @couples }
 
-  // Rule 1: an offer stands until the couple withdraws or their day has passed.
+  // Rules 1 and 9: an offer stands until the couple withdraws or their day has passed, whatever
+  // days off their row now has.
   claim every at, was in old @couples {
     @couples.get(at) is some(couple) and is_offer_kept(was, couple, inquiries, today)
   }
@@ -312,6 +318,16 @@ pub fn Ledger.advance(edit self, now: Moment) {
     if has_date(was) and not has_date(@couples[at]) { is_hold_wanted(old @couples, @couples, was) }
   }
 
+  // Rule 8: nobody is given a date while they need a day off.
+  claim every at, was in old @couples {
+    if needs_day_off(was) and not has_date(was) { not has_date(@couples[at]) }
+  }
+
+  // Rule 10: nobody is released if a day off shuts out everyone who is ready.
+  claim every at, was in old @couples {
+    if has_date(was) and not has_date(@couples[at]) { has_real_challenger(old @couples) }
+  }
+
   // A deadline that has run out is acted on, and one is lifted just when nobody is ready any more.
   claim every at, couple in @couples {
     if couple.stage == :first and (old @couples)[at].deadline is not none {
@@ -337,6 +353,7 @@ pub fn Ledger.advance(edit self, now: Moment) {
   proof pressure_only_eases(@couples, handed_on)
   proof lifting_keeps_the_line(old @couples, handed_on, @couples)
   proof releases_are_wanted(old @couples, booked, @couples, now)
+  proof line.pressure_has_a_source(old @couples)
 }
 
 // Goes in the order of the line, since a booking can clear the way for those behind it.

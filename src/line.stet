@@ -3,8 +3,8 @@ part proofs/line
 
 import ./couple { Couple }
 import ./terms {
-  asked_before, count_later, has_date, has_someone_ahead, in_line, is_pressed, is_pressing,
-  share_a_day, would_pay,
+  asked_before, count_later, has_date, has_real_challenger, has_someone_ahead, in_line, is_pressed,
+  is_pressing, share_a_day, would_pay,
 }
 
 pub table Standing | label: Str {

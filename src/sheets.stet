@@ -36,6 +36,10 @@ data DaysOffRow is csv.Csv { first: Date, last: Date?, weekdays: Text, reason: R
 
 // Joins the sheets by id, and returns the inquiries in the order of their rows.
 pub fn Sheets.parse(self, days_off: [DaysOff]) -> List<Inquiry> {
+  claim if succeeds {
+    every inquiry in result { inquiry.day_off == first_day_off(days_off, inquiry.span) }
+  }
+
   var inquiries = Map<Text, Inquiry>()
   for row in rows<InquiryRow>("inquiries.csv", @inquiries) {
     if inquiries.has(row.id) {
@@ -71,8 +75,7 @@ pub fn Sheets.parse(self, days_off: [DaysOff]) -> List<Inquiry> {
       else fail Problem { message: "travel.csv: {row.id} would travel outside the years 0 to 9999" }
   }
 
-  for _, edit inquiry in inquiries { inquiry.day_off = first_day_off(days_off, inquiry.span) }
-  inquiries.values()
+  inquiries.values().map(it => Inquiry { ..it, day_off: first_day_off(days_off, it.span) })
 }
 
 fn with_travel(date: Date, travel: TravelRow) -> Span? {

@@ -116,8 +116,9 @@ spec fn is_true(couples: [Couple], at: Int, kind: Kind) -> Bool {
   has_paid = couple.inquiry.has_deposit
   is_deciding = couple.stage == :first and not has_paid
   match kind {
-    :first_hold => is_deciding
-    :booked => couple.stage == :booked and has_paid
+    :first_hold => is_deciding and not needs_day_off(couple)
+    :booked =>
+      couple.stage == :booked and has_paid and (was_offered(couple) or not needs_day_off(couple))
     :notice => is_deciding and is_pressed(couples, couple)
     :reminder => is_deciding and is_pressed(couples, couple) and couple.deadline is not none
     :deadline_lifted => is_deciding and not is_pressed(couples, couple)
@@ -252,6 +253,13 @@ pub spec fn is_pressed(couples: [Couple], holder: Couple) -> Bool {
   any at, rival in couples { share_a_day(rival, holder) and is_pressing(couples, at) }
 }
 
+// Whether some couple is waiting, is ready to pay and needs no day off.
+pub spec fn has_real_challenger(couples: [Couple]) -> Bool {
+  any couple in couples {
+    couple.stage == :waiting and would_pay(couple) and not needs_day_off(couple)
+  }
+}
+
 // Whether a couple who was waiting before a run now has their date or is still in line, and is
 // ready to pay, or is ahead of another such couple.
 pub spec fn stands_to_gain(before: [Couple], couples: [Couple], at: Int) -> Bool {
@@ -259,6 +267,7 @@ pub spec fn stands_to_gain(before: [Couple], couples: [Couple], at: Int) -> Bool
 
   couple = couples.get(at) else return false
   before.get(at)?.stage == :waiting
+    and not needs_day_off(couple)
     and (has_date(couple) or in_line(couples, couple))
     and (would_pay(couple) or any other, rival in couples {
       asked_before(couples, at, other)

@@ -42,7 +42,10 @@ spec fn only_books(before: [Couple], couples: [Couple], now: Moment) -> Bool {
   before.size == couples.size and every at, was in before {
     couples[at] == Couple { ..was, stage: couples[at].stage }
       and (couples[at].stage == was.stage
-        or (was.stage == :waiting and was.inquiry.has_deposit and couples[at].stage == :booked)
+        or (was.stage == :waiting
+          and was.inquiry.has_deposit
+          and not needs_day_off(was)
+          and couples[at].stage == :booked)
         or (was.stage == :first
           and is_overdue(was, now)
           and couples[at].stage == :lapsed
@@ -68,7 +71,7 @@ spec fn only_promotes(before: [Couple], couples: [Couple]) -> Bool {
   before.size == couples.size and every at, was in before {
     couples[at] == Couple { ..was, stage: couples[at].stage }
       and (couples[at].stage == was.stage
-        or (was.stage == :waiting and couples[at].stage == :first))
+        or (was.stage == :waiting and not needs_day_off(was) and couples[at].stage == :first))
   }
 }
 

@@ -49,3 +49,30 @@ proof fn search_misses_nobody(couples: [Couple], holder: Int, is_reached: [Bool]
     search_misses_nobody(couples, holder, is_reached, other)
   }
 }
+
+// However long the chain of couples through whom a holder is pressed, it ends at one who could pay.
+pub proof fn pressure_has_a_source(couples: [Couple]) {
+  claim every holder in couples {
+    if is_pressed(couples, holder) { has_real_challenger(couples) }
+  }
+
+  prove every at in 0..couples.size {
+    if is_pressing(couples, at) { has_real_challenger(couples) }
+  } by {
+    chain_ends(couples, at)
+  }
+}
+
+proof fn chain_ends(couples: [Couple], at: Int) {
+  require is_pressing(couples, at)
+  decreases count_later(couples, at)
+  claim has_real_challenger(couples)
+
+  prove every other in 0..couples.size {
+    if asked_before(couples, at, other) and is_pressing(couples, other) {
+      has_real_challenger(couples)
+    }
+  } by {
+    chain_ends(couples, other)
+  }
+}
