@@ -94,6 +94,7 @@ pub fn is_challenged(couples: [Couple], holder: Size) -> Bool {
 
   var is_reached = List.filled(couples.size, false), to_visit: List<Size> = [holder]
   while to_visit.pop() is some(blocker) {
+    // This is why a ready couple that the search finds is really waiting on the holder.
     invariant reached_wait_on(couples, holder, is_reached)
     invariant every it in to_visit { it < couples.size and (it == holder or is_reached[it]) }
     invariant every it in 0..couples.size {
