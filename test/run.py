@@ -1,6 +1,6 @@
 #!/usr/bin/env python3
 """Runs the built program, $PROGRAM, against a real HTTP server on the loopback address: one short
-story, and then a crowded season. Set INQUIRIES to try a larger one."""
+story, a crowded season, and then days off all through it. Set INQUIRIES to try a larger one."""
 import datetime
 import http.server
 import json
@@ -92,3 +92,20 @@ for _ in range(2):
     print(f"{count} inquiries: {time.monotonic() - started:.2f} s")
     assert len(sent) == 5 + count + count // 5
 assert sum(hold["rank"] == "first_hold" for hold in holds) == count // 5
+
+# Each of those dates becomes a day off, by its own row and by one that lasts as long as any can.
+# The holders keep their dates, without their deadlines, and everyone else is shut out.
+dates = [datetime.date.today() + datetime.timedelta(110 + n * 7) for n in range(count // 5)]
+add_row("days_off.csv", f"{dates[0]},9999-12-31,{dates[0]:%a},Teaching")
+for date in dates:
+    add_row("days_off.csv", f"{date},,,Teaching")
+sent.clear()
+for _ in range(2):
+    started = time.monotonic()
+    report = command("run", exit_code=1)
+    print(f"and {len(dates) + 1} rows of days off: {time.monotonic() - started:.2f} s")
+    assert report.count("is a day off") == count // 5
+    assert len(sent) == count
+assert sum(mail["subject"].startswith("I'm not free") for mail in sent) == count - count // 5
+assert [hold["rank"] for hold in holds] == ["booked"] + ["first_hold"] * (count // 5)
+assert "Teaching" not in json.dumps([sent, holds])
