@@ -18,17 +18,20 @@ That prints each date's standing, and changes nothing:
 
 Put your own words and name in letters/, and set `CALENDAR_URL`, `CALENDAR_TOKEN`, `MAIL_URL` and `MAIL_TOKEN`. Then `holds run` updates the calendar, sends what's due and prints the standings. Run it daily or more often, and enter deposits first. A notice gives three days, or five with `holds run --days 5`. Times are in the machine's zone, or in `TZ`.
 
-It exits with 0 if all is well, with 1 if something needs your attention, and with 2 if it had to stop, as for a mistake in a file. `run` and `status` warn on standard error of such things as an unconfirmed letter, a deposit to refund, a date that's before its inquiry came, or a deadline that ends too late for the wedding, and still do everything else.
+It exits with 0 if all is well, with 1 if something needs your attention, and with 2 if it had to stop, as for a mistake in a file. `run` and `status` warn on standard error of such things as an unconfirmed letter, a deposit to refund, a date that's before its inquiry came, a promise that needs a day off, or a deadline that ends too late for the wedding, and still do everything else.
 
 | File | What's in it |
 |-|-|
 | inquiries.csv | `id,received,couple,email,date,status`. The status is blank, `ready` (to pay) or `withdrawn` |
 | deposits.csv | A row with the `id` of each couple who has paid their deposit |
 | travel.csv | `id,days_before,days_after`, for a wedding that needs travel days |
+| days_off.csv | `first,last,weekdays,reason`, for the days that you aren't free. Both ends count, and a blank `last` means one day. `weekdays`, as in `Sun` or `Mon Tue`, keeps only those days of the range. The reason is only shown in the standings |
 | letters/ | A template for each kind of letter: a `Subject:` line, and then the text. Any can use `{couple}` and `{date}`. The notice has to use `{days}`, and the reminder can use `{deadline}` |
 | ledger.json | What has been promised and sent. Back it up and don't edit it. With an older one, letters go out again. If it's lost, `holds run` stops, and so does `holds init` in a folder that has inquiries.csv and letters/ |
 
 The sheets may have other columns, which are ignored. NOTES.md has the finer rules.
+
+A couple who needs a day off for their wedding or travel is unavailable, and gets the day_off letter, which gives no reason. If they've already been promised their date, they keep it, and you're warned. In a folder from an earlier version, `holds init` adds days_off.csv and letters/day_off.txt. Put your own words and name in that too.
 
 ## The servers
 Each call has its server's token, as `Authorization: Bearer`.
@@ -42,26 +45,30 @@ Each call has its server's token, as `Authorization: Bearer`.
 The mail server doesn't have to notice repeats. It does have to remember what it has sent, and to know of a message within an hour of the call, if it ever will.
 
 ## Limits
-- It speaks only these two APIs, so a real provider needs an adapter. The calendar is only written to, so a day off that's entered there doesn't block a hold.
+- It speaks only these two APIs, so a real provider needs an adapter. The calendar is only written to, so a day off that's entered there doesn't block a hold. Enter it in days_off.csv.
 - The clock is believed. A hold is released early, and for good, if the clock is ahead for a whole run, or was behind when the notice went. If it was ahead then, the deadline is that much longer.
 - A release that's been saved stays, even if a sheet is edited during that run. So a deposit or a day off that's entered just then can shut out the couple whom the hold was released for.
-- A queued letter isn't called back, so a reminder that the mail server has queued can still go after a deposit.
+- A queued letter isn't called back, so a reminder that the mail server has queued can still go after a deposit, and an offer or a notice after a day off is entered.
 - Travel that makes two promises clash stops the run. Nothing is sent to anyone until the travel is shortened or one couple is withdrawn.
 - Any row in deposits.csv counts, even for 0.
 - A notice may follow another, if the first was lifted and a new challenge came before the couple could be told.
 - A withdrawn couple's unconfirmed letter holds back the letters of couples who clash with them.
 - A row that's added to a header with no final newline joins the header, and isn't seen.
+- Earlier versions refuse a ledger that this one has saved.
 - Earlier versions didn't record a change of address. If one of them took in the change, its notice is taken to have gone to the new address.
 
 ## What's proved, and what's tested
 The numbers are those of the rules in NOTES.md, and src/terms.stet defines the words that the claims use. These are proved:
 1. **No clashing offers.** A day, including a travel day, is only offered if everyone else who may have been offered it has been released, has seen their wedding day pass, or has withdrawn with no letter still on its way. Nothing else ends an offer that may have gone out, and only a withdrawal ends a booking that the couple may have been told of, or whose wedding has taken place. Once a couple has been written to, no edit changes their date, or both their names and their address at once. When the sheets are edited or the ledger is read, clashes are checked for on every call, and refused.
-2. **Nobody jumps the line.** A couple isn't given a date while an earlier one is waiting for one of its days, unless that one is shut out by a booking that was there already or is for a still earlier couple. A tie goes to whoever is first in the ledger. Nobody is left in line for free days with no one ahead of them.
+2. **Nobody jumps the line.** A couple isn't given a date while an earlier one is waiting for one of its days, unless that one is shut out by a day off, or by a booking that was there already or is for a still earlier couple. A tie goes to whoever is first in the ledger. Nobody is left in line for free days with no one ahead of them.
 3. **A deadline is as long as its notice said, and counts only for the address that it went to.** It starts once the mail server has said that this notice was sent, has the days that the notice was written from, and is never moved. It's dropped when a holder's address changes, other than in capitals, and a notice to another address starts none. A hold is released only if its deadline has run out with no deposit. No overdue hold is kept if a ready couple is left waiting on it, and a deadline is lifted if nobody is.
-4. **No letter is repeated.** A couple gets at most one each of first_hold, booked, released and check_in, and one reminder and one deadline_lifted for each notice. They get no notice while a deadline is running, no other letter twice in a row, and nothing while a letter of theirs is unconfirmed. Each attempt is saved first, and makes one call. It's only given up if that call certainly did nothing, or if the server says that it's unsent and an hour has passed since the attempt, whose time is never moved back.
+4. **No letter is repeated.** A couple gets at most one each of first_hold, booked, released and check_in, and one reminder and one deadline_lifted for each notice. They get no notice while a deadline is running, no other letter twice in a row, neither of unavailable and day_off straight after the other, and nothing while a letter of theirs is unconfirmed. Each attempt is saved first, and makes one call. It's only given up if that call certainly did nothing, or if the server says that it's unsent and an hour has passed since the attempt, whose time is never moved back.
 5. **Reminders stop when a deposit arrives.** A couple whose deposit a run has taken in gets no reminder, check-in, notice or release. No reminder is chosen once its deadline has passed.
-6. **Each of the ten kinds of letter is true when it's chosen,** going by the ledger, which has what the sheets said when they were taken in. None is chosen for a couple who has withdrawn, or after their wedding day. The message is written for the letter that was chosen, and goes to that couple's address.
+6. **Each of the eleven kinds of letter is true when it's chosen,** going by the ledger, which has what the sheets said when they were taken in. None is chosen for a couple who has withdrawn, or after their wedding day. A day_off letter isn't chosen if a booking shuts them out too, nor a check-in while they need a day off. The message is written for the letter that was chosen, and goes to that couple's address.
 7. **No hold is released for nobody.** When a run decides to release one, a ready couple who was waiting on it has their date or is still in line, and so does each couple through whom they waited. That doesn't cover a later edit, even one during the same run.
+8. **A day off is never offered.** A couple who needs one isn't moved from the line to a hold or a booking, and one who was given an upcoming date but never offered it loses it when the sheets are taken in. They get no first_hold letter, and a booked letter only if they'd had an offer already. Each inquiry that's read from the sheets is given the first of its days that any row has off, or none if there's none.
+9. **A day off takes away no promise.** What ends an offer or a booking is as in 1 and 3, whatever the days off are.
+10. **Nobody gets a notice, or is released, for a couple whom a day off shuts out.** The ready couple needs no day off, and nor does any couple through whom they wait. As in 7, that doesn't cover a later edit.
 
 The proofs stop at the ledger in memory, and take the clock and the mail server at their word. These are only tested:
 - That the ledger is saved and read back, so that each letter goes out at most once through crashes, power cuts, lost replies, sleep and two runs at once, and that a lost one isn't taken for an empty one.
@@ -69,6 +76,7 @@ The proofs stop at the ledger in memory, and take the clock and the mail server 
 - That a deadline counts from the very moment of the confirmation. It's proved to be no sooner than the clock read just before the notice was handed over.
 - That fair edits to the sheets are accepted, that new rows enter the ledger in their order, and that a couple leaves the line when their wedding day ends.
 - That every letter that's due does go, including the notice to a changed address, and that reminders don't go early.
-- Reading the sheets, filling in the templates (including a notice's `{days}`), the calendar, the report and its warnings.
+- That a lost days_off.csv is noticed, and that a reason reaches no letter or calendar.
+- Reading the sheets (including the dates and weekdays of days off), filling in the templates (including a notice's `{days}`), the calendar, the report and its warnings.
 
-Generated seasons run the whole command past wedding days, with deadlines of one to five days, addresses that change, and letters that are refused, lost or left queued. A judge that uses none of the program's rules checks each calendar and letter, and the warnings of refunds and late deadlines. With 2,000 new inquiries, a run took about 10 seconds, and the next about a tenth of a second.
+Generated seasons run the whole command past wedding days, with deadlines of one to five days, addresses that change, days off that come and go, and letters that are refused, lost or left queued. A judge that uses none of the program's rules checks each calendar and letter, and the warnings of refunds, late deadlines and days off. With 2,000 new inquiries, a run took about 10 seconds, and the next about a tenth of a second.
