@@ -1,7 +1,8 @@
 # Notes
 
 ## Open questions
-- **Should `init` replace a days_off.csv that was lost?** It does, with an empty one, as for travel.csv, and the next run then takes it that there are no days off. The alternative is to refuse, as for a lost ledger.
+- **Should a `pay_by` be able to shorten a deadline?** It can't, since rule 3 gives a couple the full time of their notice. If 23:59 on that day is sooner, the deadline ends when the notice said. Otherwise a mistyped day, or one left from an earlier challenge, could release a couple straight after their notice.
+- **Should a couple who has had their reminder get another before their `pay_by`?** They don't, since rule 4 allows one for each notice.
 
 ## Rules that must always hold
 1. Two couples are never offered first hold on clashing dates, including travel days.
@@ -14,6 +15,8 @@
 8. A couple who hasn't been promised their date is never offered it, or booked, while they need a day off.
 9. A day off never takes away a hold or a booking that has been promised.
 10. Nobody gets a notice, or is released, for a couple whom a day off shuts out.
+11. A first holder is never released before 23:59 on their `pay_by`, even for a couple who has paid.
+12. A `pay_by` alone never gives anyone a hold or a deadline.
 
 ## Other rules
 The line:
@@ -45,8 +48,16 @@ Deadlines:
 - A deposit that's entered before a run has released the hold keeps the date, even after the deadline. One that's entered later doesn't, and the photographer is asked to refund it.
 - A release is final, even if their address then changes, or a later booking or day off shuts out the couple who was ready. So is the withdrawal of a couple who was promised their date. To return, they need a new row.
 
+A day to pay by:
+- A first holder's deadline ends at 23:59 on their `pay_by`, in the photographer's time zone, or when their notice said, whichever is later. If the clocks repeat or skip 23:59, it's the later of the two moments that it could mean.
+- Each run goes by what the sheet then says. So blanking the day puts back the notice's deadline, even if that has passed, and a day that's left there counts for a later notice too.
+- It does nothing for a couple who has no deadline, and doesn't keep a deadline from being lifted or dropped, or a hold from ending with its wedding day.
+- No letter announces it, and a notice still gives its usual days.
+- With any `pay_by`, the reminder is due in the deadline's last 24 hours. One that's only put off isn't reported as skipped.
+- A released couple's standing shows the deadline that ended their hold, whatever is entered afterward.
+
 Letters:
-- There are two reminders: one in the last third of a deadline, and one check-in after a week of first hold with no other letter.
+- There are two reminders: one in the last third of a deadline (or its last 24 hours, with a `pay_by`), and one check-in after a week of first hold with no other letter.
 - A couple is told again whenever their standing changes, so they may get two letters of one kind, with another between them. Only a notice can follow another. A couple who withdraws gets none.
 - A letter that the mail server refuses is tried again on each run. One that got no clear answer is only tried again if, an hour or more later, the server says that it's unsent.
 - An unconfirmed letter holds back that couple's later ones.
@@ -54,6 +65,7 @@ Letters:
 
 The sheets:
 - A mistake in any sheet or template stops the whole run. letters/day_off.txt is only read while days_off.csv has a row, even one that has passed.
+- inquiries.csv may lack the `pay_by` column. Anything in it but a date or a blank is a mistake, on any row.
 - A row of days_off.csv is a mistake if it covers no day, has weekdays but no `last`, or has a reason of more than one line. A weekday is its first three letters, in any capitals, and may be repeated.
 - A folder without days_off.csv has no days off, unless the last run that took in the sheets saw a row in it. Then that's a mistake.
 - A couple's date can't change once they've been written to, and a firm booking's deposit can't be removed unless the couple is withdrawn.

@@ -50,6 +50,7 @@ The mail server doesn't have to notice repeats. It does have to remember what it
 - A release that's been saved stays, even if a sheet is edited during that run. So a deposit or a day off that's entered just then can shut out the couple whom the hold was released for.
 - A queued letter isn't called back, so a reminder that the mail server has queued can still go after a deposit, and an offer or a notice after a day off is entered.
 - Travel that makes two promises clash stops the run. Nothing is sent to anyone until the travel is shortened or one couple is withdrawn.
+- `holds init` replaces a lost days_off.csv with an empty one, and the next run then has no days off. So restore it first, as the message says.
 - Any row in deposits.csv counts, even for 0.
 - A notice may follow another, if the first was lifted and a new challenge came before the couple could be told.
 - A withdrawn couple's unconfirmed letter holds back the letters of couples who clash with them.
