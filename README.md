@@ -6,8 +6,8 @@ Build it with `stet release -o out/holds`, and put out/ on your PATH. It works i
 
     mkdir weddings && cd weddings
     holds init
-    echo 'ann,2027-01-05 14:30,Ann & Al,ann@example.com,2030-06-15,' >> inquiries.csv
-    echo 'bea,2027-01-06 09:10,Bea & Bo,bea@example.com,2030-06-16,ready' >> inquiries.csv
+    echo 'ann,2027-01-05 14:30,Ann & Al,ann@example.com,2030-06-15,,' >> inquiries.csv
+    echo 'bea,2027-01-06 09:10,Bea & Bo,bea@example.com,2030-06-16,ready,' >> inquiries.csv
     echo 'ann,0,1' >> travel.csv
     holds status
 
@@ -22,7 +22,7 @@ It exits with 0 if all is well, with 1 if something needs your attention, and wi
 
 | File | What's in it |
 |-|-|
-| inquiries.csv | `id,received,couple,email,date,status`. The status is blank, `ready` (to pay) or `withdrawn` |
+| inquiries.csv | `id,received,couple,email,date,status,pay_by`. The status is blank, `ready` (to pay) or `withdrawn`. `pay_by` is blank or a date, and the sheet can do without that column |
 | deposits.csv | A row with the `id` of each couple who has paid their deposit |
 | travel.csv | `id,days_before,days_after`, for a wedding that needs travel days |
 | days_off.csv | `first,last,weekdays,reason`, for the days that you aren't free. Both ends count, and a blank `last` means one day. `weekdays`, as in `Sun` or `Mon Tue`, keeps only those days of the range. The reason is only shown in the standings |

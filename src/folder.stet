@@ -25,7 +25,7 @@ pub fn set_up() {
   {
     // This comes first, so that a folder that's half set up doesn't seem to have lost its ledger.
     create(ledger_file, ledger_text(Ledger()))
-    create("inquiries.csv", "id,received,couple,email,date,status\n")
+    create("inquiries.csv", "id,received,couple,email,date,status,pay_by\n")
     create("deposits.csv", "id,amount\n")
     create("travel.csv", "id,days_before,days_after\n")
     create("days_off.csv", "first,last,weekdays,reason\n")

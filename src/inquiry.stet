@@ -32,5 +32,6 @@ pub data Inquiry {
   span: Span,
   interest: Interest,
   has_deposit: Bool,
-  day_off: Date? = none,  // the first day of the span that the photographer has off
+  day_off: Date? = none,   // the first day of the span that the photographer has off
+  pay_by: Moment? = none,  // 23:59 on the day that they've agreed to pay by
 }

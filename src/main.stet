@@ -69,7 +69,7 @@ fn status() -> u8 {
   var templates = folder.read_templates()  // A mistake there would stop a run, so it's reported.
   sheets = folder.read_sheets()
   days_off = sheets.parse_days_off(ledger.had_days_off)
-  rows = sheets.parse(days_off)
+  rows = sheets.parse(days_off, local)
   if not days_off.is_empty() { templates.add(:day_off, folder.read_template(:day_off)) }
   ledger.take_in(rows, local.to_local(now).date)
   ledger.advance(now)

@@ -32,18 +32,22 @@ fn contents(file: Str) -> Text { read_file(file) else panic("the file is missing
 fn add_row(file: Str, row: Str) { write_file(file, "{contents(file)}{row}\n") }
 
 fn inquire(id: Str, date: Str = "2027-06-12") {
-  add_row("inquiries.csv", "{id},2027-02-01 09:30,{id.upper_ascii()},{id}@example.com,{date},")
+  add_row("inquiries.csv", "{id},2027-02-01 09:30,{id.upper_ascii()},{id}@example.com,{date},,")
 }
 
 fn pay(id: Str) { add_row("deposits.csv", "{id},500") }
 
-fn set_status(id: Str, status: Str) {
+fn set_cell(id: Str, column: Size, value: Str) {
   rows = contents("inquiries.csv").lines().map(row => {
-    if row.starts_with("{id},") { "{row.cut_last(',').0},{status}\n" } else { "{row}\n" }
+    var cells = row.split(',').list()
+    if cells[0] == id { cells[column] = value }
+    "{cells.join(",")}\n"
   })
 
   write_file("inquiries.csv", rows.join(""))
 }
+
+fn set_status(id: Str, status: Str) { set_cell(id, 5, status) }
 
 fn readdress(from: Str, to: Str) {
   write_file("inquiries.csv", contents("inquiries.csv").replace(",{from}@", ",{to}@"))
@@ -136,7 +140,7 @@ test "init never replaces a file" {
 test "init sets up a folder whose inquiries were written first" {
   scenarios.run(main, autostart: false, settings: ["TZ=UTC"], () => {
     write_file("inquiries.csv", "id,received,couple,email,date,status\n")
-    inquire("ann")
+    add_row("inquiries.csv", "ann,2027-02-01 09:30,ANN,ann@example.com,2027-06-12,")
     expect run_command("init").exit_code == 0
     expect run_command("status").stdout.contains("first_hold letter due")
   })
@@ -367,8 +371,8 @@ test "a withdrawal that can't be undone is pointed out" {
 test "renumbering the rows doesn't hand one couple's hold to another" {
   with_studio(() => {
     header = contents("inquiries.csv")
-    ann = "2027-02-01 09:30,ANN,ann@example.com,2027-06-12,"
-    bea = "2027-02-02 09:30,BEA,bea@example.com,2027-06-12,"
+    ann = "2027-02-01 09:30,ANN,ann@example.com,2027-06-12,,"
+    bea = "2027-02-02 09:30,BEA,bea@example.com,2027-06-12,,"
     write_file("inquiries.csv", "{header}1,{ann}\n2,{bea}\n")
     run_ok()
 
@@ -389,7 +393,7 @@ test "a new couple who is given a deleted row's id isn't left unanswered" {
     set_status("bea", "withdrawn")
     run_ok()
 
-    cat = "2027-02-02 09:30,CAT,cat@example.com,2027-06-12,"
+    cat = "2027-02-02 09:30,CAT,cat@example.com,2027-06-12,,"
     write_file("inquiries.csv", "{rows}bea,{cat}\n")
     expect run_command("run").exit_code == 2
     write_file("inquiries.csv", "{rows}cat,{cat}\n")
@@ -723,7 +727,7 @@ test "an unconfirmed offer outlasts a day off, until it's known not to have gone
 
 test "a booking on a day off is pointed out until its travel is over, even with no letter" {
   with_studio(() => {
-    add_row("inquiries.csv", "ann,2027-02-01 09:00,ANN,ann@example.invalid,2027-03-01,")
+    add_row("inquiries.csv", "ann,2027-02-01 09:00,ANN,ann@example.invalid,2027-03-01,,")
     pay("ann")
     add_row("travel.csv", "ann,0,1")
     expect run_command("run").stderr.contains("Trouble with the booked letter to ann")
@@ -734,6 +738,14 @@ test "a booking on a day off is pointed out until its travel is over, even with 
     move_clock(24h)
     run_ok()
     expect on_calendar() == ["ann booked"]
+  })
+}
+
+// ## A day to pay by
+
+test "init puts pay_by last in a new sheet" {
+  with_studio(() => {
+    expect contents("inquiries.csv") == "id,received,couple,email,date,status,pay_by\n"
   })
 }
 
@@ -836,7 +848,7 @@ test "a first holder whose deposit is entered after the wedding is owed no refun
 
 test "a booked wedding keeps its days once it has taken place, even if its letter never went" {
   with_studio(() => {
-    add_row("inquiries.csv", "ann,2027-02-01 09:00,ANN,ann@example.invalid,2027-03-01,")
+    add_row("inquiries.csv", "ann,2027-02-01 09:00,ANN,ann@example.invalid,2027-03-01,,")
     pay("ann")
     inquire("bea", "2027-03-03")
     add_row("travel.csv", "bea,2,0")

@@ -1,7 +1,7 @@
 // Reads the spreadsheets that the photographer keeps.
 import csv
 import smtp
-import time { Date }
+import time { Date, TimeOfDay }
 import zone
 import ./days_off { DaysOff, Weekday, first_day_off, weekday_names }
 import ./inquiry { Id, Inquiry, Interest, Span }
@@ -28,6 +28,7 @@ data InquiryRow is csv.Csv {
   email: Email,
   date: Date,
   status: Interest?,
+  pay_by: Date?,
 }
 
 data DepositRow is csv.Csv { id: Id }
@@ -35,7 +36,7 @@ data TravelRow is csv.Csv { id: Id, days_before: TravelDays, days_after: TravelD
 data DaysOffRow is csv.Csv { first: Date, last: Date?, weekdays: Text, reason: Reason }
 
 // Joins the sheets by id, and returns the inquiries in the order of their rows.
-pub fn Sheets.parse(self, days_off: [DaysOff]) -> List<Inquiry> {
+pub fn Sheets.parse(self, days_off: [DaysOff], local: zone.Zone) -> List<Inquiry> {
   claim if succeeds {
     every inquiry in result { inquiry.day_off == first_day_off(days_off, inquiry.span) }
   }
@@ -55,6 +56,7 @@ pub fn Sheets.parse(self, days_off: [DaysOff]) -> List<Inquiry> {
       span: Span { first: row.date, last: row.date },
       interest: row.status else :asking,
       has_deposit: false,
+      pay_by: row.pay_by.map(day => last_minute(day, local)),
     }
   }
 
@@ -76,6 +78,14 @@ pub fn Sheets.parse(self, days_off: [DaysOff]) -> List<Inquiry> {
   }
 
   inquiries.values().map(it => Inquiry { ..it, day_off: first_day_off(days_off, it.span) })
+}
+
+// Returns 23:59 on that day. If the clocks repeat or skip it, the couple gets the later reading.
+fn last_minute(day: Date, local: zone.Zone) -> Moment {
+  wall = zone.LocalTime { date: day, time: TimeOfDay { hour: 23, minute: 59, second: 0, ms: 0 } }
+  match local.to_moment(wall) {
+    :unique(moment) | :ambiguous(_, moment) | :skipped(_, moment) => moment
+  }
 }
 
 fn with_travel(date: Date, travel: TravelRow) -> Span? {
@@ -133,7 +143,7 @@ fn rows<Row: csv.Csv + Owned>(file: Str, text: Str, key: Str = "id") -> List<Row
       fail Problem { message: "{file}: the first line must name the columns, including {key}" }
     }
 
-    records = csv.RecordOptions { trim_cells: true }
+    records = csv.RecordOptions { allow_missing: ["pay_by"], trim_cells: true }
     csv.decode_with<Row>(text, csv.Options {}, skip_empty_rows: true, records: records)
   } catch e {
     fail match e {

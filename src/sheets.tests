@@ -6,13 +6,14 @@ fn sheets(inquiries: Str = ann, deposits: Str = "id\n", travel: Str = "") -> She
 }
 
 fn refusal(given: Sheets) -> Text {
-  _ = given.parse([]) catch e { return e.message }
+  _ = given.parse([], zone.Zone.new_utc()) catch e { return e.message }
   "accepted"
 }
 
 test "the sheets are joined by id, and other columns and blank rows are ignored" {
   bea = ` bea ,2027-02-02 10:00,"Bea, Bo",bea@example.com,2027-07-01,ready`
-  found = sheets("{ann},,,,,\n{bea}", "amount,id\n500,bea\n250,bea\n", "bea,1,2\n").parse([])
+  found = sheets("{ann},,,,,\n{bea}", "amount,id\n500,bea\n250,bea\n", "bea,1,2\n")
+    .parse([], zone.Zone.new_utc())
   expect found.map(
     it => "{it.names} {it.span.first} {it.span.last} {it.interest.name} {it.has_deposit}"
   ) == ["Ann & Al 2027-06-12 2027-06-12 asking false", "Bea, Bo 2027-06-30 2027-07-03 ready true"]
@@ -121,4 +122,37 @@ test "damaged days off are read or refused, and never panic" (position: u16, byt
   var bytes = copy "2027-06-12,9999-12-31,Sat sun,Rome\n".bytes
   bytes[Int(position) % bytes.size] = byte
   _ = days_off_refusal(bytes.utf8_lossy())
+}
+
+// ## A day to pay by
+
+fn with_pay_by(cell: Str) -> Sheets {
+  Sheets { ..sheets(), inquiries: "{header.trim()},pay_by\n{ann.trim()},{cell}\n" }
+}
+
+fn pay_by_in_utc(given: Sheets, time_zone: Str = "UTC0") -> Text? {
+  local = zone.parse_posix(time_zone) else panic("that isn't a time zone")
+  zone.format("%F %T", try given.parse([], local)[0].pay_by)
+}
+
+test "a pay_by can be blank, and a sheet can do without the column" {
+  expect pay_by_in_utc(each(sheets(), with_pay_by(""), with_pay_by("  "))) is none
+}
+
+test "a pay_by is 23:59 in the photographer's time zone, as it is on that day" {
+  new_york = "EST5EDT,M3.2.0,M11.1.0"
+  expect pay_by_in_utc(with_pay_by(" 2027-03-13 ")) == "2027-03-13 23:59:00"
+  expect pay_by_in_utc(with_pay_by("2027-03-13"), new_york) == "2027-03-14 04:59:00"
+  expect pay_by_in_utc(with_pay_by("2027-03-14"), new_york) == "2027-03-15 03:59:00"
+}
+
+test "a 23:59 that the clocks skip or repeat is read as the later one" {
+  nuuk = "<-02>2<-01>,M3.5.0/-1,M10.5.0/0"
+  expect pay_by_in_utc(with_pay_by("2027-03-27"), nuuk) == "2027-03-28 01:59:00"
+  expect pay_by_in_utc(with_pay_by("2027-10-30"), nuuk) == "2027-10-31 01:59:00"
+}
+
+test "a pay_by that isn't a date is refused with its line and column" {
+  message = refusal(with_pay_by(each("Friday", "2027-02-30", "2027-03-05 17:00", "5/3/2027", "-")))
+  expect message.starts_with("inquiries.csv: pay_by: ") and message.contains("on line 2")
 }

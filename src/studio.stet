@@ -38,7 +38,7 @@ pub fn Studio.run(edit self, edit ledger: Ledger) -> Outcome {
     now = Clock.now()
     sheets = folder.read_sheets()
     days_off = sheets.parse_days_off(ledger.had_days_off)
-    rows = sheets.parse(days_off)
+    rows = sheets.parse(days_off, @local)
 
     // The first day off may be entered during a run, so its template is read along with the sheets.
     if not days_off.is_empty() { @templates.add(:day_off, folder.read_template(:day_off)) }

@@ -62,7 +62,7 @@ def add_row(file, row):
 
 def inquire(id, names, days_ahead, status=""):
     date = datetime.date.today() + datetime.timedelta(days_ahead)
-    add_row("inquiries.csv", f"{id},2020-01-05 14:30,{names},{id}@example.com,{date},{status}")
+    add_row("inquiries.csv", f"{id},2020-01-05 14:30,{names},{id}@example.com,{date},{status},")
 
 
 assert "usage" in command("--help")
