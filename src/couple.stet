@@ -10,10 +10,15 @@ import ./terms
 // other couples.
 pub type Stage = waiting | first | booked | lapsed | withdrawn | passed
 
-// `start` is when the notice was confirmed sent.
-pub data Deadline { start: Moment, days: Days }
+// `start` is when the notice was confirmed sent. `pay_by` follows the couple's row until they're
+// released.
+pub data Deadline { start: Moment, days: Days, pay_by: Moment? = none }
 
-pub fn Deadline.end(self) -> Moment { @start + 24h * @days }
+// An agreed day never cuts short the time that the notice gave (rule 3).
+pub fn Deadline.end(self) -> Moment {
+  as_told = @start + 24h * @days
+  if @pay_by is some(agreed) { max(agreed, as_told) } else { as_told }
+}
 
 pub data Couple {
   inquiry: Inquiry,
@@ -90,6 +95,8 @@ pub fn Couple.take_in(edit self, row: Inquiry, today: Date) {
       attempt.old_address = @inquiry.email
     }
   }
+
+  if @stage != :lapsed and edit @deadline is some(deadline) { deadline.pay_by = row.pay_by }
 
   // Until something has been promised, or a booked wedding has taken place, the couple's place is
   // decided afresh on each run.

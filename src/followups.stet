@@ -1,7 +1,7 @@
 // Chooses a couple's next letter. There's no queue of letters: each is worked out from what's true
 // now and what the couple was last told, so one that has become obsolete never comes up.
 import time { Date }
-import ./couple { Couple }
+import ./couple { Couple, Deadline }
 import ./ledger { Ledger }
 import ./letter { Kind }
 import ./line
@@ -109,12 +109,16 @@ pub fn scheduled_reminder(couple: Couple, now: Moment) -> Kind? {
 
   latest = try couple.sent.last()
   if couple.deadline is some(deadline) {
-    last_third = deadline.start + 16h * deadline.days
-    if latest.kind == :notice and now >= last_third { :reminder } else { none }
+    if latest.kind == :notice and now >= reminder_time(deadline) { :reminder } else { none }
   } else {
     is_quiet = latest.kind == :first_hold and now >= latest.at + check_in_delay
     if is_quiet and not couple.needs_day_off() { :check_in } else { none }
   }
+}
+
+// A reminder is due in the last third of a deadline, or in its last 24 hours if a day was agreed.
+fn reminder_time(deadline: Deadline) -> Moment {
+  if deadline.pay_by is none { deadline.start + 16h * deadline.days } else { deadline.end() - 24h }
 }
 
 // An unconfirmed letter may still go out. It mustn't arrive after this couple's next one, or offer

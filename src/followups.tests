@@ -348,3 +348,75 @@ test "an offer that never went isn't tried again once its couple needs a day off
   expect desk.begin(0) is none
   expect desk.run([off(a)]) == "a day_off"
 }
+
+// ## A day to pay by
+
+// The same inquiry, with a `pay_by` at the end of that day in March.
+fn agreed(inquiry: Inquiry, day: Int) -> Inquiry {
+  Inquiry { ..inquiry, pay_by: march_1.start_of_day() + 24h * day - 1m }
+}
+
+test "a hold lasts until 23:59 on the agreed day, even for a couple who has paid" {
+  var desk = challenged()
+  has_deposit = each(false, true)
+  rows = [agreed(asks("a", 12), 10), Inquiry { ..ready, has_deposit }]
+  desk.now += 24h * 10 - 1m - 1ms
+  desk.update(rows)
+  expect desk.ledger.couples[0].stage == :first
+
+  desk.now += 1ms
+  expect desk.run(rows) == "a released, b {if has_deposit { "booked" } else { "first_hold" }}"
+}
+
+test "an agreed day that's too soon leaves the notice its full time" {
+  var desk = Desk {}
+  rows = [agreed(asks("a", 12), each(-365, 1, 3)), ready]
+  expect desk.run(rows) == "a first_hold, a notice, b second_hold"
+  desk.now += 72h - 1ms
+  desk.update(rows)
+  expect desk.ledger.couples[0].stage == :first
+
+  desk.now += 1ms
+  expect desk.run(rows) == "a released, b first_hold"
+}
+
+test "a day that's brought forward or blanked no longer keeps the hold" {
+  var desk = challenged()
+  desk.now += 24h * 6
+  expect desk.run([agreed(asks("a", 12), 10), ready]) == ""
+  expect desk.run([each(agreed(asks("a", 12), 6), asks("a", 12)), ready])
+    == "a released, b first_hold"
+}
+
+test "an agreed day does nothing without a deadline" {
+  var desk = Desk {}
+  day = each(2, 30)
+  rows = [agreed(asks("a", 12), day), agreed(asks("b", 12), day)]
+  expect desk.run(rows) == "a first_hold, b second_hold"
+  desk.now += 24h * 7
+  expect desk.run(rows) == "a check_in"
+  expect desk.ledger.couples.all(couple => couple.deadline is none)
+}
+
+test "an agreed deadline is lifted or dropped like any other, and the day counts for the next" {
+  var desk = challenged()
+  a = agreed(asks("a", 12), 10)
+  expect desk.run([a, asks("b", 12)]) == "a deadline_lifted"
+  expect desk.run([a, ready]) == "a notice"
+  expect desk.ledger.couples[0].deadline?.end() == a.pay_by
+
+  desk.now += 24h * 20
+  expect desk.run([agreed(a_at("al@example.com"), 10), ready]) == "a notice"
+  expect desk.ledger.couples[0].deadline?.end() == desk.now + 72h
+}
+
+test "a reminder waits for the last 24 hours of an agreed deadline, and still goes only once" {
+  var desk = challenged()
+  rows = [agreed(asks("a", 12), 10), ready]
+  desk.now += 24h * 9 - 1m - 1ms
+  expect desk.run(rows) == ""
+  desk.now += 1ms
+  expect desk.run(rows) == "a reminder"
+  desk.now += 25h
+  expect desk.run([agreed(asks("a", 12), 11), ready]) == ""
+}

@@ -512,7 +512,7 @@ pub fn Ledger.confirm_letter(edit self, at: Size, now: Moment) {
   sent_at = max(now, attempt.at)
   couple.sent.push(Sent { kind: attempt.kind, at: sent_at })
   if attempt.kind == :notice and couple.has_address(attempt.old_address else couple.inquiry.email) {
-    couple.deadline = Deadline { start: sent_at, days: attempt.days }
+    couple.deadline = Deadline { start: sent_at, days: attempt.days, pay_by: couple.inquiry.pay_by }
   }
 }
 

@@ -743,9 +743,60 @@ test "a booking on a day off is pointed out until its travel is over, even with 
 
 // ## A day to pay by
 
+fn set_pay_by(id: Str, day: Str) { set_cell(id, 6, day) }
+
 test "init puts pay_by last in a new sheet" {
   with_studio(() => {
     expect contents("inquiries.csv") == "id,received,couple,email,date,status,pay_by\n"
+  })
+}
+
+test "the standings keep the deadline that ended a hold, whatever is entered afterward" {
+  with_challenge(() => {
+    set_pay_by("ann", "2027-03-08")
+    expect run_command("run").stdout.contains("deadline Mon 2027-03-08 23:59")
+    move_clock(24h * 8)
+    run_ok()
+
+    set_pay_by("ann", each("", "2027-03-05", "2027-04-01"))
+    for command in ["run", "status"] {
+      expect run_command(command) == CommandResult {
+        stdout: """
+          Sat 2027-06-12  first hold  BEA (bea)
+                          released    ANN (ann)  deadline Mon 2027-03-08 23:59
+
+          """,
+      }
+    }
+
+    expect inbox("ann") == [first_hold, notice, released]
+  })
+}
+
+test "an agreed day after the wedding is pointed out, and the hold still ends with the wedding" {
+  with_studio("EST5EDT,M3.2.0,M11.1.0", () => {
+    for id in ["ann", "bea"] { inquire(id) }
+    set_status("bea", "ready")
+    set_pay_by("ann", each("2027-07-01", "9999-12-31"))
+    for _ in 0..2 { run_too_late("2027-06-12") }
+    move_clock(24h * 104)
+    run_ok()
+    expect on_calendar().is_empty() and inbox("ann") == [first_hold, notice]
+  })
+}
+
+test "a reminder names the agreed day, which ends in the photographer's time zone" {
+  with_studio("EST5EDT,M3.2.0,M11.1.0", () => {
+    for id in ["ann", "bea"] { inquire(id) }
+    set_status("bea", "ready")
+    run_ok()
+    set_pay_by("ann", "2027-03-15")
+    move_clock(24h * 14 + 18h + 58m)
+    run_ok()
+    expect Peers.sent.last()?.text.contains("ends on Monday 15 March 2027 at 23:59 EDT.") == true
+    move_clock(1m)
+    run_ok()
+    expect inbox("ann") == [first_hold, notice, reminder, released]
   })
 }
 

@@ -20,14 +20,18 @@ data Saved {
   stage: Stage = :waiting,
   answer: Kind? = :second_hold,
   notice_day: Str? = none,
+  later: List<Kind> = [],
+}
+
+fn sent_json(kind: Kind) -> Text {
+  `{"kind":"KIND","at":"2026-01-10T12:00:00Z"}`.replace("KIND", kind.name)
 }
 
 fn Saved.json(self) -> Text {
   id = @names.lower_ascii()
   var answer = "", notice = "", deadline = ""
-  if @answer is some(kind) {
-    answer = `{"kind":"KIND","at":"2026-01-10T12:00:00Z"}`.replace("KIND", kind.name)
-  }
+  if @answer is some(kind) { answer = sent_json(kind) }
+  later = @later.map(kind => ",{sent_json(kind)}").join("")
 
   if @notice_day is some(day) {
     notice = `,{"kind":"notice","at":"DAYT12:00:00Z"}`.replace("DAY", day)
@@ -39,7 +43,7 @@ fn Saved.json(self) -> Text {
     "received":"2026-01-0{@asked}T10:00:00","date":"{@date}",
     "span":\{"first":"{@date}","last":"{@last_day else @date}"\},
     "interest":"{@interest.name}","has_deposit":{@has_deposit}\},"stage":"{@stage.name}",
-    "sent":[{answer}{notice}]{deadline}\}
+    "sent":[{answer}{notice}{later}]{deadline}\}
     """
 }
 
@@ -50,12 +54,13 @@ fn status(
   travel: Str = "",
   days_off: Str? = none,
   has_day_off_template: Bool = true,
+  columns: Str = "id,received,couple,email,date,status",
 ) -> CommandResult {
   var outcome: CommandResult? = none
   scenarios.run(program.main, autostart: false, settings: ["TZ=UTC"], () => {
     expect run_command("init").exit_code == 0
     write_file("ledger.json", `{"couples":[` + ledger.map(it => it.json()).join(",") + `]}`)
-    write_file("inquiries.csv", "id,received,couple,email,date,status\n{inquiries.join("\n")}\n")
+    write_file("inquiries.csv", "{columns}\n{inquiries.join("\n")}\n")
     write_file("deposits.csv", "id,amount\n{deposits}")
     write_file("travel.csv", "id,days_before,days_after\n{travel}")
     remove_file("days_off.csv")
@@ -399,4 +404,118 @@ test "a row needs the day_off template, even if nobody is due that letter" {
       exit_code: 2,
       stderr: "holds: letters/day_off.txt: no such file or folder\n",
     }
+}
+
+// ## A day to pay by
+
+const with_pay_by = "id,received,couple,email,date,status,pay_by"
+
+// Ann's and Cat's notices ran out on 13 January 2026.
+const holder = Saved { ..ann, asked: 1, notice_day: "2026-01-10" }
+const challenger = Saved { ..ready_bea, asked: 2 }
+
+const two_challenges = [
+  holder,
+  challenger,
+  Saved { ..holder, names: "Cat", asked: 3, date: "2090-06-24" },
+  Saved { ..challenger, names: "Dee", asked: 4, date: "2090-06-24" },
+]
+
+fn ann_pays_by(day: Str) -> CommandResult {
+  rows: [Str] = ["{asks("Ann", 1)},{day}", "{asks("Bea", 2)}ready,"]
+  status([holder, challenger], rows, columns: with_pay_by)
+}
+
+test "a deadline ends on the agreed day, and no letter announces it" {
+  expect ann_pays_by("2090-06-01") == CommandResult {
+    stdout: """
+      Sat 2090-06-17  first hold   Ann (ann)  deadline Thu 2090-06-01 23:59
+                      second hold  Bea (bea)  behind ann; ready to pay
+
+      """,
+  }
+}
+
+test "a couple who has paid waits for the agreed day" {
+  ledger = [holder, Saved { names: "Bea", asked: 2, has_deposit: true }]
+  rows: [Str] = ["{asks("Ann", 1)},2090-06-01", "{asks("Bea", 2)},"]
+  expect status(ledger, rows, "bea,500\n", columns: with_pay_by) == CommandResult {
+    stdout: """
+      Sat 2090-06-17  first hold   Ann (ann)  deadline Thu 2090-06-01 23:59
+                      second hold  Bea (bea)  behind ann; has paid
+
+      """,
+  }
+}
+
+test "a hold is released after its agreed day, and a challenger's day counts for nothing" {
+  rows: [Str] = [
+    "{asks("Ann", 1)},2026-01-20",
+    "{asks("Bea", 2)}ready,",
+    "{asks("Cat", 3, "2090-06-24")},",
+    "{asks("Dee", 4, "2090-06-24")}ready,2090-06-01",
+  ]
+  expect status(two_challenges, rows, columns: with_pay_by) == CommandResult {
+    stdout: """
+      Sat 2090-06-17  first hold  Bea (bea)  first_hold letter due
+                      released    Ann (ann)  deadline Tue 2026-01-20 23:59; released letter due
+      Sat 2090-06-24  first hold  Dee (dee)  first_hold letter due
+                      released    Cat (cat)  deadline Tue 2026-01-13 12:00; released letter due
+
+      """,
+  }
+}
+
+test "an agreed deadline ends when nobody is ready, or the deposit comes" {
+  var ledger = two_challenges
+  ledger[1].interest = :asking
+  rows: [Str] = [
+    "{asks("Ann", 1)},2090-06-01",
+    "{asks("Bea", 2)},",
+    "{asks("Cat", 3, "2090-06-24")},2090-06-01",
+    "{asks("Dee", 4, "2090-06-24")}ready,",
+  ]
+  expect status(ledger, rows, "cat,500\n", columns: with_pay_by) == CommandResult {
+    stdout: """
+      Sat 2090-06-17  first hold   Ann (ann)  deadline_lifted letter due
+                      second hold  Bea (bea)  behind ann
+      Sat 2090-06-24  booked       Cat (cat)  booked letter due
+                      unavailable  Dee (dee)  unavailable letter due
+
+      """,
+  }
+}
+
+test "an agreed day is too late if it's the wedding day" {
+  expect ann_pays_by("2090-06-16").exit_code == 0
+  expect ann_pays_by("2090-06-17") == CommandResult {
+    exit_code: 1,
+    stdout: """
+      Sat 2090-06-17  first hold   Ann (ann)  deadline Sat 2090-06-17 23:59
+                      second hold  Bea (bea)  behind ann; ready to pay
+
+      """,
+    stderr: "holds: ann's deadline ends too late for 2090-06-17. Settle it with them yourself.\n",
+  }
+}
+
+test "a day that's entered after a release changes nothing" {
+  ledger = [
+    Saved { ..holder, stage: :lapsed, later: [:released] },
+    Saved { ..challenger, stage: :first, later: [:first_hold, :check_in] },
+  ]
+  rows: [Str] = ["{asks("Ann", 1)},2090-06-01", "{asks("Bea", 2)}ready,"]
+  expect status(ledger, rows, columns: with_pay_by) == CommandResult {
+    stdout: """
+      Sat 2090-06-17  first hold  Bea (bea)
+                      released    Ann (ann)  deadline Tue 2026-01-13 12:00
+
+      """,
+  }
+}
+
+test "a pay_by that isn't a date stops the command" {
+  refused = ann_pays_by("Friday")
+  expect refused.exit_code == 2 and refused.stdout == ""
+  expect refused.stderr.starts_with("holds: inquiries.csv: pay_by: ")
 }
