@@ -800,6 +800,37 @@ test "a reminder names the agreed day, which ends in the photographer's time zon
   })
 }
 
+test "a reminder that an agreed day puts off isn't said to be skipped, unless it's then missed" {
+  with_challenge(() => {
+    run_ok()
+    move_clock(each(50h, 100h))
+    set_pay_by("ann", "2027-03-08")
+    expect run_command("run") == CommandResult {
+      stdout: """
+        Sat 2027-06-12  first hold   ANN (ann)  deadline Mon 2027-03-08 23:59
+                        second hold  BEA (bea)  behind ann; ready to pay
+
+        """,
+    }
+
+    move_clock(24h * 7)
+    expect run_command("run").stdout.starts_with("Skipped the reminder letter to ann")
+  })
+}
+
+test "a day that's entered during a run puts off the reminder" {
+  with_studio(() => {
+    inquire("cat", "2027-06-19")
+    for id in ["ann", "bea"] { inquire(id) }
+    set_status("bea", "ready")
+    run_ok()
+    move_clock(50h)
+    pay("cat")
+    run_slowly(() => set_pay_by("ann", "2027-03-08"))
+    expect inbox("ann") == [first_hold, notice]
+  })
+}
+
 // ## Wedding days, and clocks that are wrong
 
 test "a wedding day ends at midnight in the photographer's time zone" {

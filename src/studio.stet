@@ -69,6 +69,9 @@ fn Studio.decide(self, edit ledger: Ledger, inquiries: [Inquiry], now: Moment) {
   folder.save_ledger(ledger)
 
   for at, reminder in reminders {
+    // While a deadline still runs, its reminder is either due, or put off by a `pay_by`.
+    if ledger.couples[at].stage == :first and ledger.couples[at].deadline is not none { continue }
+
     if reminder is some(kind) and followups.true_letter(ledger.couples, at, now, today) != kind {
       Console.print("Skipped {describe(ledger.couples[at], kind)}, which is out of date.")
     }
