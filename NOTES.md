@@ -53,11 +53,11 @@ A day to pay by:
 - Each run goes by what the sheet then says. So blanking the day puts back the notice's deadline, even if that has passed, and a day that's left there counts for a later notice too.
 - It does nothing for a couple who has no deadline, and doesn't keep a deadline from being lifted or dropped, or a hold from ending with its wedding day.
 - No letter announces it, and a notice still gives its usual days.
-- With any `pay_by`, the reminder is due in the deadline's last 24 hours. One that's only put off isn't reported as skipped.
+- If a deadline ends on its `pay_by`, the reminder is due in its last 24 hours. A day that's too soon to count doesn't move the reminder either. A reminder that's only put off isn't reported as skipped.
 - A released couple's standing shows the deadline that ended their hold, whatever is entered afterward.
 
 Letters:
-- There are two reminders: one in the last third of a deadline (or its last 24 hours, with a `pay_by`), and one check-in after a week of first hold with no other letter.
+- There are two reminders: one in the last third of a deadline (or the last 24 hours of an agreed one), and one check-in after a week of first hold with no other letter.
 - A couple is told again whenever their standing changes, so they may get two letters of one kind, with another between them. Only a notice can follow another. A couple who withdraws gets none.
 - A letter that the mail server refuses is tried again on each run. One that got no clear answer is only tried again if, an hour or more later, the server says that it's unsent.
 - An unconfirmed letter holds back that couple's later ones.

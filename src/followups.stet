@@ -116,9 +116,10 @@ pub fn scheduled_reminder(couple: Couple, now: Moment) -> Kind? {
   }
 }
 
-// A reminder is due in the last third of a deadline, or in its last 24 hours if a day was agreed.
+// A reminder is due in the last third of a deadline, or the last 24 hours of an agreed one.
 fn reminder_time(deadline: Deadline) -> Moment {
-  if deadline.pay_by is none { deadline.start + 16h * deadline.days } else { deadline.end() - 24h }
+  end = deadline.end()
+  if deadline.pay_by == end { end - 24h } else { deadline.start + 16h * deadline.days }
 }
 
 // An unconfirmed letter may still go out. It mustn't arrive after this couple's next one, or offer

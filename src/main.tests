@@ -831,6 +831,19 @@ test "a day that's entered during a run puts off the reminder" {
   })
 }
 
+test "a day that's too soon to count doesn't bring a reminder straight after its notice" {
+  with_challenge(() => {
+    set_pay_by("ann", "2027-03-01")
+    expect run_command("run --days 1").stdout.contains("deadline Tue 2027-03-02 09:00")
+    move_clock(15h)
+    run_ok()
+    expect not inbox("ann").has(reminder)
+    move_clock(2h)
+    run_ok()
+    expect inbox("ann").last() == reminder
+  })
+}
+
 // ## Wedding days, and clocks that are wrong
 
 test "a wedding day ends at midnight in the photographer's time zone" {
