@@ -4,8 +4,8 @@ import time { Date }
 import ./inquiry { Interest }
 import ./letter { Kind }
 
-// `day` is a day number, `minute` says when the inquiry came, and `mailbox` says which of the
-// couple's addresses the row has.
+// `day` and `pay_by` are day numbers, `minute` says when the inquiry came, and `mailbox` says which
+// of the couple's addresses the row has.
 pub data Row {
   day: Int,
   minute: Int,
@@ -13,6 +13,7 @@ pub data Row {
   after: Int,
   interest: Interest = :asking,
   has_paid: Bool = false,
+  pay_by: Int? = none,
   mailbox: Int = 0,
   is_in_capitals: Bool = false,
   is_deleted: Bool = false,
@@ -30,7 +31,8 @@ pub data Client {
   mailbox: Int = 0,          // when that calendar was sent
   inbox: List<Letter> = [],  // each at the time that the server confirmed it
   in_doubt: Letter? = none,
-  deadline: Moment? = none,
+  deadline: Moment? = none,  // as their notice gave it
+  pay_by: Int? = none,       // when the latest calendar was sent, or when they were released
   is_released: Bool = false,
 }
 
@@ -39,6 +41,14 @@ fn Client.has_date(self) -> Bool { @rank is some(:first_hold | :booked) }
 fn Client.has_had(self, kind: Kind) -> Bool {
   @inbox.any(letter => letter.kind == kind) or @in_doubt?.kind == kind
 }
+
+// Returns 23:59 on the agreed day, if they have a deadline and that leaves them its full time.
+fn Client.agreed_end(self) -> Moment? {
+  agreed = Date.from_day_number(try @pay_by).start_of_day() + 23h + 59m
+  if agreed >= (try @deadline) { agreed } else { none }
+}
+
+fn Client.end(self) -> Moment? { @agreed_end() else @deadline }
 
 // A row of days_off.csv, in day numbers. With `only`, it has just that day's weekday.
 pub data Leave { first: Int, last: Int, only: Int? = none }
@@ -49,7 +59,7 @@ fn Judge.is_upcoming(self, who: Int) -> Bool {
   @clients[who].row.day >= time.date(@now).day_number()
 }
 
-fn Judge.is_overdue(self, who: Int) -> Bool { @clients[who].deadline is some(end) and @now >= end }
+fn Judge.is_overdue(self, who: Int) -> Bool { @clients[who].end() is some(end) and @now >= end }
 
 // Returns the first day off that they need.
 fn Judge.day_off(self, who: Int) -> Int? {
@@ -156,6 +166,7 @@ pub fn Judge.see_calendar(edit self, ranks: [Rank?]) {
     if not is_firm[who] { client.rank = none }
     if client.mailbox != client.row.mailbox and not client.is_released { client.deadline = none }
     client.mailbox = client.row.mailbox
+    if not client.is_released { client.pay_by = client.row.pay_by }
   }
 
   for who in 0..@clients.size {
@@ -250,9 +261,14 @@ fn Judge.reminder_due(self, who: Int) -> Kind? {
   latest = try @clients[who].inbox.last()
   waited = @now - latest.at
   if @is_pressed(who) {
-    is_last_third = 16h * latest.days <= waited and waited < 24h * latest.days
+    is_near = if @clients[who].agreed_end() is some(end) {
+      end - 24h <= @now and @now < end
+    } else {
+      16h * latest.days <= waited and waited < 24h * latest.days
+    }
+
     is_running = @clients[who].deadline is not none
-    if latest.kind == :notice and is_running and is_last_third { :reminder } else { none }
+    if latest.kind == :notice and is_running and is_near { :reminder } else { none }
   } else {
     is_due = latest.kind == :first_hold and waited >= 168h and @day_off(who) is none
     if is_due { :check_in } else { none }
@@ -313,7 +329,7 @@ pub fn Judge.warnings(self) -> List<Text> {
     if client.row.is_deleted or client.row.interest == :withdrawn { continue }
 
     date = Date.from_day_number(client.row.day)
-    if client.rank == :first_hold and client.deadline is some(end) and end >= date.start_of_day() {
+    if client.rank == :first_hold and client.end() is some(end) and end >= date.start_of_day() {
       due.push("{who}'s deadline ends too late for {date}. Settle it with them yourself.")
     }
 

@@ -186,13 +186,15 @@ fn address(who: Int, row: Row) -> Text {
 }
 
 fn write_sheets(clients: [Client]) {
-  var inquiries = "id,received,couple,email,date,status\n"
+  var inquiries = "id,received,couple,email,date,status,pay_by\n"
   var deposits = "id\n", travel = "id,days_before,days_after\n"
   for who, client in clients {
     row = client.row
     if row.is_deleted { continue }
     inquiries.add("{who},2027-02-01 09:0{row.minute},Couple {who},{address(who, row)},")
-    inquiries.add("{Date.from_day_number(row.day)},{row.interest.name}\n")
+    inquiries.add("{Date.from_day_number(row.day)},{row.interest.name},")
+    if row.pay_by is some(day) { inquiries.add("{Date.from_day_number(day)}") }
+    inquiries.add("\n")
     if row.has_paid { deposits.add("{who}\n") }
     travel.add("{who},{row.before},{row.after}\n")
   }
@@ -293,6 +295,42 @@ test "no season with days off breaks a rule" (crowd: [Ask; 5], rounds: [(Round, 
     Peers.empty_queue("sent")
     Peers.judge.leaves = []
     for _ in 0..2 { run_after(:three_days) }
+  })
+}
+
+// Days from today.
+type Grace = Int where -1 <= it <= 8
+
+// With no `grace`, the day is blanked.
+data Agreement { who: Who, grace: Grace? }
+
+fn Servers.agree(edit self, agreement: Agreement) {
+  today = time.date(@judge.now).day_number()
+  edit clients = @judge.clients
+  clients[agreement.who % clients.size].row.pay_by = agreement.grace.map(days => today + days)
+}
+
+test "no season with days to pay by breaks a rule" (
+  crowd: [(Ask, Grace); 4],
+  rounds: [(Round, Agreement?); 12],
+) {
+  set_time_limit(120s)
+  lead = each(7, 120)
+  with_season(() => {
+    // They're all ready at first, and want one of two days, so that deadlines are common.
+    for who, (ask, grace) in crowd {
+      Peers.apply(:inquire(Ask { ..ask, day: ask.day % 2, is_ready: true }), lead)
+      Peers.agree(Agreement { who, grace })
+    }
+
+    for (round, agreement) in rounds {
+      if round.event is some(event) { Peers.apply(event, lead) }
+      if agreement is some(it) { Peers.agree(it) }
+      run_after(round.pause, round.trouble else :confirmed, round.days)
+    }
+
+    Peers.empty_queue("sent")
+    for _ in 0..3 { run_after(:three_days) }
   })
 }
 
