@@ -68,7 +68,7 @@ pub fn Couple.has_address(self, email: Str) -> Bool {
 pub fn Couple.take_in(edit self, row: Inquiry, today: Date) {
   claim @sent == old @sent
   claim if terms.is_same_address(row.email, old @inquiry.email) {
-    @unconfirmed == old @unconfirmed and @deadline == old @deadline
+    @unconfirmed == old @unconfirmed and terms.has_same_notice(old self, self)
   }
 
   // No edit but a withdrawal takes away a hold that was promised.

@@ -6,8 +6,8 @@ import ./ledger { Ledger }
 import ./letter { Kind }
 import ./line
 import ./terms {
-  has_real_challenger, is_offer, may_send, needs_day_off, nobody_waits_in_vain, share_a_day,
-  was_offered,
+  has_real_challenger, is_offer, is_overdue, may_send, needs_day_off, nobody_waits_in_vain,
+  share_a_day, was_offered,
 }
 
 const check_in_delay: Duration = 24h * 7
@@ -48,9 +48,7 @@ pub fn next_letter(ledger: Ledger, at: Size, now: Moment, today: Date) -> Kind? 
     couple.stage == :first and not couple.inquiry.has_deposit
   }
 
-  claim if result == :reminder {
-    couple.deadline is some(deadline) and now < deadline.start + 24h * deadline.days
-  }
+  claim if result == :reminder { couple.deadline is not none and not is_overdue(couple, now) }
 
   // Nothing follows a letter that may be on its way, or goes to a couple who is out of the running.
   claim if couple.unconfirmed is not none

@@ -10,8 +10,8 @@ import ./line
 import ./problem { Problem }
 import ./terms {
   asked_before, count_later, destination, has_date, has_fair_stage, has_had, has_real_challenger,
-  has_someone_ahead, in_line, is_day_taken, is_fairly_shut_out, is_hold_wanted, is_news,
-  is_offer_kept, is_overdue, is_pressed, is_pressing, is_same_address, is_same_wedding,
+  has_same_notice, has_someone_ahead, in_line, is_day_taken, is_fairly_shut_out, is_hold_wanted,
+  is_news, is_offer_kept, is_overdue, is_pressed, is_pressing, is_same_address, is_same_wedding,
   is_up_to_date, may_send, needs_day_off, nobody_jumped, nobody_waits_in_vain, share_a_day,
   stands_to_gain, was_offered,
 }
@@ -51,7 +51,7 @@ pub type Ledger { pub readonly couples: List<Couple> = [], pub had_days_off: Boo
     }
   }
 
-  // Rule 3: a deadline is as long as its notice said, and is never moved.
+  // Rule 3: a deadline is as long as its notice said, and only a `pay_by` moves it.
   claim every pub method {
     every at, was in old @couples {
       @couples.get(at) is some(couple) and is_deadline_as_told(was, couple)
@@ -71,8 +71,33 @@ pub type Ledger { pub readonly couples: List<Couple> = [], pub had_days_off: Boo
     every at, was in old @couples {
       if was.deadline is not none {
         @couples.get(at) is some(couple)
-          and (couple.deadline == was.deadline
+          and (has_same_notice(was, couple)
             or not is_same_address(was.inquiry.email, couple.inquiry.email))
+      }
+    }
+  }
+
+  // A first holder's deadline goes by the `pay_by` that their row now has.
+  claim every couple in @couples {
+    if couple.stage == :first and couple.deadline is some(deadline) {
+      deadline.pay_by == couple.inquiry.pay_by
+    }
+  }
+
+  // A released couple keeps the very deadline that ended their hold.
+  claim every pub method {
+    every at, was in old @couples {
+      if @couples.get(at) is some(couple) and couple.stage == :lapsed {
+        couple.deadline == was.deadline
+      }
+    }
+  }
+
+  // Rule 12: nothing in the sheets, such as a `pay_by`, gives a couple a deadline.
+  claim every pub method except [confirm_letter] {
+    every at, couple in @couples {
+      if couple.deadline is not none {
+        (old @couples).get(at) is some(was) and was.deadline is not none
       }
     }
   }
@@ -135,10 +160,10 @@ spec fn needs(couple: Couple, day: Date) -> Bool {
   (couple.stage == :first or couple.stage == :booked) and couple.inquiry.span.covers(day)
 }
 
-// Whether a deadline is as it was, or has just been set from a notice that's now confirmed.
+// Whether a deadline is from the same notice as before, or from one that's only now confirmed.
 spec fn is_deadline_as_told(was: Couple, couple: Couple) -> Bool {
   deadline = couple.deadline else return true
-  if was.deadline is not none { return was.deadline == deadline }
+  if was.deadline is not none { return has_same_notice(was, couple) }
 
   was.unconfirmed is some(notice)
     and notice.kind == :notice
@@ -193,8 +218,8 @@ pub fn Ledger.take_in(edit self, inquiries: [Inquiry], today: Date) {
     }
   }
 
-  // Rule 2: no edit gives back a date that was released or given up, gives an upcoming one to a
-  // couple who wasn't offered it, or takes anyone out of the line without cause.
+  // Rules 2 and 12: no edit gives back a date that was released or given up, gives an upcoming one
+  // to a couple who wasn't offered it, or takes anyone out of the line without cause.
   claim every at, was in old @couples {
     if was.stage is :lapsed | :withdrawn {
       @couples.get(at) is some(couple) and not has_date(couple)
@@ -326,6 +351,13 @@ pub fn Ledger.advance(edit self, now: Moment) {
   // Rule 10: nobody is released if a day off shuts out everyone who is ready.
   claim every at, was in old @couples {
     if has_date(was) and not has_date(@couples[at]) { has_real_challenger(old @couples) }
+  }
+
+  // Rule 11: until the `pay_by` in their row, a first holder stays one, whoever has paid.
+  claim every at, was in old @couples {
+    if was.stage == :first and was.inquiry.pay_by is some(agreed) and now < agreed {
+      @couples[at].stage == :first
+    }
   }
 
   // A deadline that has run out is acted on, and one is lifted just when nobody is ready any more.

@@ -223,8 +223,16 @@ pub spec fn nobody_waits_in_vain(couples: [Couple]) -> Bool {
 
 // ## Deadlines
 
+// Whether the notice's full time has run, and any day that was agreed has ended too.
 pub spec fn is_overdue(couple: Couple, now: Moment) -> Bool {
-  couple.deadline is some(deadline) and now >= deadline.start + 24h * deadline.days
+  couple.deadline is some(deadline)
+    and now >= deadline.start + 24h * deadline.days
+    and not (deadline.pay_by is some(agreed) and now < agreed)
+}
+
+// Whether both have no deadline, or have one from the same notice, whatever day has been agreed.
+pub spec fn has_same_notice(was: Couple, couple: Couple) -> Bool {
+  couple.deadline?.start == was.deadline?.start and couple.deadline?.days == was.deadline?.days
 }
 
 // Whether a couple is in line, and they or someone behind them is ready to pay.
