@@ -1,6 +1,7 @@
 #!/usr/bin/env python3
 """Runs the built program, $PROGRAM, against a real HTTP server on the loopback address: one short
-story, a crowded season, and then days off all through it. Set INQUIRIES to try a larger one."""
+story, a crowded season, and then days to pay by and days off all through it. Set INQUIRIES to try a
+larger one."""
 import datetime
 import http.server
 import json
@@ -92,6 +93,19 @@ for _ in range(2):
     print(f"{count} inquiries: {time.monotonic() - started:.2f} s")
     assert len(sent) == 5 + count + count // 5
 assert sum(hold["rank"] == "first_hold" for hold in holds) == count // 5
+
+# Everyone is given a day to pay by. It moves just the holders' deadlines, and no letter goes.
+pay_by = datetime.date.today() + datetime.timedelta(30)
+with open("inquiries.csv", encoding="utf-8") as sheet:
+    rows = sheet.read()
+with open("inquiries.csv", "w", encoding="utf-8") as sheet:
+    sheet.write(rows.replace(",\n", f",{pay_by}\n"))
+sent.clear()
+started = time.monotonic()
+report = command("run")
+print(f"and a pay_by for each: {time.monotonic() - started:.2f} s")
+assert report.count("deadline") == report.count(f"{pay_by} 23:59") == count // 5
+assert not sent
 
 # Each of those dates becomes a day off, by its own row and by one that lasts as long as any can.
 # The holders keep their dates, without their deadlines, and everyone else is shut out.
