@@ -33,6 +33,8 @@ The sheets may have other columns, which are ignored. NOTES.md has the finer rul
 
 A couple who needs a day off for their wedding or travel is unavailable, and gets the day_off letter, which gives no reason. If they've already been promised their date, they keep it, and you're warned. In a folder from an earlier version, `holds init` adds days_off.csv and letters/day_off.txt. Put your own words and name in that too.
 
+If you agree to give a couple longer, enter the day as their `pay_by`. Their deadline then ends at 23:59 on that day, and their reminder, if they haven't had it, is due in its last 24 hours. No letter announces it. A day that would cut short the time in their notice doesn't count, so check the deadline in the standings. To add the column to an older sheet, give every row the extra cell.
+
 ## The servers
 Each call has its server's token, as `Authorization: Bearer`.
 
@@ -47,10 +49,11 @@ The mail server doesn't have to notice repeats. It does have to remember what it
 ## Limits
 - It speaks only these two APIs, so a real provider needs an adapter. The calendar is only written to, so a day off that's entered there doesn't block a hold. Enter it in days_off.csv.
 - The clock is believed. A hold is released early, and for good, if the clock is ahead for a whole run, or was behind when the notice went. If it was ahead then, the deadline is that much longer.
-- A release that's been saved stays, even if a sheet is edited during that run. So a deposit or a day off that's entered just then can shut out the couple whom the hold was released for.
-- A queued letter isn't called back, so a reminder that the mail server has queued can still go after a deposit, and an offer or a notice after a day off is entered.
+- A release that's been saved stays, even if a sheet is edited during that run. So a `pay_by` that's entered just then is too late, and a deposit or a day off can shut out the couple whom the hold was released for.
+- A queued letter isn't called back, so a reminder that the mail server has queued can still go after a deposit or a new `pay_by`, and an offer or a notice after a day off is entered.
 - Travel that makes two promises clash stops the run. Nothing is sent to anyone until the travel is shortened or one couple is withdrawn.
 - `holds init` replaces a lost days_off.csv with an empty one, and the next run then has no days off. So restore it first, as the message says.
+- A `pay_by` column whose name is misspelled is ignored, like any other column.
 - Any row in deposits.csv counts, even for 0.
 - A notice may follow another, if the first was lifted and a new challenge came before the couple could be told.
 - A withdrawn couple's unconfirmed letter holds back the letters of couples who clash with them.
@@ -62,7 +65,7 @@ The mail server doesn't have to notice repeats. It does have to remember what it
 The numbers are those of the rules in NOTES.md, and src/terms.stet defines the words that the claims use. These are proved:
 1. **No clashing offers.** A day, including a travel day, is only offered if everyone else who may have been offered it has been released, has seen their wedding day pass, or has withdrawn with no letter still on its way. Nothing else ends an offer that may have gone out, and only a withdrawal ends a booking that the couple may have been told of, or whose wedding has taken place. Once a couple has been written to, no edit changes their date, or both their names and their address at once. When the sheets are edited or the ledger is read, clashes are checked for on every call, and refused.
 2. **Nobody jumps the line.** A couple isn't given a date while an earlier one is waiting for one of its days, unless that one is shut out by a day off, or by a booking that was there already or is for a still earlier couple. A tie goes to whoever is first in the ledger. Nobody is left in line for free days with no one ahead of them.
-3. **A deadline is as long as its notice said, and counts only for the address that it went to.** It starts once the mail server has said that this notice was sent, has the days that the notice was written from, and is never moved. It's dropped when a holder's address changes, other than in capitals, and a notice to another address starts none. A hold is released only if its deadline has run out with no deposit. No overdue hold is kept if a ready couple is left waiting on it, and a deadline is lifted if nobody is.
+3. **A deadline is at least as long as its notice said, and counts only for the address that it went to.** It starts once the mail server has said that this notice was sent, has the days that the notice was written from, and is moved by nothing but a `pay_by`. It's dropped when a holder's address changes, other than in capitals, and a notice to another address starts none. A hold is released only if its deadline has run out with no deposit. No overdue hold is kept if a ready couple is left waiting on it, and a deadline is lifted if nobody is.
 4. **No letter is repeated.** A couple gets at most one each of first_hold, booked, released and check_in, and one reminder and one deadline_lifted for each notice. They get no notice while a deadline is running, no other letter twice in a row, neither of unavailable and day_off straight after the other, and nothing while a letter of theirs is unconfirmed. Each attempt is saved first, and makes one call. It's only given up if that call certainly did nothing, or if the server says that it's unsent and an hour has passed since the attempt, whose time is never moved back.
 5. **Reminders stop when a deposit arrives.** A couple whose deposit a run has taken in gets no reminder, check-in, notice or release. No reminder is chosen once its deadline has passed.
 6. **Each of the eleven kinds of letter is true when it's chosen,** going by the ledger, which has what the sheets said when they were taken in. None is chosen for a couple who has withdrawn, or after their wedding day. A day_off letter isn't chosen if a booking shuts them out too, nor a check-in while they need a day off. The message is written for the letter that was chosen, and goes to that couple's address.
@@ -70,6 +73,8 @@ The numbers are those of the rules in NOTES.md, and src/terms.stet defines the w
 8. **A day off is never offered.** A couple who needs one isn't moved from the line to a hold or a booking, and one who was given an upcoming date but never offered it loses it when the sheets are taken in. They get no first_hold letter, and a booked letter only if they'd had an offer already. Each inquiry that's read from the sheets is given the first of its days that any row has off, or none if there's none.
 9. **A day off takes away no promise.** What ends an offer or a booking is as in 1 and 3, whatever the days off are.
 10. **Nobody gets a notice, or is released, for a couple whom a day off shuts out.** The ready couple needs no day off, and nor does any couple through whom they wait. As in 7, that doesn't cover a later edit.
+11. **Nobody is released before their `pay_by`,** even for a couple who has paid. A first holder's deadline goes by the `pay_by` that was last taken in, and a released couple keeps the deadline that ended their hold. Turning the sheet's date into 23:59 in your time zone is only tested. A hold still ends with its wedding day, as in 1.
+12. **A `pay_by` alone gives no hold or deadline.** Only a confirmed notice starts a deadline. Whatever the `pay_by` is, a date is given only as in 2, and a hold is released only as in 3.
 
 The proofs stop at the ledger in memory, and take the clock and the mail server at their word. These are only tested:
 - That the ledger is saved and read back, so that each letter goes out at most once through crashes, power cuts, lost replies, sleep and two runs at once, and that a lost one isn't taken for an empty one.
@@ -78,6 +83,6 @@ The proofs stop at the ledger in memory, and take the clock and the mail server 
 - That fair edits to the sheets are accepted, that new rows enter the ledger in their order, and that a couple leaves the line when their wedding day ends.
 - That every letter that's due does go, including the notice to a changed address, and that reminders don't go early.
 - That a lost days_off.csv is noticed, and that a reason reaches no letter or calendar.
-- Reading the sheets (including the dates and weekdays of days off), filling in the templates (including a notice's `{days}`), the calendar, the report and its warnings.
+- Reading the sheets (including `pay_by`, and the dates and weekdays of days off), filling in the templates (including a notice's `{days}`), the calendar, the report and its warnings.
 
-Generated seasons run the whole command past wedding days, with deadlines of one to five days, addresses that change, days off that come and go, and letters that are refused, lost or left queued. A judge that uses none of the program's rules checks each calendar and letter, and the warnings of refunds, late deadlines and days off. With 2,000 new inquiries, a run took about 10 seconds, and the next about a tenth of a second.
+Generated seasons run the whole command past wedding days, with deadlines of one to five days, addresses that change, days off and days to pay by that come and go, and letters that are refused, lost or left queued. A judge that uses none of the program's rules checks each calendar and letter, and the warnings of refunds, late deadlines and days off. With 2,000 new inquiries, a run took about 10 seconds, and the next about a tenth of a second.

@@ -51,7 +51,7 @@ pub type Ledger { pub readonly couples: List<Couple> = [], pub had_days_off: Boo
     }
   }
 
-  // Rule 3: a deadline is as long as its notice said, and only a `pay_by` moves it.
+  // Rule 3: a deadline has the days that its notice said, and only a `pay_by` moves it.
   claim every pub method {
     every at, was in old @couples {
       @couples.get(at) is some(couple) and is_deadline_as_told(was, couple)
