@@ -62,27 +62,31 @@ The mail server doesn't have to notice repeats. It does have to remember what it
 - Earlier versions didn't record a change of address. If one of them took in the change, its notice is taken to have gone to the new address.
 
 ## What's proved, and what's tested
-The numbers are those of the rules in NOTES.md, and src/terms.stet defines the words that the claims use. These are proved:
-1. **No clashing offers.** A day, including a travel day, is only offered if everyone else who may have been offered it has been released, has seen their wedding day pass, or has withdrawn with no letter still on its way. Nothing else ends an offer that may have gone out, and only a withdrawal ends a booking that the couple may have been told of, or whose wedding has taken place. Once a couple has been written to, no edit changes their date, or both their names and their address at once. When the sheets are edited or the ledger is read, clashes are checked for on every call, and refused.
-2. **Nobody jumps the line.** A couple isn't given a date while an earlier one is waiting for one of its days, unless that one is shut out by a day off, or by a booking that was there already or is for a still earlier couple. A tie goes to whoever is first in the ledger. Nobody is left in line for free days with no one ahead of them.
-3. **A deadline is at least as long as its notice said, and counts only for the address that it went to.** It starts once the mail server has said that this notice was sent, has the days that the notice was written from, and is moved by nothing but a `pay_by`. It's dropped when a holder's address changes, other than in capitals, and a notice to another address starts none. A hold is released only if its deadline has run out with no deposit. No overdue hold is kept if a ready couple is left waiting on it, and a deadline is lifted if nobody is.
-4. **No letter is repeated.** A couple gets at most one each of first_hold, booked, released and check_in, and one reminder and one deadline_lifted for each notice. They get no notice while a deadline is running, no other letter twice in a row, neither of unavailable and day_off straight after the other, and nothing while a letter of theirs is unconfirmed. Each attempt is saved first, and makes one call. It's only given up if that call certainly did nothing, or if the server says that it's unsent and an hour has passed since the attempt, whose time is never moved back.
-5. **Reminders stop when a deposit arrives.** A couple whose deposit a run has taken in gets no reminder, check-in, notice or release. No reminder is chosen once its deadline has passed.
-6. **Each of the eleven kinds of letter is true when it's chosen,** going by the ledger, which has what the sheets said when they were taken in. None is chosen for a couple who has withdrawn, or after their wedding day. A day_off letter isn't chosen if a booking shuts them out too, nor a check-in while they need a day off. The message is written for the letter that was chosen, and goes to that couple's address.
-7. **No hold is released for nobody.** When a run decides to release one, a ready couple who was waiting on it has their date or is still in line, and so does each couple through whom they waited. That doesn't cover a later edit, even one during the same run.
-8. **A day off is never offered.** A couple who needs one isn't moved from the line to a hold or a booking, and one who was given an upcoming date but never offered it loses it when the sheets are taken in. They get no first_hold letter, and a booked letter only if they'd had an offer already. Each inquiry that's read from the sheets is given the first of its days that any row has off, or none if there's none.
-9. **A day off takes away no promise.** What ends an offer or a booking is as in 1 and 3, whatever the days off are.
-10. **Nobody gets a notice, or is released, for a couple whom a day off shuts out.** The ready couple needs no day off, and nor does any couple through whom they wait. As in 7, that doesn't cover a later edit.
-11. **Nobody is released before their `pay_by`,** even for a couple who has paid. A first holder's deadline goes by the `pay_by` that was last taken in, and a released couple keeps the deadline that ended their hold. Turning the sheet's date into 23:59 in your time zone is only tested. A hold still ends with its wedding day, as in 1.
+The numbers are those of the rules in NOTES.md, and src/terms.stet defines the words that the claims use.
+
+The proofs cover what a run decides, from the sheets as it last read them. They don't cover a later edit, even one during the same run, or a queued letter that goes after things have changed. They take the clock and the mail server at their word, and count each id as a different couple. These are proved:
+1. **No clashing offers.** A day, including a travel day, is offered only if everyone else who may have been offered it is out of the way. They've been released, their wedding day has passed, or they've withdrawn with no letter still on its way. Nothing else ends an offer that may have gone out. Only a withdrawal ends a booking, once the couple may have been told of it or the wedding has taken place. Once a couple has been written to, no edit changes their date, or both their names and their address at once. An edit or a ledger that makes two promises clash is refused, by a check on every run.
+2. **Nobody jumps the line.** A couple isn't given a date while an earlier couple is waiting for one of its days. The earlier couple is passed over only if they need a day off, or a booking shuts them out. That booking was there already, or is for a still earlier couple. A tie goes to whoever is first in the ledger. Nobody is left waiting for free days with no one ahead of them.
+3. **A couple gets their notice's full time.** A deadline starts only once the mail server has said that the notice was sent. It has the days that the notice was written from, and only a `pay_by` moves it. It counts only for the address that the notice went to, so it's dropped if that changes, other than in capitals. A hold is released only if its deadline has run out with no deposit. An overdue hold isn't kept while a ready couple is waiting on it, and a deadline is lifted if nobody is.
+4. **No letter that's in the ledger is chosen again.** A couple gets at most one each of first_hold, booked, released and check_in, and one reminder and one deadline_lifted for each notice. They get no notice while a deadline is running, and no other letter twice in a row, counting unavailable and day_off as one. They get nothing while a letter of theirs is unconfirmed. Each letter is saved in the ledger before it's sent. It's tried again only if the call certainly did nothing, or if the mail server says that it's unsent an hour or more later.
+5. **Reminders stop when a deposit arrives.** Once a run has read a couple's deposit, they aren't released, and no reminder, check-in or notice is chosen for them. No reminder is chosen once its deadline has passed.
+6. **Each letter that's chosen fits where the couple stands,** and is addressed to that couple. None is chosen for a couple who has withdrawn, or after their wedding day. A day_off letter isn't chosen if a booking shuts them out too, nor a check-in while they need a day off. What the letter then says is only tested.
+7. **A hold is released only for a ready couple who was waiting on it.** After that decision, they have their date or are still in line. The same goes for any couple through whom they waited. A ready couple who is still in line may never get the date.
+8. **A day off is never offered.** A couple who needs one isn't given a hold or a booking. If they'd been given an upcoming date but hadn't been offered it yet, they lose it. No first_hold letter is chosen for them, and a booked letter only if they'd had an offer already. The day off that's found for a couple is the first of their days that any row has off, and none is missed.
+9. **A day off takes away no promise.** An offer or a booking ends only as in 1 and 3, whatever the days off are.
+10. **Nobody gets a notice, or is released, for a couple whom a day off shuts out.** The ready couple needs no day off, and nor does any couple through whom they wait.
+11. **Nobody is released before their `pay_by`,** even for a couple who has paid. A first holder's deadline ends on their `pay_by` or when their notice said, whichever is later. A released couple keeps the deadline that ended their hold, unless they're then set to withdrawn. A hold still ends with its wedding day, as in 1. Turning the sheet's date into 23:59 in your time zone is only tested.
 12. **A `pay_by` alone gives no hold or deadline.** Only a confirmed notice starts a deadline. Whatever the `pay_by` is, a date is given only as in 2, and a hold is released only as in 3.
 
-The proofs stop at the ledger in memory, and take the clock and the mail server at their word. These are only tested:
-- That the ledger is saved and read back, so that each letter goes out at most once through crashes, power cuts, lost replies, sleep and two runs at once, and that a lost one isn't taken for an empty one.
-- That a run takes in the right sheets and the right date, and decides again if either changes before a letter goes.
-- That a deadline counts from the very moment of the confirmation. It's proved to be no sooner than the clock read just before the notice was handed over.
-- That fair edits to the sheets are accepted, that new rows enter the ledger in their order, and that a couple leaves the line when their wedding day ends.
+These are only tested:
+- That each letter goes out at most once through crashes, power cuts, lost replies, sleep and two runs at once. That rests on saving the ledger and reading it back, on sending a letter by just one HTTP request, and on reading the mail server's reply.
+- That a run goes by the right sheets, date and time of day, and decides again if the sheets or the date change before a letter goes.
+- That a deadline counts from the very moment of the confirmation. It's proved to start no sooner than just before the notice was handed to the mail server.
+- That a letter uses the right template, with the right names, date, `{days}` and `{deadline}`.
 - That every letter that's due does go, including the notice to a changed address, and that reminders don't go early.
-- That a lost days_off.csv is noticed, and that a reason reaches no letter or calendar.
-- Reading the sheets (including `pay_by`, and the dates and weekdays of days off), filling in the templates (including a notice's `{days}`), the calendar, the report and its warnings.
+- That fair edits to the sheets are accepted, that new rows enter the ledger in their order, and that a couple leaves the line when their wedding day ends.
+- That a lost ledger or days_off.csv is noticed, and that the reason for a day off reaches no letter or calendar.
+- Reading the sheets, including deposits, travel days, `pay_by`, and the dates and weekdays of days off.
+- The calendar, the standings and the warnings.
 
 Generated seasons run the whole command past wedding days, with deadlines of one to five days, addresses that change, days off and days to pay by that come and go, and letters that are refused, lost or left queued. A judge that uses none of the program's rules checks each calendar and letter, and the warnings of refunds, late deadlines and days off. With 2,000 new inquiries, a run took about 10 seconds, and the next about a tenth of a second.
