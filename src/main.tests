@@ -3,7 +3,7 @@ import json
 import tasks
 import server/scenarios {
   CommandResult, PeerResponse, Peers, checkpoint, move_clock, peer_address, read_file, remove_file,
-  run_command, set_peer, wait, write_file,
+  run_command, set_disk_fault, set_peer, wait, write_file,
 }
 
 import ./services { Services }
@@ -503,6 +503,42 @@ test "a reminder names the deadline in the photographer's time zone" {
     move_clock(50h)
     run_ok()
     expect Peers.sent.last()?.text.contains("ends on Thursday 4 March 2027 at 04:00 EST.") == true
+  })
+}
+
+test "a run at the same time each day reminds a couple a day before their deadline" {
+  with_challenge(() => {
+    run_ok()
+    move_clock(-5s)  // The deadline began a moment after the run did.
+    for expected in [notice, reminder, reminder, released] {
+      move_clock(24h)
+      run_ok()
+      expect inbox("ann").last() == expected
+    }
+  })
+}
+
+test "a reminder with less than an hour left is skipped" {
+  with_challenge(() => {
+    run_ok()
+    move_clock(71h + 1m)
+    expect not run_command("status").stdout.contains("letter due")
+    run_ok()
+    move_clock(1h)
+    expect run_command("run").stdout.starts_with("Skipped the reminder letter to ann")
+    expect inbox("ann") == [first_hold, notice, released]
+  })
+}
+
+test "a reminder doesn't go if its last hour begins while it's being saved" {
+  with_challenge(() => {
+    run_ok()
+
+    // Each save syncs twice, so the reminder is chosen with 61 minutes left, and saved with 59.
+    move_clock(71h - 3m)
+    set_disk_fault(:slow(1m))
+    run_ok()
+    expect inbox("ann") == [first_hold, notice]
   })
 }
 
