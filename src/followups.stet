@@ -6,8 +6,8 @@ import ./ledger { Ledger }
 import ./letter { Kind }
 import ./line
 import ./terms {
-  has_real_challenger, is_offer, is_overdue, may_send, needs_day_off, nobody_waits_in_vain,
-  share_a_day, was_offered,
+  awaits_reminder, has_real_challenger, has_time_left, is_offer, is_overdue, may_send,
+  needs_day_off, nobody_waits_in_vain, share_a_day, was_offered,
 }
 
 const check_in_delay: Duration = 24h * 7
@@ -49,6 +49,19 @@ pub fn next_letter(ledger: Ledger, at: Size, now: Moment, today: Date) -> Kind? 
   }
 
   claim if result == :reminder { couple.deadline is not none and not is_overdue(couple, now) }
+
+  // Rule 13: a reminder leaves the couple an hour to act on it.
+  claim if result == :reminder { has_time_left(couple, now, 1h) }
+
+  // Rule 14: daily runs are at most 25 hours apart, even when the clocks change. So one of them
+  // comes in the 25 hours before a deadline's last, and it finds the reminder due.
+  claim if awaits_reminder(ledger.couples, couple, today)
+      and couple.deadline is some(deadline)
+      and has_time_left(couple, deadline.start, 48h)
+      and has_time_left(couple, now, 1h)
+      and not has_time_left(couple, now, 26h) {
+    result == :reminder
+  }
 
   // Nothing follows a letter that may be on its way, or goes to a couple who is out of the running.
   claim if couple.unconfirmed is not none

@@ -261,14 +261,10 @@ fn Judge.reminder_due(self, who: Int) -> Kind? {
   latest = try @clients[who].inbox.last()
   waited = @now - latest.at
   if @is_pressed(who) {
-    is_near = if @clients[who].agreed_end() is some(end) {
-      end - 24h <= @now and @now < end
-    } else {
-      16h * latest.days <= waited and waited < 24h * latest.days
-    }
-
-    is_running = @clients[who].deadline is not none
-    if latest.kind == :notice and is_running and is_near { :reminder } else { none }
+    left = (try @clients[who].end()) - @now
+    is_last_third = @clients[who].agreed_end() is none and left <= 8h * latest.days
+    is_near = (is_last_third or left <= 36h) and waited >= 16h and left >= 1h
+    if latest.kind == :notice and is_near { :reminder } else { none }
   } else {
     is_due = latest.kind == :first_hold and waited >= 168h and @day_off(who) is none
     if is_due { :check_in } else { none }

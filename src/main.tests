@@ -880,6 +880,33 @@ test "a day that's too soon to count doesn't bring a reminder straight after its
   })
 }
 
+type SeveralDays = Int where 2 <= it <= 7
+type MinuteOfDay = Int where 0 <= it < 24 * 60
+
+test "daily runs at any time of day give a deadline of two days or more one timely reminder" (
+  days: SeveralDays,
+  agreed_day: SeveralDays?,
+  minute: MinuteOfDay,
+  do_clocks_go_back: Bool,
+) {
+  with_challenge(() => {
+    if agreed_day is some(day) { set_pay_by("ann", "2027-03-0{day}") }
+    expect run_command("run --days {days}").exit_code == 0
+    saved = json.decode_saved<Ledger>(contents("ledger.json"))
+    deadline = saved.couples[0].deadline else panic("no deadline")
+
+    move_clock(1m * minute - 5s)
+    for day in 0..9 {
+      run_ok()
+      move_clock(if do_clocks_go_back and day == days - 2 { 25h } else { 24h })
+    }
+
+    expect inbox("ann") == [first_hold, notice, reminder, released]
+    sent = Peers.sent.first_where(mail => mail.subject.contains("ends soon")) else panic("none")
+    expect deadline.start + 16h <= sent.at and sent.at + 1h <= deadline.end()
+  })
+}
+
 // ## Wedding days, and clocks that are wrong
 
 test "a wedding day ends at midnight in the photographer's time zone" {

@@ -7,6 +7,12 @@ pub data Entry is json.Json { id: Text, rank: Text, first_day: Text, last_day: T
 
 pub data Mail { id: Text, to: Text, subject: Text, text: Text, at: Moment }
 
+// A notice's subject is as in "You have 3 days to decide".
+fn Mail.deadline(self) -> Moment? {
+  if not @subject.contains("to decide") { return none }
+  @at + 24h * (try @subject.trim_prefix("You have ").cut(' ').0.to_int())
+}
+
 pub shared type Services {
   pub holds: List<Entry> = [],
   pub sent: List<Mail> = [],
@@ -55,11 +61,9 @@ fn Services.take_mail(edit self, request: PeerRequest) -> FakeResponse {
   // No story has a reason to tell a couple the same thing twice.
   expect not (@sent + @queue).any(other => other.to == mail.to and other.subject == mail.subject)
 
-  // Nobody loses a hold until three days after their notice went out.
+  // Nobody loses a hold until the days that their notice gave have run.
   if mail.subject.contains("released") {
-    expect @sent.any(
-      it => it.to == mail.to and it.subject.contains("to decide") and it.at + 72h <= mail.at
-    )
+    expect @sent.any(it => it.to == mail.to and it.deadline() is some(end) and end <= mail.at)
   }
 
   if @is_queueing { @queue.push(mail) } else { @sent.push(mail) }

@@ -173,6 +173,13 @@ fn Studio.send_letter(self, edit ledger: Ledger, at: Size, kind: Kind) -> Text? 
       and written == mail
   }
 
+  // Rule 13: a reminder only goes if the clock, read again here, still leaves the couple an hour.
+  claim before Mailer.send(_, _) {
+    if kind == :reminder {
+      any Clock.now() returned now { terms.has_time_left((old ledger.couples)[at], now, 1h) }
+    }
+  }
+
   claim before Ledger.confirm_letter(_, who, _) { who == at and Mailer.send returned :sent }
 
   // Rule 4: a letter is only free to be tried again if it's certain that it didn't go.

@@ -230,6 +230,13 @@ pub spec fn is_overdue(couple: Couple, now: Moment) -> Bool {
     and not (deadline.pay_by is some(agreed) and now < agreed)
 }
 
+// Whether a couple has a deadline that leaves them at least this long.
+pub spec fn has_time_left(couple: Couple, now: Moment, time: Duration) -> Bool {
+  couple.deadline is some(deadline)
+    and (now <= deadline.start + 24h * deadline.days - time
+      or (deadline.pay_by is some(agreed) and now <= agreed - time))
+}
+
 // Whether both have no deadline, or have one from the same notice, whatever day has been agreed.
 pub spec fn has_same_notice(was: Couple, couple: Couple) -> Bool {
   couple.deadline?.start == was.deadline?.start and couple.deadline?.days == was.deadline?.days
@@ -259,6 +266,16 @@ pub spec fn count_later(couples: [Couple], at: Int) -> Int {
 // Whether someone who is ready to pay is waiting on this holder, directly or behind others.
 pub spec fn is_pressed(couples: [Couple], holder: Couple) -> Bool {
   any at, rival in couples { share_a_day(rival, holder) and is_pressing(couples, at) }
+}
+
+// Whether a challenged first holder's latest letter is their notice, their wedding day hasn't
+// passed, and no letter is unconfirmed.
+pub spec fn awaits_reminder(couples: [Couple], couple: Couple, today: Date) -> Bool {
+  couple.stage == :first
+    and is_pressed(couples, couple)
+    and couple.sent.last()?.kind == :notice
+    and couple.inquiry.date >= today
+    and every other in couples { other.unconfirmed is none }
 }
 
 // Whether some couple is waiting, is ready to pay and needs no day off.
