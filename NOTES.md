@@ -1,8 +1,7 @@
 # Notes
 
 ## Open questions
-- **Should a `pay_by` be able to shorten a deadline?** It can't, since rule 3 gives a couple the full time of their notice. If 23:59 on that day is sooner, the deadline ends when the notice said. Otherwise a mistyped day, or one left from an earlier challenge, could release a couple straight after their notice.
-- **Should a couple who has had their reminder get another before their `pay_by`?** They don't, since rule 4 allows one for each notice.
+None.
 
 ## Rules that must always hold
 1. Two couples are never offered first hold on clashing dates, including travel days.
@@ -17,6 +16,8 @@
 10. Nobody gets a notice, or is released, for a couple whom a day off shuts out.
 11. A first holder is never released before 23:59 on their `pay_by`, even for a couple who has paid.
 12. A `pay_by` alone never gives anyone a hold or a deadline.
+13. No reminder is handed to the mail server with less than an hour left.
+14. With daily runs and working mail, an unchanged deadline of two days or more gets its reminder, unless the hold ends first with its wedding day (rule 6).
 
 ## Other rules
 The line:
@@ -53,11 +54,11 @@ A day to pay by:
 - Each run goes by what the sheet then says. So blanking the day puts back the notice's deadline, even if that has passed, and a day that's left there counts for a later notice too.
 - It does nothing for a couple who has no deadline, and doesn't keep a deadline from being lifted or dropped, or a hold from ending with its wedding day.
 - No letter announces it, and a notice still gives its usual days.
-- If a deadline ends on its `pay_by`, the reminder is due in its last 24 hours. A day that's too soon to count doesn't move the reminder either. A reminder that's only put off isn't reported as skipped.
+- A day that's too soon to count doesn't move the reminder. A reminder that's only put off isn't reported as skipped.
 - A released couple's standing shows the deadline that ended their hold, whatever is entered afterward.
 
 Letters:
-- There are two reminders: one in the last third of a deadline (or the last 24 hours of an agreed one), and one check-in after a week of first hold with no other letter.
+- There are two reminders: at most one for each notice, at the times that README.md gives, and one check-in after a week of first hold with no other letter. A reminder that's too late to go is reported as skipped once its deadline is over.
 - A couple is told again whenever their standing changes, so they may get two letters of one kind, with another between them. Only a notice can follow another. A couple who withdraws gets none.
 - A letter that the mail server refuses is tried again on each run. One that got no clear answer is only tried again if, an hour or more later, the server says that it's unsent.
 - An unconfirmed letter holds back that couple's later ones.

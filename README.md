@@ -18,6 +18,8 @@ That prints each date's standing, and changes nothing:
 
 Put your own words and name in letters/, and set `CALENDAR_URL`, `CALENDAR_TOKEN`, `MAIL_URL` and `MAIL_TOKEN`. Then `holds run` updates the calendar, sends what's due and prints the standings. Run it daily or more often, and enter deposits first. A notice gives three days, or five with `holds run --days 5`. Times are in the machine's zone, or in `TZ`.
 
+A notice has one reminder, which is due in the deadline's last third or its last 36 hours, whichever is longer. None goes in the first 16 hours, or with less than an hour left. So three days give hours 36 to 71, and two give 16 to 47. One day gives 16 to 23, which a daily run can miss.
+
 It exits with 0 if all is well, with 1 if something needs your attention, and with 2 if it had to stop, as for a mistake in a file. `run` and `status` warn on standard error of such things as an unconfirmed letter, a deposit to refund, a date that's before its inquiry came, a promise that needs a day off, or a deadline that ends too late for the wedding, and still do everything else.
 
 | File | What's in it |
@@ -33,7 +35,7 @@ The sheets may have other columns, which are ignored. NOTES.md has the finer rul
 
 A couple who needs a day off for their wedding or travel is unavailable, and gets the day_off letter, which gives no reason. If they've already been promised their date, they keep it, and you're warned. In a folder from an earlier version, `holds init` adds days_off.csv and letters/day_off.txt. Put your own words and name in that too.
 
-If you agree to give a couple longer, enter the day as their `pay_by`. Their deadline then ends at 23:59 on that day, and their reminder, if they haven't had it, is due in its last 24 hours. No letter announces it. A day that would cut short the time in their notice doesn't count, so check the deadline in the standings. To add the column to an older sheet, give every row the extra cell.
+If you agree to give a couple longer, enter the day as their `pay_by`. Their deadline then ends at 23:59 on that day, and their reminder, if they haven't had it, is due in its last 36 hours, with the same two exceptions. No letter announces it. A day that would cut short the time in their notice doesn't count, so check the deadline in the standings. To add the column to an older sheet, give every row the extra cell.
 
 ## The servers
 Each call has its server's token, as `Authorization: Bearer`.
@@ -77,6 +79,8 @@ The proofs cover what a run decides, from the sheets as it last read them. They 
 10. **Nobody gets a notice, or is released, for a couple whom a day off shuts out.** The ready couple needs no day off, and nor does any couple through whom they wait.
 11. **Nobody is released before their `pay_by`,** even for a couple who has paid. A first holder's deadline ends on their `pay_by` or when their notice said, whichever is later. A released couple keeps the deadline that ended their hold, unless they're then set to withdrawn. A hold still ends with its wedding day, as in 1. Turning the sheet's date into 23:59 in your time zone is only tested.
 12. **A `pay_by` alone gives no hold or deadline.** Only a confirmed notice starts a deadline. Whatever the `pay_by` is, a date is given only as in 2, and a hold is released only as in 3.
+13. **A reminder leaves an hour.** None is chosen with less than an hour left, and none is handed to the mail server unless a second reading of the clock still leaves an hour. That this reading comes after the ledger is saved is only tested.
+14. **Daily runs find the reminder due.** If a deadline is two days or more, its reminder is chosen at any time in the 25 hours before its last hour. That's for a challenged holder whose latest letter is the notice, while their wedding day hasn't passed and no letter is unconfirmed. That it then goes is only tested.
 
 These are only tested:
 - That each letter goes out at most once through crashes, power cuts, lost replies, sleep and two runs at once. That rests on saving the ledger and reading it back, on sending a letter by just one HTTP request, and on reading the mail server's reply.

@@ -103,8 +103,8 @@ fn next_for_unavailable(couples: [Couple], couple: Couple) -> Kind? {
 fn next_for_first_hold(couple: Couple, is_challenged: Bool, now: Moment) -> Kind? {
   if not couple.was_sent(:first_hold) { return :first_hold }
   if is_challenged {
-    deadline = couple.deadline else return :notice
-    if now >= deadline.end() { return none }
+    if couple.deadline is none { return :notice }
+    if is_too_late_to_remind(couple, now) { return none }
   } else if couple.last_letter() is some(:notice | :reminder) {
     return :deadline_lifted
   }
@@ -127,10 +127,17 @@ pub fn scheduled_reminder(couple: Couple, now: Moment) -> Kind? {
   }
 }
 
-// A reminder is due in the last third of a deadline, or the last 24 hours of an agreed one.
+// A reminder is due in a deadline's last 36 hours or, unless it's an agreed one, its last third.
+// It's never due in the first 16 hours.
 fn reminder_time(deadline: Deadline) -> Moment {
   end = deadline.end()
-  if deadline.pay_by == end { end - 24h } else { deadline.start + 16h * deadline.days }
+  last_third = deadline.start + 16h * deadline.days
+  near_end = if deadline.pay_by == end { end - 36h } else { min(end - 36h, last_third) }
+  max(near_end, deadline.start + 16h)
+}
+
+pub fn is_too_late_to_remind(couple: Couple, now: Moment) -> Bool {
+  couple.deadline is some(deadline) and now > deadline.end() - 1h
 }
 
 // An unconfirmed letter may still go out. It mustn't arrive after this couple's next one, or offer

@@ -1,10 +1,10 @@
 import ./inquiry { Inquiry }
 import ./ledger { Ledger }
-import ./letter { Attempt }
+import ./letter { Attempt, Days }
 import ./samples { asks, june, march_1, off }
 
 // A ledger and a clock, with a mail server that confirms at once.
-type Desk { ledger: Ledger = Ledger(), now: Moment = march_1.start_of_day() }
+type Desk { ledger: Ledger = Ledger(), now: Moment = march_1.start_of_day(), days: Days = 3 }
 
 fn Desk.update(edit self, inquiries: [Inquiry]) {
   @ledger.take_in(inquiries, time.date(@now))
@@ -13,7 +13,7 @@ fn Desk.update(edit self, inquiries: [Inquiry]) {
 
 fn Desk.begin(edit self, at: Size) -> Kind? {
   kind = try next_letter(@ledger, at, @now, time.date(@now))
-  @ledger.begin_letter(at, Attempt { id: "id", kind, at: @now, days: 3 })
+  @ledger.begin_letter(at, Attempt { id: "id", kind, at: @now, days: @days })
   kind
 }
 
@@ -250,15 +250,31 @@ test "an address that changes while the clock is wrongly past the wedding gets a
 
 // ## Reminders
 
-test "a reminder goes once, in the last third of the time" {
+test "a reminder goes once, in the last 36 hours of three days" {
   var desk = challenged()
-  desk.now += 48h - 1ms
+  desk.now += 36h - 1ms
   expect desk.run([asks("a", 12), ready]) == ""
   desk.now += 1ms
   expect desk.run([asks("a", 12), ready]) == "a reminder"
   desk.now += 23h
   expect desk.run([asks("a", 12), ready]) == ""
   expect desk.run([asks("a", 12), asks("b", 12)]) == "a deadline_lifted"
+}
+
+// Expects A's reminder to be due from `first` after now until `last`, and not just outside those.
+fn Desk.check_reminder_hours(self, first: Duration, last: Duration) {
+  for waited in [first - 1ms, first, last, last + 1ms] {
+    now = @now + waited
+    expect (next_letter(@ledger, 0, now, time.date(now)) == :reminder) == (first <= waited <= last)
+  }
+}
+
+test "a reminder is due in the last third or 36 hours, but not the first 16 or the very last" {
+  (days, first, last) =
+    each((1, 16h, 23h), (2, 16h, 47h), (3, 36h, 71h), (4, 60h, 95h), (5, 80h, 119h))
+  var desk = Desk { days }
+  _ = desk.run([asks("a", 12), ready])
+  desk.check_reminder_hours(first, last)
 }
 
 test "a deadline that passes during a run isn't reminded of" {
@@ -410,13 +426,20 @@ test "an agreed deadline is lifted or dropped like any other, and the day counts
   expect desk.ledger.couples[0].deadline?.end() == desk.now + 72h
 }
 
-test "a reminder waits for the last 24 hours of an agreed deadline, and still goes only once" {
+test "a reminder waits for the last 36 hours of an agreed deadline, and still goes only once" {
   var desk = challenged()
   rows = [agreed(asks("a", 12), 10), ready]
-  desk.now += 24h * 9 - 1m - 1ms
+  desk.now += 24h * 10 - 36h - 1m - 1ms
   expect desk.run(rows) == ""
   desk.now += 1ms
   expect desk.run(rows) == "a reminder"
   desk.now += 25h
   expect desk.run([agreed(asks("a", 12), 11), ready]) == ""
+}
+
+test "an agreed deadline has no last third, and no reminder in its first 16 hours or its last" {
+  (days, day, first) = each((1, 2, 16h), (9, 10, 204h - 1m))
+  var desk = Desk { days }
+  _ = desk.run([agreed(asks("a", 12), day), ready])
+  desk.check_reminder_hours(first, last: 24h * day - 1m - 1h)
 }

@@ -18,7 +18,7 @@ claim never uses mailer.Mailer.send except [Studio.send_letter]
 // That's only called for a letter that has just been chosen.
 claim never uses Studio.send_letter except [Studio.send_due_letters]
 
-// A letter is only noted as sent or unsent by these two, which have the mail server's word for it.
+// A letter is only noted as sent or unsent by these two, whose claims say when.
 claim never uses Ledger.drop_letter except [Studio.send_letter, Studio.settle_unconfirmed]
 claim never uses Ledger.confirm_letter except [Studio.send_letter, Studio.settle_unconfirmed]
 

@@ -469,7 +469,9 @@ test "a corrected address gets a new notice, with the full time and its own remi
     run_ok()
     expect inbox("anne") == [notice]
 
-    move_clock(71h)
+    move_clock(70h)
+    run_ok()
+    move_clock(1h)
     run_ok()
     expect on_calendar() == ["ann first_hold", "bea second_hold"]
     move_clock(2h)
@@ -827,9 +829,12 @@ test "a reminder names the agreed day, which ends in the photographer's time zon
     set_status("bea", "ready")
     run_ok()
     set_pay_by("ann", "2027-03-15")
-    move_clock(24h * 14 + 18h + 58m)
+    move_clock(24h * 14 + 17h + 58m)
     run_ok()
     expect Peers.sent.last()?.text.contains("ends on Monday 15 March 2027 at 23:59 EDT.") == true
+    move_clock(1h)
+    run_ok()
+    expect inbox("ann").last() == reminder
     move_clock(1m)
     run_ok()
     expect inbox("ann") == [first_hold, notice, reminder, released]
@@ -901,7 +906,7 @@ test "daily runs at any time of day give a deadline of two days or more one time
       move_clock(if do_clocks_go_back and day == days - 2 { 25h } else { 24h })
     }
 
-    expect inbox("ann") == [first_hold, notice, reminder, released]
+    expect inbox("ann") == [first_hold, notice.replace("3", "{days}"), reminder, released]
     sent = Peers.sent.first_where(mail => mail.subject.contains("ends soon")) else panic("none")
     expect deadline.start + 16h <= sent.at and sent.at + 1h <= deadline.end()
   })

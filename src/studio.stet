@@ -69,7 +69,8 @@ fn Studio.decide(self, edit ledger: Ledger, inquiries: [Inquiry], now: Moment) {
   folder.save_ledger(ledger)
 
   for at, reminder in reminders {
-    // While a deadline still runs, its reminder is either due, or put off by a `pay_by`.
+    // While a deadline still runs, its reminder may yet go, even from its last hour if a `pay_by`
+    // is then entered.
     if ledger.couples[at].stage == :first and ledger.couples[at].deadline is not none { continue }
 
     if reminder is some(kind) and followups.true_letter(ledger.couples, at, now, today) != kind {
@@ -149,7 +150,7 @@ fn Studio.send_due_letters<E>(
   true
 }
 
-// Returns what went wrong, or none if the letter is confirmed sent.
+// Returns what went wrong, or none if the letter is confirmed sent or is no longer due.
 fn Studio.send_letter(self, edit ledger: Ledger, at: Size, kind: Kind) -> Text? {
   proved require terms.may_send(ledger.couples, at, kind)
   claim if terms.nobody_waits_in_vain(old ledger.couples) {
@@ -184,7 +185,7 @@ fn Studio.send_letter(self, edit ledger: Ledger, at: Size, kind: Kind) -> Text? 
 
   // Rule 4: a letter is only free to be tried again if it's certain that it didn't go.
   claim before Ledger.drop_letter(_, who) {
-    who == at and any Mailer.send(_, _) failed e { e.had_no_effect() }
+    who == at and (Mailer.send never called or any Mailer.send(_, _) failed e { e.had_no_effect() })
   }
 
   started = Clock.monotonic()
@@ -195,6 +196,13 @@ fn Studio.send_letter(self, edit ledger: Ledger, at: Size, kind: Kind) -> Text? 
   // The attempt is saved first, so that after any crash we ask about it and don't send it again.
   ledger.begin_letter(at, attempt)
   folder.save_ledger(ledger)
+
+  // The save may have been slow, or the machine may have slept, since the letter was chosen.
+  if kind == :reminder and followups.is_too_late_to_remind(ledger.couples[at], Clock.now()) {
+    ledger.drop_letter(at)
+    folder.save_ledger(ledger)
+    return none
+  }
 
   status = @mailer.send(message) catch e {
     if e.had_no_effect() {

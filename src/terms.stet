@@ -233,8 +233,8 @@ pub spec fn is_overdue(couple: Couple, now: Moment) -> Bool {
 // Whether a couple has a deadline that leaves them at least this long.
 pub spec fn has_time_left(couple: Couple, now: Moment, time: Duration) -> Bool {
   couple.deadline is some(deadline)
-    and (now <= deadline.start + 24h * deadline.days - time
-      or (deadline.pay_by is some(agreed) and now <= agreed - time))
+    and (deadline.start + 24h * deadline.days - now >= time
+      or (deadline.pay_by is some(agreed) and agreed - now >= time))
 }
 
 // Whether both have no deadline, or have one from the same notice, whatever day has been agreed.
