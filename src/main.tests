@@ -368,6 +368,35 @@ test "a withdrawal that can't be undone is pointed out" {
   })
 }
 
+test "a booked couple who moves their date isn't released for want of their deposit" {
+  with_studio(() => {
+    inquire("ann", "2027-06-05")
+    pay("ann")
+    run_ok()
+    set_cell("ann", 4, "2027-06-12")
+    advice = run_command("run")
+
+    set_cell("ann", 4, "2027-06-05")
+    set_status("ann", "withdrawn")
+    add_row("inquiries.csv", "ann2,2027-02-01 09:30,ANN,ann@example.com,2027-06-12,,")
+    inquire("bea")
+    set_status("bea", "ready")
+    since = checkpoint()
+    for _ in 0..2 {
+      _ = run_command("run")
+      move_clock(73h)
+    }
+
+    expect not inbox("ann").has(released)
+    expect since.outgoing_calls("POST").is_empty() and on_calendar() == ["ann booked"]
+    expect advice.exit_code == 2 and advice.stderr.contains("move the deposit and travel")
+
+    write_file("deposits.csv", "id\nann2\n")
+    run_ok()
+    expect inbox("ann") == ["Saturday 5 June 2027 is yours", booked]
+  })
+}
+
 test "renumbering the rows doesn't hand one couple's hold to another" {
   with_studio(() => {
     header = contents("inquiries.csv")

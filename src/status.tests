@@ -519,3 +519,50 @@ test "a pay_by that isn't a date stops the command" {
   expect refused.exit_code == 2 and refused.stdout == ""
   expect refused.stderr.starts_with("holds: inquiries.csv: pay_by: ")
 }
+
+// ## A couple who moves their date
+
+const booked_ann = Saved {
+  names: "Ann",
+  asked: 1,
+  has_deposit: true,
+  stage: :booked,
+  answer: :booked,
+}
+
+const moved_rows = """
+  ann,2026-01-01 10:00,Ann,ann@example.com,2090-06-17,withdrawn,
+  ann2,2026-01-02 10:00,Ann,Ann@Example.com,2090-06-24,,
+  bea,2026-01-03 10:00,Bea,bea@example.com,2090-06-24,ready,
+  """
+
+fn left_behind(old_id: Str, new_id: Str) -> CommandResult {
+  CommandResult {
+    exit_code: 2,
+    stderr: "holds: deposits.csv: {old_id} is withdrawn but has a deposit, while {new_id}, at the same address, has none. Move the deposit to {new_id}, or delete it if it no longer counts\n",
+  }
+}
+
+test "a deposit that's left on a couple's withdrawn row is a mistake" {
+  expect status([booked_ann], [moved_rows], "ann,500\n", columns: with_pay_by)
+    == left_behind("ann", "ann2")
+}
+
+test "a withdrawn row keeps its deposit if the couple's other rows are past or withdrawn" {
+  rows: [Str] = [
+    moved_rows,
+    "cat,2026-01-04 10:00,Cat,cat@example.com,2090-07-01,withdrawn,",
+    "cat2,2026-01-05 10:00,Cat,cat@example.com,2026-06-13,,",
+    "cat3,2026-01-06 10:00,Cat,cat@example.com,2090-07-08,withdrawn,",
+  ]
+  expect status([booked_ann], rows, "ann2,500\ncat,500\n", columns: with_pay_by) == CommandResult {
+    stdout: """
+      Sat 2090-06-17  withdrawn    Ann (ann)
+      Sat 2090-06-24  booked       Ann (ann2)  booked letter due
+                      unavailable  Bea (bea)   unavailable letter due
+      Sat 2090-07-01  withdrawn    Cat (cat)
+      Sat 2090-07-08  withdrawn    Cat (cat3)
+
+      """,
+  }
+}
