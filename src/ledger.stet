@@ -11,9 +11,9 @@ import ./problem { Problem }
 import ./terms {
   asked_before, count_later, destination, has_date, has_fair_stage, has_had, has_real_challenger,
   has_same_notice, has_someone_ahead, in_line, is_day_taken, is_fairly_shut_out, is_hold_wanted,
-  is_news, is_offer_kept, is_overdue, is_pressed, is_pressing, is_same_address, is_same_wedding,
-  is_up_to_date, may_send, needs_day_off, nobody_jumped, nobody_waits_in_vain, share_a_day,
-  stands_to_gain, was_offered,
+  is_missing_its_deposit, is_news, is_offer_kept, is_overdue, is_pressed, is_pressing,
+  is_same_address, is_same_wedding, is_up_to_date, may_send, needs_day_off, nobody_jumped,
+  nobody_waits_in_vain, share_a_day, stands_to_gain, was_offered,
 }
 
 // The couples are in the order that they were first seen, and none is ever removed. `had_days_off`
@@ -239,6 +239,11 @@ pub fn Ledger.take_in(edit self, inquiries: [Inquiry], today: Date) {
 
   claim if succeeds {
     every couple in @couples { is_up_to_date(couple, inquiries, today) }
+  }
+
+  // Rule 15: nobody is taken in as unpaid while a deposit of theirs is on a withdrawn row.
+  claim if succeeds {
+    every row in inquiries { not is_missing_its_deposit(row, inquiries, today) }
   }
 
   rows = Map.of(inquiries, inquiry => (inquiry.id, inquiry))

@@ -566,3 +566,33 @@ test "a withdrawn row keeps its deposit if the couple's other rows are past or w
       """,
   }
 }
+
+table Mailbox | address: Str {
+  usual       | "zoë@example.com"
+  in_capitals | "ZOË@Example.com"
+  another     | "zoe@example.com"
+}
+
+data Request { mailbox: Mailbox, date: Offset, interest: Interest, has_paid: Bool }
+
+test "the sheets are refused just if an upcoming, unpaid row's address has a withdrawn deposit" (
+  drawn: [Request; 5],
+) {
+  var rows = List<Text>(), deposits = "", refusals = List<CommandResult>()
+  for id, row in drawn {
+    date = Date.from_day_number(march_1.day_number() + row.date)
+    rows.push("{id},2026-01-01 10:00,Zoë,{row.mailbox.address},{date},{row.interest.name}")
+    if row.has_paid { deposits.add("{id},500\n") }
+    if row.has_paid or row.interest == :withdrawn or row.date < 0 { continue }
+
+    for old_id, other in drawn {
+      is_same = (other.mailbox == :another) == (row.mailbox == :another)
+      if is_same and other.has_paid and other.interest == :withdrawn {
+        refusals.push(left_behind("{old_id}", "{id}"))
+      }
+    }
+  }
+
+  outcome = status([], [rows.join("\n")], deposits)
+  expect if refusals.is_empty() { outcome.exit_code < 2 } else { refusals.has(outcome) }
+}

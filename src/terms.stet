@@ -82,6 +82,14 @@ pub spec fn is_up_to_date(couple: Couple, rows: [Inquiry], today: Date) -> Bool 
     }
 }
 
+// Whether a row asks for an upcoming date as if unpaid, though a deposit from its address is on a
+// withdrawn row.
+pub spec fn is_missing_its_deposit(row: Inquiry, rows: [Inquiry], today: Date) -> Bool {
+  row.interest != :withdrawn and not row.has_deposit and row.date >= today and any other in rows {
+    other.interest == :withdrawn and other.has_deposit and is_same_address(other.email, row.email)
+  }
+}
+
 // ## Letters
 
 // Capitals make no difference to an address.
