@@ -18,6 +18,7 @@ None.
 12. A `pay_by` alone never gives anyone a hold or a deadline.
 13. No reminder is handed to the mail server with less than an hour left.
 14. With daily runs and working mail, an unchanged deadline of two days or more gets its reminder, unless the hold ends first with its wedding day (rule 6).
+15. While the sheets have a mistake, nobody is written to or released.
 
 ## Other rules
 The line:

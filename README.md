@@ -37,6 +37,8 @@ A couple who needs a day off for their wedding or travel is unavailable, and get
 
 If you agree to give a couple longer, enter the day as their `pay_by`. Their deadline then ends at 23:59 on that day, and their reminder, if they haven't had it, is due in its last 36 hours, with the same two exceptions. No letter announces it. A day that would cut short the time in their notice doesn't count, so check the deadline in the standings. To add the column to an older sheet, give every row the extra cell.
 
+To move a couple to another date, withdraw their row, add one with a new id, and move their deposit and travel to that id. It's a mistake if a withdrawn row has a deposit while another row with the same address, ignoring capitals, isn't withdrawn, has no deposit, and is for today or later. Move the deposit, or delete it if it no longer counts. Any other withdrawn row can keep its deposit.
+
 ## The servers
 Each call has its server's token, as `Authorization: Bearer`.
 
@@ -56,6 +58,7 @@ The mail server doesn't have to notice repeats. It does have to remember what it
 - Travel that makes two promises clash stops the run. Nothing is sent to anyone until the travel is shortened or one couple is withdrawn.
 - `holds init` replaces a lost days_off.csv with an empty one, and the next run then has no days off. So restore it first, as the message says.
 - A `pay_by` column whose name is misspelled is ignored, like any other column.
+- A deposit that's left on a withdrawn row isn't noticed if the couple's new row has a different address. Travel that's left there is never noticed.
 - Any row in deposits.csv counts, even for 0.
 - A notice may follow another, if the first was lifted and a new challenge came before the couple could be told.
 - A withdrawn couple's unconfirmed letter holds back the letters of couples who clash with them.
@@ -81,6 +84,7 @@ The proofs cover what a run decides, from the sheets as it last read them. They 
 12. **A `pay_by` alone gives no hold or deadline.** Only a confirmed notice starts a deadline. Whatever the `pay_by` is, a date is given only as in 2, and a hold is released only as in 3.
 13. **A reminder leaves an hour.** None is chosen with less than an hour left, and none is handed to the mail server unless a second reading of the clock still leaves an hour. That this reading comes after the ledger is saved is only tested.
 14. **Daily runs find the reminder due.** If a deadline is two days or more, its reminder is chosen at any time in the 25 hours before its last hour. That's for a challenged holder whose latest letter is the notice, while their wedding day hasn't passed and no letter is unconfirmed. That it then goes is only tested.
+15. **A deposit isn't left behind.** The ledger refuses the sheets, and no couple's standing changes, if a row for today or later is neither withdrawn nor paid while a withdrawn row at its address has a deposit. That's a check on every run. That the command then stops, as for any other mistake, is only tested.
 
 These are only tested:
 - That each letter goes out at most once through crashes, power cuts, lost replies, sleep and two runs at once. That rests on saving the ledger and reading it back, on sending a letter by just one HTTP request, and on reading the mail server's reply.

@@ -84,7 +84,7 @@ pub fn Couple.take_in(edit self, row: Inquiry, today: Date) {
 
   if @was_written_to() and row.date != @inquiry.date {
     fail Problem {
-      message: "inquiries.csv: {row.id} asked for {@inquiry.date}. Put that date back. For another date, withdraw the row and add one with a new id",
+      message: "inquiries.csv: {row.id} asked for {@inquiry.date}. Put that date back. For another date, withdraw the row and add one with a new id. Then move the deposit and travel to that id",
     }
   }
 

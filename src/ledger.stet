@@ -3,6 +3,7 @@ part proofs/ledger
 
 import json { Json }
 import time { Date }
+import unicode
 import ./couple { Couple, Deadline }
 import ./inquiry { Inquiry }
 import ./letter { Attempt, Sent }
@@ -246,6 +247,8 @@ pub fn Ledger.take_in(edit self, inquiries: [Inquiry], today: Date) {
     every row in inquiries { not is_missing_its_deposit(row, inquiries, today) }
   }
 
+  check_deposits(inquiries, today)
+
   rows = Map.of(inquiries, inquiry => (inquiry.id, inquiry))
   var couples = with_newcomers(@couples, inquiries)
   spec listed = couples
@@ -275,6 +278,22 @@ pub fn Ledger.take_in(edit self, inquiries: [Inquiry], today: Date) {
 
   if not has_no_clash(couples) { fail clash_problem(couples) }
   @couples = couples
+}
+
+// Fails if a couple seems to have moved to a new row without their deposit. Only the photographer
+// knows whether that money still counts.
+fn check_deposits(rows: [Inquiry], today: Date) {
+  claim fails == any row in rows { is_missing_its_deposit(row, rows, today) }
+
+  left_behind = rows.filter(row => row.interest == :withdrawn and row.has_deposit)
+  for row in rows {
+    if row.interest == :withdrawn or row.has_deposit or row.date < today { continue }
+    if left_behind.first_where(it => unicode.equals_no_case(it.email, row.email)) is some(paid) {
+      fail Problem {
+        message: "deposits.csv: {paid.id} is withdrawn but has a deposit, while {row.id}, at the same address, has none. Move the deposit to {row.id}, or delete it if it no longer counts",
+      }
+    }
+  }
 }
 
 fn with_newcomers(known: [Couple], inquiries: [Inquiry]) -> List<Couple> {
