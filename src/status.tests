@@ -520,6 +520,27 @@ test "a pay_by that isn't a date stops the command" {
   expect refused.stderr.starts_with("holds: inquiries.csv: pay_by: ")
 }
 
+test "a column headed Pay by is a mistake" {
+  rows: [Str] = ["{asks("Ann", 1)},2090-06-01", "{asks("Bea", 2)}ready,"]
+  expect status([holder, challenger], rows, columns: with_pay_by.replace("pay_by", "Pay by"))
+    == CommandResult {
+      exit_code: 2,
+      stderr: "holds: inquiries.csv: the heading \"Pay by\" must be spelled pay_by\n",
+    }
+}
+
+test "pay_by can have spaces around it, and a longer heading is ignored" {
+  rows: [Str] = ["{asks("Ann", 1)},2090-06-01,yes", "{asks("Bea", 2)}ready,,yes"]
+  columns = with_pay_by.replace("pay_by", " pay_by ,Pay by card")
+  expect status([holder, challenger], rows, columns: columns) == CommandResult {
+    stdout: """
+      Sat 2090-06-17  first hold   Ann (ann)  deadline Thu 2090-06-01 23:59
+                      second hold  Bea (bea)  behind ann; ready to pay
+
+      """,
+  }
+}
+
 // ## A couple who moves their date
 
 const booked_ann = Saved {
