@@ -126,8 +126,8 @@ test "damaged days off are read or refused, and never panic" (position: u16, byt
 
 // ## A day to pay by
 
-fn with_pay_by(cell: Str) -> Sheets {
-  Sheets { ..sheets(), inquiries: "{header.trim()},pay_by\n{ann.trim()},{cell}\n" }
+fn with_pay_by(cell: Str, heading: Str = "pay_by") -> Sheets {
+  Sheets { ..sheets(), inquiries: "{header.trim()},{heading}\n{ann.trim()},{cell}\n" }
 }
 
 fn pay_by_in_utc(given: Sheets, time_zone: Str = "UTC0") -> Text? {
@@ -155,4 +155,46 @@ test "a 23:59 that the clocks skip or repeat is read as the later one" {
 test "a pay_by that isn't a date is refused with its line and column" {
   message = refusal(with_pay_by(each("Friday", "2027-02-30", "2027-03-05 17:00", "5/3/2027", "-")))
   expect message.starts_with("inquiries.csv: pay_by: ") and message.contains("on line 2")
+}
+
+// What may be typed around the words of a heading.
+table Gap    | text: Str {
+  nothing    | ""
+  underscore | "_"
+  space      | " "
+  tab        | "\t"
+  new_line   | "\n"
+  hard_space | "\u{a0}"
+  dash       | "–"
+  number     | " (2)"
+}
+
+table Spelling | pay: Str | by_word: Str {
+  small        | "pay"    | "by"
+  capitals     | "PAY"    | "BY"
+  mixed        | "Pay"    | "bY"
+  dotted       | "p.a.y"  | "b.y"
+}
+
+test "however pay_by is headed, its day is read or the sheet is refused" (
+  spelling: Spelling,
+  gaps: [Gap; 3],
+) {
+  heading = "{gaps[0].text}{spelling.pay}{gaps[1].text}{spelling.by_word}{gaps[2].text}"
+  given = with_pay_by("2027-03-13", "\"{heading}\"")
+  is_right = spelling == :small
+    and gaps[1] == :underscore
+    and [gaps[0], gaps[2]].all(gap => gap is :nothing | :space | :tab)
+  if is_right {
+    expect pay_by_in_utc(given) == "2027-03-13 23:59:00"
+  } else {
+    message = "inquiries.csv: the heading \"{heading}\" must be spelled pay_by"
+    expect refusal(given) == message
+    expect refusal(with_pay_by(",2027-03-13", "pay_by,\"{heading}\"")) == message
+  }
+}
+
+test "a heading with other letters, or in another sheet, is ignored" {
+  expect pay_by_in_utc(with_pay_by("Friday", each("Pay", "Paid by", "Pay by é", "by_pay"))) is none
+  expect refusal(sheets(deposits: "id,Pay by\nann,card\n")) == "accepted"
 }
