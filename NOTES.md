@@ -67,7 +67,7 @@ Letters:
 
 The sheets:
 - A mistake in any sheet or template stops the whole run. letters/day_off.txt is only read while days_off.csv has a row, even one that has passed.
-- inquiries.csv may lack the `pay_by` column. Anything in it but a date or a blank is a mistake, on any row.
+- inquiries.csv may lack the `pay_by` column. Anything in it but a date or a blank is a mistake, on any row. So is a heading such as `Pay by`, even beside `pay_by`. Spaces and tabs around a heading are allowed.
 - A row of days_off.csv is a mistake if it covers no day, has weekdays but no `last`, or has a reason of more than one line. A weekday is its first three letters, in any capitals, and may be repeated.
 - A folder without days_off.csv has no days off, unless the last run that took in the sheets saw a row in it. Then that's a mistake.
 - A couple's date can't change once they've been written to, and a firm booking's deposit can't be removed unless the couple is withdrawn.

@@ -31,7 +31,7 @@ It exits with 0 if all is well, with 1 if something needs your attention, and wi
 | letters/ | A template for each kind of letter: a `Subject:` line, and then the text. Any can use `{couple}` and `{date}`. The notice has to use `{days}`, and the reminder can use `{deadline}` |
 | ledger.json | What has been promised and sent. Back it up and don't edit it. With an older one, letters go out again. If it's lost, `holds run` stops, and so does `holds init` in a folder that has inquiries.csv and letters/ |
 
-The sheets may have other columns, which are ignored. NOTES.md has the finer rules.
+The sheets may have other columns, which are ignored. But a heading in inquiries.csv whose letters alone spell "payby", in any capitals, is a mistake unless it's `pay_by`. NOTES.md has the finer rules.
 
 A couple who needs a day off for their wedding or travel is unavailable, and gets the day_off letter, which gives no reason. If they've already been promised their date, they keep it, and you're warned. In a folder from an earlier version, `holds init` adds days_off.csv and letters/day_off.txt. Put your own words and name in that too.
 
@@ -57,7 +57,7 @@ The mail server doesn't have to notice repeats. It does have to remember what it
 - A queued letter isn't called back, so a reminder that the mail server has queued can still go after a deposit or a new `pay_by`, and an offer or a notice after a day off is entered.
 - Travel that makes two promises clash stops the run. Nothing is sent to anyone until the travel is shortened or one couple is withdrawn.
 - `holds init` replaces a lost days_off.csv with an empty one, and the next run then has no days off. So restore it first, as the message says.
-- A `pay_by` column whose name is misspelled is ignored, like any other column.
+- Other columns are ignored, so a day under a heading such as `Paid by` or `Pay by date` doesn't count.
 - A deposit that's left on a withdrawn row isn't noticed if the couple's new row has a different address. Travel that's left there is never noticed.
 - Any row in deposits.csv counts, even for 0.
 - A notice may follow another, if the first was lifted and a new challenge came before the couple could be told.

@@ -2,6 +2,7 @@
 import csv
 import smtp
 import time { Date, TimeOfDay }
+import unicode
 import zone
 import ./days_off { DaysOff, Weekday, first_day_off, weekday_names }
 import ./inquiry { Id, Inquiry, Interest, Span }
@@ -42,7 +43,7 @@ pub fn Sheets.parse(self, days_off: [DaysOff], local: zone.Zone) -> List<Inquiry
   }
 
   var inquiries = Map<Text, Inquiry>()
-  for row in rows<InquiryRow>("inquiries.csv", @inquiries) {
+  for row in rows<InquiryRow>("inquiries.csv", @inquiries, optional: ["pay_by"]) {
     if inquiries.has(row.id) {
       fail Problem { message: "inquiries.csv: {row.id} has two rows" }
     }
@@ -135,15 +136,29 @@ fn DaysOffRow.mistake(self, fault: Str) -> Problem {
   Problem { message: "days_off.csv: the row for {@first} {fault}" }
 }
 
-fn rows<Row: csv.Csv + Owned>(file: Str, text: Str, key: Str = "id") -> List<Row> {
+fn rows<Row: csv.Csv + Owned>(
+  file: Str,
+  text: Str,
+  key: Str = "id",
+  optional: [Str] = [],
+) -> List<Row> {
   {
+    headings = csv.named_reader(text, ',').names
+
     // A file that's being saved may be empty for a moment, and one whose header was deleted loses
     // its first row. Neither may pass for "nobody has paid".
-    if not csv.named_reader(text, ',').names.any(name => name.trim() == key) {
+    if not headings.any(name => name.trim() == key) {
       fail Problem { message: "{file}: the first line must name the columns, including {key}" }
     }
 
-    records = csv.RecordOptions { allow_missing: ["pay_by"], trim_cells: true }
+    // A column that the sheet may lack would be ignored if it were misspelled.
+    for column in optional {
+      if headings.first_where(it => is_misspelling(it, column)) is some(heading) {
+        fail Problem { message: "{file}: the heading \"{heading}\" must be spelled {column}" }
+      }
+    }
+
+    records = csv.RecordOptions { allow_missing: optional, trim_cells: true }
     csv.decode_with<Row>(text, csv.Options {}, skip_empty_rows: true, records: records)
   } catch e {
     fail match e {
@@ -152,4 +167,15 @@ fn rows<Row: csv.Csv + Owned>(file: Str, text: Str, key: Str = "id") -> List<Row
       csv.RecordError(reason) => Problem { message: "{file}: {reason}" }
     }
   }
+}
+
+// What `trim_cells` removes from around a heading.
+const padding = ascii_set(" \t")
+
+fn is_misspelling(heading: Str, column: Str) -> Bool {
+  heading.trim_chars(padding) != column and letters_of(heading) == letters_of(column)
+}
+
+fn letters_of(text: Str) -> List<Char> {
+  text.lower_ascii().char_list().filter(c => unicode.is_letter(c))
 }
