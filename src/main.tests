@@ -157,6 +157,43 @@ test "init doesn't put an empty ledger in place of one that was lost" {
   })
 }
 
+fn lost(file: Str, first_line: Str) -> Text {
+  "{file} is gone. Restore it. If you have to type it afresh, its first line is {first_line}"
+}
+
+const lost_deposits = lost("deposits.csv", "id,amount")
+const lost_travel = lost("travel.csv", "id,days_before,days_after")
+
+test "init doesn't put an empty travel.csv in place of one that was lost" {
+  with_studio(() => {
+    inquire("ann")
+    inquire("bea", "2027-06-13")
+    pay("ann")
+    add_row("travel.csv", "ann,0,1")
+    run_ok()
+    remove_file("travel.csv")
+    outcomes = ["init", "status", "run"].map(command => run_command(command))
+    expect on_calendar() == ["ann booked"] and read_file("travel.csv") is none
+    for outcome in outcomes {
+      expect outcome == CommandResult { exit_code: 2, stderr: "holds: {lost_travel}\n" }
+    }
+  })
+}
+
+test "init doesn't put an empty deposits.csv in place of one that was lost" {
+  with_challenge(() => {
+    run_ok()
+    move_clock(73h)
+    pay("ann")
+    remove_file("deposits.csv")
+    outcomes = ["init", "status", "run"].map(command => run_command(command))
+    expect inbox("ann") == [first_hold, notice] and read_file("deposits.csv") is none
+    for outcome in outcomes {
+      expect outcome == CommandResult { exit_code: 2, stderr: "holds: {lost_deposits}\n" }
+    }
+  })
+}
+
 test "whichever files are lost, init leads to no letter being sent again" {
   with_studio(() => {
     for id in ["ann", "bea"] { inquire(id) }
