@@ -3,7 +3,7 @@ import json
 import tasks
 import server/scenarios {
   CommandResult, PeerResponse, Peers, checkpoint, move_clock, peer_address, read_file, remove_file,
-  run_command, set_disk_fault, set_peer, wait, write_file,
+  run_command, set_disk_fault, set_peer, start_command, wait, write_file,
 }
 
 import ./services { Services }
@@ -208,6 +208,77 @@ test "whichever files are lost, init leads to no letter being sent again" {
     _ = run_command("init")
     _ = run_command("run")
     expect since.outgoing_calls("POST").is_empty()
+  })
+}
+
+test "whichever files are lost, init creates them unless couples' deposits or travel are among them" {
+  with_studio(() => {
+    inquire("ann")
+    has_couples = each(false, true)
+    if has_couples { run_ok() }
+
+    var gone = List<Str>()
+    for file in [
+      "inquiries.csv", "deposits.csv", "travel.csv", "days_off.csv", "letters/notice.txt",
+    ] {
+      if each(false, true) {
+        remove_file(file)
+        gone.push(file)
+      }
+    }
+
+    messages = [lost_deposits, lost_travel].filter(it => gone.any(file => it.starts_with(file)))
+    if has_couples and not messages.is_empty() {
+      for command in ["init", "run", "status"] {
+        expect run_command(command)
+          == CommandResult { exit_code: 2, stderr: "holds: {messages.join("\n")}\n" }
+      }
+
+      expect gone.all(file => read_file(file) is none)
+    } else {
+      expect run_command("init").exit_code == 0
+      expect gone.all(file => read_file(file) is not none)
+    }
+  })
+}
+
+test "a ledger that can't be read stops init only if it would replace deposits or travel" {
+  with_studio(() => {
+    write_file("ledger.json", "\{")
+    expect run_command("init").exit_code == 0
+
+    file = each("deposits.csv", "travel.csv")
+    remove_file(file)
+    refused = run_command("init")
+    expect refused.exit_code == 2 and refused.stderr.contains("ledger.json is damaged")
+    expect read_file(file) is none
+  })
+}
+
+test "a sheet that's lost or given a mistake during a first run stops its letters" {
+  with_studio(() => {
+    for id in ["ann", "bea"] { inquire(id) }
+    set_peer("mail", :slow(5s))
+    running = start_command("run")
+    wait(2s)
+    message = match each(0..3) {
+      0 => {
+        remove_file("travel.csv")
+        lost_travel
+      }
+      1 => {
+        set_cell("id", 6, "Pay by")
+        "must be spelled pay_by"
+      }
+      else => {
+        add_row("inquiries.csv", "old,2027-01-01 09:30,BEA,bea@example.com,2027-06-05,withdrawn,")
+        pay("old")
+        "Move the deposit to bea"
+      }
+    }
+
+    expect running.wait_for_exit(1m) == 2 and running.stderr().contains(message)
+    expect inbox("ann") == [first_hold] and inbox("bea").is_empty()
   })
 }
 
