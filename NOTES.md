@@ -70,6 +70,7 @@ The sheets:
 - inquiries.csv may lack the `pay_by` column. Anything in it but a date or a blank is a mistake, on any row. So is a heading such as `Pay by`, even beside `pay_by`. Spaces and tabs around a heading are allowed.
 - A row of days_off.csv is a mistake if it covers no day, has weekdays but no `last`, or has a reason of more than one line. A weekday is its first three letters, in any capitals, and may be repeated.
 - A folder without days_off.csv has no days off, unless the last run that took in the sheets saw a row in it. Then that's a mistake.
+- If the ledger is damaged, it may have couples in it, so `init` stops rather than create deposits.csv or travel.csv.
 - A couple's date can't change once they've been written to, and a firm booking's deposit can't be removed unless the couple is withdrawn.
 - A row can be deleted once a run has seen it withdrawn, or its days are over.
 - An id can't pass to another couple. So once a couple has been written to, their names and their address can't both change in one run.

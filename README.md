@@ -33,6 +33,8 @@ It exits with 0 if all is well, with 1 if something needs your attention, and wi
 
 The sheets may have other columns, which are ignored. But a heading in inquiries.csv whose letters alone spell "payby", in any capitals, is a mistake unless it's `pay_by`. NOTES.md has the finer rules.
 
+Once the ledger has any couple in it, `init`, `run` and `status` all exit with 2 if deposits.csv or travel.csv is missing, and create nothing. Restore the sheet, or type it afresh, with all its rows, below the first line that the message gives.
+
 A couple who needs a day off for their wedding or travel is unavailable, and gets the day_off letter, which gives no reason. If they've already been promised their date, they keep it, and you're warned. In a folder from an earlier version, `holds init` adds days_off.csv and letters/day_off.txt. Put your own words and name in that too.
 
 If you agree to give a couple longer, enter the day as their `pay_by`. Their deadline then ends at 23:59 on that day, and their reminder, if they haven't had it, is due in its last 36 hours, with the same two exceptions. No letter announces it. A day that would cut short the time in their notice doesn't count, so check the deadline in the standings. To add the column to an older sheet, give every row the extra cell.
@@ -93,7 +95,7 @@ These are only tested:
 - That a letter uses the right template, with the right names, date, `{days}` and `{deadline}`.
 - That every letter that's due does go, including the notice to a changed address, and that reminders don't go early.
 - That fair edits to the sheets are accepted, that new rows enter the ledger in their order, and that a couple leaves the line when their wedding day ends.
-- That a lost ledger or days_off.csv is noticed, and that the reason for a day off reaches no letter or calendar.
+- That a lost ledger, deposits.csv, travel.csv or days_off.csv is noticed, and that the reason for a day off reaches no letter or calendar.
 - Reading the sheets, including deposits, travel days, `pay_by`, and the dates and weekdays of days off.
 - The calendar, the standings and the warnings.
 

@@ -9,6 +9,13 @@ import ./templates { Templates }
 
 const ledger_file: Path = "ledger.json"
 
+// The sheets whose loss a run couldn't notice if an empty one took their place, with their first
+// lines.
+const irreplaceable_sheets: [(Str, Str)] = [
+  ("deposits.csv", "id,amount"),
+  ("travel.csv", "id,days_before,days_after"),
+]
+
 // Waits for any other run in this folder, and keeps them out until the result is dropped.
 pub fn lock() -> io.Lock {
   io.lock("./") catch e { fail file_problem(e) }
@@ -22,12 +29,13 @@ pub fn set_up() {
     }
   }
 
+  check_for_lost_sheets()
+
   {
     // This comes first, so that a folder that's half set up doesn't seem to have lost its ledger.
     create(ledger_file, ledger_text(Ledger()))
     create("inquiries.csv", "id,received,couple,email,date,status,pay_by\n")
-    create("deposits.csv", "id,amount\n")
-    create("travel.csv", "id,days_before,days_after\n")
+    for (name, first_line) in irreplaceable_sheets { create("./{name}", "{first_line}\n") }
     create("days_off.csv", "first,last,weekdays,reason\n")
     io.make_folders("letters")
     for (name, text) in templates.starters { create("letters/{name}", text) }
@@ -45,6 +53,26 @@ fn has_lost_ledger() -> Bool {
   (not io.exists(ledger_file) and io.exists("inquiries.csv") and io.exists("letters")) catch e {
     fail file_problem(e)
   }
+}
+
+// Fails if deposits.csv or travel.csv is missing, once the saved ledger has any couple in it.
+pub fn check_for_lost_sheets() {
+  var lost = List<Text>()
+  for (name, first_line) in irreplaceable_sheets {
+    if is_missing("./{name}") {
+      lost.push(
+        "{name} is gone. Restore it. If you have to type it afresh, its first line is {first_line}"
+      )
+    }
+  }
+
+  if lost.is_empty() or is_missing(ledger_file) or load_ledger().couples.is_empty() { return }
+  fail Problem { message: lost.join("\n") }
+}
+
+// A link that leads nowhere counts as missing.
+fn is_missing(path: Path) -> Bool {
+  (io.stat(path) is none) catch e { fail file_problem(e) }
 }
 
 fn create(path: Path, text: [u8]) {
@@ -72,6 +100,7 @@ pub fn save_ledger(ledger: Ledger) {
 fn ledger_text(ledger: Ledger) -> Text { json.encode(ledger) + "\n" }
 
 pub fn read_sheets() -> Sheets {
+  check_for_lost_sheets()
   Sheets {
     inquiries: read("inquiries.csv"),
     deposits: read("deposits.csv"),

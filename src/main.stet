@@ -50,6 +50,7 @@ fn run(options: RunOptions) -> u8 {
 
   _lock = folder.lock()
   var ledger = folder.load_ledger()
+  folder.check_for_lost_sheets()  // This matters more than any template that was lost with them.
   var studio = Studio {
     calendar: holds,
     mailer: mail,
@@ -66,6 +67,7 @@ fn status() -> u8 {
   local = local_zone()
   now = Clock.now()
   var ledger = folder.load_ledger()
+  folder.check_for_lost_sheets()
   var templates = folder.read_templates()  // A mistake there would stop a run, so it's reported.
   sheets = folder.read_sheets()
   days_off = sheets.parse_days_off(ledger.had_days_off)
