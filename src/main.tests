@@ -476,6 +476,27 @@ test "a withdrawal that can't be undone is pointed out" {
   })
 }
 
+test "the warning about a hold that was given up stops once its row is gone" {
+  with_studio(() => {
+    no_rows = contents("inquiries.csv")
+    inquire("ann")
+    run_ok()
+    set_status("ann", "withdrawn")
+    run_ok()
+    set_status("ann", "")
+    expect run_command("run").stderr.contains("ann has given up their hold")
+
+    if each(true, false) {
+      set_cell("ann", 0, "ann2")
+      Peers.sent = []  // A new id gets its own offer, which the server would take for a repeat.
+    } else {
+      write_file("inquiries.csv", no_rows)
+    }
+
+    run_ok()
+  })
+}
+
 test "a booked couple who moves their date isn't released for want of their deposit" {
   with_studio(() => {
     inquire("ann", "2027-06-05")

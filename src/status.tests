@@ -617,3 +617,15 @@ test "the sheets are refused just if an upcoming, unpaid row's address has a wit
   outcome = status([], [rows.join("\n")], deposits)
   expect if refusals.is_empty() { outcome.exit_code < 2 } else { refusals.has(outcome) }
 }
+
+test "a couple who came back under a new id isn't warned about, and both ids are in the standings" {
+  gone = Saved { names: "Ann", asked: 1, stage: :withdrawn, answer: :first_hold }
+  row = "ann2,2026-01-01 10:00,Ann,ann@example.com,2090-06-17,,"
+  expect status([gone], [row], columns: with_pay_by) == CommandResult {
+    stdout: """
+      Sat 2090-06-17  first hold  Ann (ann2)  first_hold letter due
+                      withdrawn   Ann (ann)
+
+      """,
+  }
+}
