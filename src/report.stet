@@ -91,6 +91,13 @@ fn remarks(ledger: Ledger, at: Size, now: Moment, local: zone.Zone) -> List<Text
 
 // Returns what the photographer should look into.
 pub fn warnings(couples: [Couple], rows: [Inquiry], now: Moment, local: zone.Zone) -> List<Text> {
+  // The photographer can do nothing about a row that's gone, so only a letter outlives one.
+  claim if not result.is_empty() {
+    any couple in couples {
+      couple.unconfirmed is not none or any row in rows { row.id == couple.inquiry.id }
+    }
+  }
+
   today = local.to_local(now).date
   listed = Set.of(rows.map(row => row.id))  // The ledger also has the rows that were deleted.
   var found = List<Text>()
