@@ -76,6 +76,8 @@ The sheets:
 - An id can't pass to another couple. So once a couple has been written to, their names and their address can't both change in one run.
 
 Warnings:
+- A warning about a couple stops once their row is gone, unless it's about an unconfirmed letter.
+- A couple who has given up their hold is pointed out while their row is upcoming and isn't withdrawn.
 - A refund is pointed out for a paid couple who is unavailable or was released. After the wedding day, it's for one who was released, or who was written to but never given the date. It stops when they're withdrawn, or their deposit or inquiry is deleted. An old record that was never written to gets none.
 - A row that isn't withdrawn is pointed out if its date is before the day that it was received.
 - A first holder's deadline is pointed out while it ends on or after their wedding day, in the photographer's time zone. The notice still gives the full time, but the hold ends with the wedding day.

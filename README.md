@@ -97,6 +97,6 @@ These are only tested:
 - That fair edits to the sheets are accepted, that new rows enter the ledger in their order, and that a couple leaves the line when their wedding day ends.
 - That a lost ledger, deposits.csv, travel.csv or days_off.csv is noticed, and that the reason for a day off reaches no letter or calendar.
 - Reading the sheets, including deposits, travel days, `pay_by`, and the dates and weekdays of days off.
-- The calendar, the standings and the warnings.
+- The calendar, the standings and the warnings. It's proved only that the ledger gives no warning once all its couples' rows are gone and no letter is unconfirmed.
 
 Generated seasons run the whole command past wedding days, with deadlines of one to five days, addresses that change, days off and days to pay by that come and go, and letters that are refused, lost or left queued. A judge that uses none of the program's rules checks each calendar and letter, and the warnings of refunds, late deadlines and days off. With 2,000 new inquiries, a run took about 10 seconds, and the next about a tenth of a second.

@@ -109,7 +109,9 @@ pub fn warnings(couples: [Couple], rows: [Inquiry], now: Moment, local: zone.Zon
       )
     }
 
-    if listed.has(id) and has_impossible_date(couple.inquiry) {
+    if not listed.has(id) { continue }
+
+    if has_impossible_date(couple.inquiry) {
       found.push(
         "{id} asks for {couple.inquiry.date}, which is before their inquiry came. Check the date."
       )
@@ -136,7 +138,7 @@ pub fn warnings(couples: [Couple], rows: [Inquiry], now: Moment, local: zone.Zon
       )
     }
 
-    if listed.has(id) and is_owed_refund(couples, at, today) {
+    if is_owed_refund(couples, at, today) {
       found.push(
         "{id} has paid, but can't have {couple.inquiry.date}. Refund them, and set their status to withdrawn."
       )
