@@ -1,7 +1,7 @@
 #!/usr/bin/env python3
 """Runs the built program, $PROGRAM, against a real HTTP server on the loopback address: one short
-story, a crowded season, and then days to pay by and days off all through it. Set INQUIRIES to try a
-larger one."""
+story, a crowded season, and then days to pay by, days off and moved dates all through it. Set
+INQUIRIES to try a larger one."""
 import datetime
 import http.server
 import json
@@ -123,3 +123,26 @@ for _ in range(2):
 assert sum(mail["subject"].startswith("I'm not free") for mail in sent) == count - count // 5
 assert [hold["rank"] for hold in holds] == ["booked"] + ["first_hold"] * (count // 5)
 assert "Teaching" not in json.dumps([sent, holds])
+
+# Half as many couples have paid for a row that's withdrawn, and one of them has a new row.
+for n in range(count // 2):
+    inquire(f"w{n}", f"Withdrawn {n}", 50, "withdrawn")
+    add_row("deposits.csv", f"w{n},500")
+add_row("inquiries.csv", f"moved,2020-01-05 14:30,Withdrawn 0,W0@example.com,{pay_by},,")
+sent.clear()
+assert "Move the deposit to moved" in command("run", exit_code=2)
+assert not sent
+with open("deposits.csv", encoding="utf-8") as sheet:
+    rows = sheet.read()
+with open("deposits.csv", "w", encoding="utf-8") as sheet:
+    sheet.write(rows.replace("w0,", "moved,"))
+started = time.monotonic()
+command("run", exit_code=1)
+print(f"and {count // 2} withdrawn rows: {time.monotonic() - started:.2f} s")
+assert [mail["to"] for mail in sent] == ["W0@example.com"]
+
+# A link to a sheet that's gone counts as a lost sheet.
+os.remove("travel.csv")
+os.symlink("trips.csv", "travel.csv")
+for name in ["init", "run", "status"]:
+    assert "travel.csv is gone. Restore it" in command(name, exit_code=2)
