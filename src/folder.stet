@@ -9,12 +9,11 @@ import ./templates { Templates }
 
 const ledger_file: Path = "ledger.json"
 
-// The sheets whose loss a run couldn't notice if an empty one took their place, with their first
-// lines.
-const irreplaceable_sheets: [(Str, Str)] = [
-  ("deposits.csv", "id,amount"),
-  ("travel.csv", "id,days_before,days_after"),
-]
+// The sheets whose loss a run couldn't notice if an empty one took their place.
+table IrreplaceableSheet | path: Path     | first_line: Str {
+  deposits               | "deposits.csv" | "id,amount"
+  travel                 | "travel.csv"   | "id,days_before,days_after"
+}
 
 // Waits for any other run in this folder, and keeps them out until the result is dropped.
 pub fn lock() -> io.Lock {
@@ -35,7 +34,7 @@ pub fn set_up() {
     // This comes first, so that a folder that's half set up doesn't seem to have lost its ledger.
     create(ledger_file, ledger_text(Ledger()))
     create("inquiries.csv", "id,received,couple,email,date,status,pay_by\n")
-    for (name, first_line) in irreplaceable_sheets { create("./{name}", "{first_line}\n") }
+    for sheet in IrreplaceableSheet.all { create(sheet.path, "{sheet.first_line}\n") }
     create("days_off.csv", "first,last,weekdays,reason\n")
     io.make_folders("letters")
     for (name, text) in templates.starters { create("letters/{name}", text) }
@@ -58,10 +57,10 @@ fn has_lost_ledger() -> Bool {
 // Fails if deposits.csv or travel.csv is missing, once the saved ledger has any couple in it.
 pub fn check_for_lost_sheets() {
   var lost = List<Text>()
-  for (name, first_line) in irreplaceable_sheets {
-    if is_missing("./{name}") {
+  for sheet in IrreplaceableSheet.all {
+    if is_missing(sheet.path) {
       lost.push(
-        "{name} is gone. Restore it. If you have to type it afresh, its first line is {first_line}"
+        "{sheet.path.display()} is gone. Restore it. If you have to type it afresh, its first line is {sheet.first_line}"
       )
     }
   }
