@@ -75,7 +75,7 @@ The proofs cover what a run decides, from the sheets as it last read them. They 
 1. **No clashing offers.** A day, including a travel day, is offered only if everyone else who may have been offered it is out of the way. They've been released, their wedding day has passed, or they've withdrawn with no letter still on its way. Nothing else ends an offer that may have gone out. Only a withdrawal ends a booking, once the couple may have been told of it or the wedding has taken place. Once a couple has been written to, no edit changes their date, or both their names and their address at once. An edit or a ledger that makes two promises clash is refused, by a check on every run.
 2. **Nobody jumps the line.** A couple isn't given a date while an earlier couple is waiting for one of its days. The earlier couple is passed over only if they need a day off, or a booking shuts them out. That booking was there already, or is for a still earlier couple. A tie goes to whoever is first in the ledger. Nobody is left waiting for free days with no one ahead of them.
 3. **A couple gets their notice's full time.** A deadline starts only once the mail server has said that the notice was sent. It has the days that the notice was written from, and only a `pay_by` moves it. It counts only for the address that the notice went to, so it's dropped if that changes, other than in capitals. A hold is released only if its deadline has run out with no deposit. An overdue hold isn't kept while a ready couple is waiting on it, and a deadline is lifted if nobody is.
-4. **No letter that's in the ledger is chosen again.** A couple gets at most one each of first_hold, booked, released and check_in, and one reminder and one deadline_lifted for each notice. They get no notice while a deadline is running, and no other letter twice in a row, counting unavailable and day_off as one. They get nothing while a letter of theirs is unconfirmed. Each letter is saved in the ledger before it's sent. It's tried again only if the call certainly did nothing, or if the mail server says that it's unsent an hour or more later.
+4. **No letter that's in the ledger is chosen again.** A couple gets at most one each of first_hold, booked, released and check_in, and one reminder and one deadline_lifted for each notice. They get no notice while a deadline is running, and no other letter twice in a row, counting unavailable and day_off as one. They get nothing while a letter of theirs is unconfirmed. Each letter is saved in the ledger before it's sent. It's tried again only if the call was never made or certainly did nothing, or if the mail server says that it's unsent an hour or more later.
 5. **Reminders stop when a deposit arrives.** Once a run has read a couple's deposit, they aren't released, and no reminder, check-in or notice is chosen for them. No reminder is chosen once its deadline has passed.
 6. **Each letter that's chosen fits where the couple stands,** and is addressed to that couple. None is chosen for a couple who has withdrawn, or after their wedding day. A day_off letter isn't chosen if a booking shuts them out too, nor a check-in while they need a day off. What the letter then says is only tested.
 7. **A hold is released only for a ready couple who was waiting on it.** After that decision, they have their date or are still in line. The same goes for any couple through whom they waited. A ready couple who is still in line may never get the date.
@@ -99,4 +99,4 @@ These are only tested:
 - Reading the sheets, including deposits, travel days, `pay_by`, and the dates and weekdays of days off.
 - The calendar, the standings and the warnings. It's proved only that the ledger gives no warning once all its couples' rows are gone and no letter is unconfirmed.
 
-Generated seasons run the whole command past wedding days, with deadlines of one to five days, addresses that change, days off and days to pay by that come and go, and letters that are refused, lost or left queued. A judge that uses none of the program's rules checks each calendar and letter, and the warnings of refunds, late deadlines and days off. With 2,000 new inquiries, a run took about 10 seconds, and the next about a tenth of a second.
+Generated seasons run the whole command past wedding days, with deadlines of one to five days, addresses that change, days off and days to pay by that come and go, and letters that are refused, lost or left queued. A judge that uses none of the program's rules checks each calendar and letter, and the warnings of refunds, late deadlines and days off. With 2,000 new inquiries, a run took from 10 to 30 seconds on different machines, and the next about a tenth of a second.
