@@ -2,30 +2,18 @@
 import json
 import tasks
 import server/scenarios {
-  CommandResult, PeerResponse, Peers, checkpoint, move_clock, peer_address, read_file, remove_file,
-  run_command, set_disk_fault, set_peer, start_command, wait, write_file,
+  CommandResult, PeerResponse, Peers, checkpoint, move_clock, read_file, remove_file, run_command,
+  set_disk_fault, set_peer, start_command, wait, write_file,
 }
 
+import ./machine { with_studio }
+import ./samples { new_york }
 import ./services { Services }
 
 with scenarios
 with Peers = Services {}
 
 // ## The photographer's side
-
-fn with_studio(time_zone: Str = "UTC", story: fn()) {
-  variables: [Str] = [
-    "TZ={time_zone}",
-    "CALENDAR_URL={peer_address("calendar")}",
-    "CALENDAR_TOKEN=calendar-token",
-    "MAIL_URL={peer_address("mail")}",
-    "MAIL_TOKEN=mail-token",
-  ]
-  scenarios.run(main, autostart: false, settings: variables, () => {
-    expect run_command("init").exit_code == 0
-    story()
-  })
-}
 
 fn contents(file: Str) -> Text { read_file(file) else panic("the file is missing") }
 
@@ -57,12 +45,19 @@ fn run_ok() {
   expect run_command("run") is CommandResult { exit_code: 0, stderr: "", .. }
 }
 
-// Expects just the warning that Ann's deadline ends too late.
-fn run_too_late(date: Str, command: Str = "run") {
+// Expects this warning and no other, and returns what the command printed.
+fn run_warned(warning: Str, command: Str = "run") -> Text {
   warned = run_command(command)
-  expect warned.exit_code == 1
-  expect warned.stderr
-    == "holds: ann's deadline ends too late for {date}. Settle it with them yourself.\n"
+  expect warned.exit_code == 1 and warned.stderr == "holds: {warning}\n"
+  warned.stdout
+}
+
+fn ann_is_too_late(date: Str = "2027-06-12") -> Text {
+  "ann's deadline ends too late for {date}. Settle it with them yourself."
+}
+
+fn ann_needs_day_off(day: Str, date: Str = "2027-06-12") -> Text {
+  "ann has been promised {date}, but {day} is a day off. Settle it with them yourself."
 }
 
 // Calls `meanwhile` while the run is waiting for the mail server's first reply.
@@ -656,7 +651,7 @@ test "a notice to an old address that's confirmed later starts no deadline" {
 // ## Reminders
 
 test "a reminder names the deadline in the photographer's time zone" {
-  with_studio("EST5EDT,M3.2.0,M11.1.0", () => {
+  with_studio(new_york, () => {
     for id in ["ann", "bea"] { inquire(id) }
     set_status("bea", "ready")
     run_ok()
@@ -876,15 +871,6 @@ test "a day off that's entered during a run stops an offer, with or without its 
   })
 }
 
-// Expects just the warning that Ann has been promised her date, but needs this day off.
-fn run_promised(day: Str, date: Str = "2027-06-12") -> Text {
-  warned = run_command("run")
-  expect warned.exit_code == 1
-  expect warned.stderr
-    == "holds: ann has been promised {date}, but {day} is a day off. Settle it with them yourself.\n"
-  warned.stdout
-}
-
 test "a holder whose new travel needs a day off keeps their hold, and their check-in waits" {
   with_studio(() => {
     inquire("ann")
@@ -892,8 +878,9 @@ test "a holder whose new travel needs a day off keeps their hold, and their chec
     run_ok()
     add_row("travel.csv", "ann,0,2")
     move_clock(24h * 8)
-    expect run_promised("2027-06-13").contains("Skipped the check_in letter to ann")
-    expect not run_promised("2027-06-13").contains("Skipped")
+    expect run_warned(ann_needs_day_off("2027-06-13"))
+      .contains("Skipped the check_in letter to ann")
+    expect not run_warned(ann_needs_day_off("2027-06-13")).contains("Skipped")
     expect inbox("ann") == [first_hold] and on_calendar() == ["ann first_hold"]
 
     write_file("days_off.csv", no_days_off)
@@ -915,7 +902,7 @@ test "an unconfirmed offer outlasts a day off, until it's known not to have gone
     has_gone = each(true, false)
     if not has_gone { Peers.queue = [] }
     Peers.send_queued()
-    if has_gone { _ = run_promised("2027-06-12") } else { run_ok() }
+    if has_gone { _ = run_warned(ann_needs_day_off("2027-06-12")) } else { run_ok() }
     expect inbox("ann") == [if has_gone { first_hold } else { day_off }]
     expect on_calendar().size == if has_gone { 1 } else { 0 }
   })
@@ -930,7 +917,7 @@ test "a booking on a day off is pointed out until its travel is over, even with 
 
     move_clock(24h)
     add_row("days_off.csv", "2027-03-01,,,Rome")
-    _ = run_promised("2027-03-01", date: "2027-03-01")
+    _ = run_warned(ann_needs_day_off("2027-03-01", date: "2027-03-01"))
     move_clock(24h)
     run_ok()
     expect on_calendar() == ["ann booked"]
@@ -970,11 +957,11 @@ test "the standings keep the deadline that ended a hold, whatever is entered aft
 }
 
 test "an agreed day after the wedding is pointed out, and the hold still ends with the wedding" {
-  with_studio("EST5EDT,M3.2.0,M11.1.0", () => {
+  with_studio(new_york, () => {
     for id in ["ann", "bea"] { inquire(id) }
     set_status("bea", "ready")
     set_pay_by("ann", each("2027-07-01", "9999-12-31"))
-    for _ in 0..2 { run_too_late("2027-06-12") }
+    for _ in 0..2 { _ = run_warned(ann_is_too_late()) }
     move_clock(24h * 104)
     run_ok()
     expect on_calendar().is_empty() and inbox("ann") == [first_hold, notice]
@@ -982,7 +969,7 @@ test "an agreed day after the wedding is pointed out, and the hold still ends wi
 }
 
 test "a reminder names the agreed day, which ends in the photographer's time zone" {
-  with_studio("EST5EDT,M3.2.0,M11.1.0", () => {
+  with_studio(new_york, () => {
     for id in ["ann", "bea"] { inquire(id) }
     set_status("bea", "ready")
     run_ok()
@@ -1073,7 +1060,7 @@ test "daily runs at any time of day give a deadline of two days or more one time
 // ## Wedding days, and clocks that are wrong
 
 test "a wedding day ends at midnight in the photographer's time zone" {
-  with_studio("EST5EDT,M3.2.0,M11.1.0", () => {
+  with_studio(new_york, () => {
     inquire("ann", "2027-03-01")
     move_clock(19h + 59m)
     run_ok()
@@ -1118,7 +1105,7 @@ test "a couple who paid but never got their date isn't booked once it's over" {
     inquire("cat", "2027-03-04")
     add_row("travel.csv", "bea,0,2")
     pay("bea")
-    run_too_late("2027-03-02")
+    _ = run_warned(ann_is_too_late("2027-03-02"))
     move_clock(48h)
     for _ in 0..2 {
       warned = run_command("run")
@@ -1235,12 +1222,12 @@ test "a clock that's set back during a call doesn't make a late letter pass for 
 }
 
 test "a deadline is too late from midnight in the photographer's time zone, until it's settled" {
-  with_studio("EST5EDT,M3.2.0,M11.1.0", () => {
+  with_studio(new_york, () => {
     for id in ["ann", "bea"] { inquire(id, "2027-03-05") }
     set_status("bea", "ready")
     is_midnight = each(false, true)
     move_clock(if is_midnight { 20h } else { 20h - 1m })
-    if is_midnight { run_too_late("2027-03-05") } else { run_ok() }
+    if is_midnight { _ = run_warned(ann_is_too_late("2027-03-05")) } else { run_ok() }
     expect inbox("ann").last() == "You have 3 days to decide about Friday 5 March 2027"
 
     if each(true, false) { pay("ann") } else { set_status(each("ann", "bea"), "withdrawn") }
@@ -1250,9 +1237,9 @@ test "a deadline is too late from midnight in the photographer's time zone, unti
 
 test "a deadline that's far in the future never runs out" {
   with_challenge(() => {
-    run_too_late("2027-06-12", "run --days {each(3_000_000, 200_000_000, Int.max_value())}")
+    _ = run_warned(ann_is_too_late(), "run --days {each(3_000_000, 200_000_000, Int.max_value())}")
     move_clock(24h * 100)
-    run_too_late("2027-06-12")
+    _ = run_warned(ann_is_too_late())
     expect on_calendar() == ["ann first_hold", "bea second_hold"] and inbox("ann").size == 2
   })
 }

@@ -1,4 +1,4 @@
-// Inquiries for tests. All the weddings are in June 2027.
+// Inquiries, dates and a time zone for tests. All the weddings are in June 2027.
 import time { Date, TimeOfDay }
 import zone
 import ./inquiry { Inquiry, Interest, Span }
@@ -6,6 +6,9 @@ import ./inquiry { Inquiry, Interest, Span }
 pub fn june(day: Int) -> Date { Date.of(2027, 6, day) else panic("that isn't a day in June") }
 
 pub const march_1 = Date { year: 2027, month: 3, day: 1 }
+
+// As `TZ` gives it. In 2027, its clocks go forward on 14 March.
+pub const new_york = "EST5EDT,M3.2.0,M11.1.0"
 
 // `minute` says when the inquiry came.
 pub fn asks(

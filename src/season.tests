@@ -3,14 +3,12 @@
 import json
 import time { Date }
 import zone
-import server/scenarios {
-  FakeResponse, PeerRequest, Peers, move_clock, peer_address, run_command, write_file,
-}
+import server/scenarios { FakeResponse, PeerRequest, Peers, move_clock, run_command, write_file }
 
 import ./inquiry { Interest }
 import ./judge { Client, Judge, Leave, Letter, Rank, Row }
 import ./letter { Kind }
-import ./main as program
+import ./machine { with_studio }
 import ./samples { march_1 }
 import ./services { Entry }
 
@@ -125,15 +123,7 @@ type Event =
 
 // Each template's subject is its kind, and a notice's text is the days that it gives.
 fn with_season(story: fn()) {
-  variables: [Str] = [
-    "TZ=UTC",
-    "CALENDAR_URL={peer_address("calendar")}",
-    "CALENDAR_TOKEN=calendar-token",
-    "MAIL_URL={peer_address("mail")}",
-    "MAIL_TOKEN=mail-token",
-  ]
-  scenarios.run(program.main, autostart: false, settings: variables, () => {
-    expect run_command("init").exit_code == 0
+  with_studio(() => {
     for kind in Kind.all {
       text = if kind == :notice { `{days}` } else { "Hello" }
       write_file("letters/{kind.name}.txt", "Subject: {kind.name}\n\n{text}")

@@ -1,3 +1,5 @@
+import ./samples { new_york }
+
 const header = "id,received,couple,email,date,status\n"
 const ann = "ann,2027-02-01 09:30,Ann & Al,ann@example.com,2027-06-12,\n"
 
@@ -140,7 +142,6 @@ test "a pay_by can be blank, and a sheet can do without the column" {
 }
 
 test "a pay_by is 23:59 in the photographer's time zone, as it is on that day" {
-  new_york = "EST5EDT,M3.2.0,M11.1.0"
   expect pay_by_in_utc(with_pay_by(" 2027-03-13 ")) == "2027-03-13 23:59:00"
   expect pay_by_in_utc(with_pay_by("2027-03-13"), new_york) == "2027-03-14 04:59:00"
   expect pay_by_in_utc(with_pay_by("2027-03-14"), new_york) == "2027-03-15 03:59:00"
