@@ -9,88 +9,14 @@ import server/scenarios {
 import ./machine { with_studio }
 import ./samples { new_york }
 import ./services { Services }
+import ./stories/photographer {
+  add_row, ann_is_too_late, ann_needs_day_off, booked, contents, day_off, first_hold, inbox,
+  inquire, no_days_off, notice, on_calendar, pay, readdress, released, reminder, run_ok, run_slowly,
+  run_warned, second_hold, set_cell, set_pay_by, set_status, unavailable, with_challenge,
+}
 
 with scenarios
 with Peers = Services {}
-
-// ## The photographer's side
-
-fn contents(file: Str) -> Text { read_file(file) else panic("the file is missing") }
-
-fn add_row(file: Str, row: Str) { write_file(file, "{contents(file)}{row}\n") }
-
-fn inquire(id: Str, date: Str = "2027-06-12") {
-  add_row("inquiries.csv", "{id},2027-02-01 09:30,{id.upper_ascii()},{id}@example.com,{date},,")
-}
-
-fn pay(id: Str) { add_row("deposits.csv", "{id},500") }
-
-fn set_cell(id: Str, column: Size, value: Str) {
-  rows = contents("inquiries.csv").lines().map(row => {
-    var cells = row.split(',').list()
-    if cells[0] == id { cells[column] = value }
-    "{cells.join(",")}\n"
-  })
-
-  write_file("inquiries.csv", rows.join(""))
-}
-
-fn set_status(id: Str, status: Str) { set_cell(id, 5, status) }
-
-fn readdress(from: Str, to: Str) {
-  write_file("inquiries.csv", contents("inquiries.csv").replace(",{from}@", ",{to}@"))
-}
-
-fn run_ok() {
-  expect run_command("run") is CommandResult { exit_code: 0, stderr: "", .. }
-}
-
-// Expects this warning and no other, and returns what the command printed.
-fn run_warned(warning: Str, command: Str = "run") -> Text {
-  warned = run_command(command)
-  expect warned.exit_code == 1 and warned.stderr == "holds: {warning}\n"
-  warned.stdout
-}
-
-fn ann_is_too_late(date: Str = "2027-06-12") -> Text {
-  "ann's deadline ends too late for {date}. Settle it with them yourself."
-}
-
-fn ann_needs_day_off(day: Str, date: Str = "2027-06-12") -> Text {
-  "ann has been promised {date}, but {day} is a day off. Settle it with them yourself."
-}
-
-// Calls `meanwhile` while the run is waiting for the mail server's first reply.
-fn run_slowly(delay: Duration = 5s, exit_code: Int = 0, meanwhile: concurrent fn()) {
-  set_peer("mail", :slow(delay))
-  (outcome, _) = tasks.all(
-    () => run_command("run"),
-    () => {
-      wait(2s)
-      meanwhile()
-    },
-  )
-  set_peer("mail", :ok)
-  expect outcome.exit_code == exit_code and outcome.stderr.is_empty() == (exit_code == 0)
-}
-
-fn on_calendar() -> List<Text> { Peers.holds.map(entry => "{entry.id} {entry.rank}").sorted() }
-
-// Returns the subjects of the letters that a couple has had, less the date.
-fn inbox(id: Str) -> List<Text> {
-  Peers.sent
-    .filter(mail => mail.to == "{id}@example.com")
-    .map(mail => mail.subject.replace("Saturday 12 June 2027", "…"))
-}
-
-const first_hold = "You have first hold on …"
-const second_hold = "You have second hold on …"
-const notice = "You have 3 days to decide about …"
-const reminder = "Your hold on … ends soon"
-const released = "I've released your hold on …"
-const booked = "… is yours"
-const unavailable = "I'm no longer free on …"
-const day_off = "I'm not free on …"
 
 // ## The folder
 
@@ -564,16 +490,6 @@ test "a setting that's missing stops the run" {
 
 // ## Deadlines
 
-// Ann has been told of her first hold, and Bea has just said that she's ready to pay.
-fn with_challenge(story: fn()) {
-  with_studio(() => {
-    for id in ["ann", "bea"] { inquire(id) }
-    run_ok()
-    set_status("bea", "ready")
-    story()
-  })
-}
-
 test "a deadline keeps the length that its notice gave" {
   with_challenge(() => {
     expect run_command("run --days 0").exit_code == 2
@@ -739,8 +655,6 @@ test "after days without running, it skips obsolete reminders and prints each da
 }
 
 // ## Days off
-
-const no_days_off = "first,last,weekdays,reason\n"
 
 test "init creates the sheet of days off, which a folder can do without" {
   with_studio(() => {
@@ -925,8 +839,6 @@ test "a booking on a day off is pointed out until its travel is over, even with 
 }
 
 // ## A day to pay by
-
-fn set_pay_by(id: Str, day: Str) { set_cell(id, 6, day) }
 
 test "init puts pay_by last in a new sheet" {
   with_studio(() => {
