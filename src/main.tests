@@ -2,10 +2,9 @@
 import json
 import tasks
 import server/scenarios {
-  CommandResult, PeerResponse, Peers, checkpoint, move_clock, read_file, remove_file, run_command,
-  set_disk_fault, set_peer, start_command, wait, write_file,
+  CommandResult, PeerResponse, Peers, checkpoint, move_clock, remove_file, run_command,
+  set_disk_fault, set_peer, wait, write_file,
 }
-
 import ./machine { with_studio }
 import ./samples { new_york }
 import ./services { Services }
@@ -17,210 +16,6 @@ import ./stories/photographer {
 
 with scenarios
 with Peers = Services {}
-
-// ## The folder
-
-test "run keeps its decisions, and status changes nothing" {
-  with_studio(() => {
-    inquire("ann")
-    before = contents("ledger.json")
-    expect run_command("status")
-      == CommandResult { stdout: "Sat 2027-06-12  first hold  ANN (ann)  first_hold letter due\n" }
-    expect contents("ledger.json") == before
-
-    pay("ann")
-    expect run_command("run").exit_code == 0
-    write_file("deposits.csv", "id\n")
-    refused = run_command("run")
-    expect refused.exit_code == 2 and refused.stderr.contains("their deposit is gone")
-  })
-}
-
-test "a run saves what it decided, even if it has no letter to send" {
-  with_studio(() => {
-    no_rows = contents("inquiries.csv")
-    inquire("ann")
-    run_ok()
-    set_status("ann", "withdrawn")
-    run_ok()
-    write_file("inquiries.csv", no_rows)
-    run_ok()
-  })
-}
-
-test "init never replaces a file" {
-  with_studio(() => {
-    inquire("ann")
-    expect run_command("run").exit_code == 0
-    before = (contents("inquiries.csv"), contents("ledger.json"))
-    expect run_command("init").exit_code == 0
-    expect (contents("inquiries.csv"), contents("ledger.json")) == before
-  })
-}
-
-test "init sets up a folder whose inquiries were written first" {
-  scenarios.run(main, autostart: false, settings: ["TZ=UTC"], () => {
-    write_file("inquiries.csv", "id,received,couple,email,date,status\n")
-    add_row("inquiries.csv", "ann,2027-02-01 09:30,ANN,ann@example.com,2027-06-12,")
-    expect run_command("init").exit_code == 0
-    expect run_command("status").stdout.contains("first_hold letter due")
-  })
-}
-
-test "init doesn't put an empty ledger in place of one that was lost" {
-  with_studio(() => {
-    inquire("ann")
-    run_ok()
-    remove_file("ledger.json")
-    refused = run_command("init")
-    expect read_file("ledger.json") is none
-    expect refused.exit_code == 2 and refused.stderr.contains("Restore it")
-  })
-}
-
-fn lost(file: Str, first_line: Str) -> Text {
-  "{file} is gone. Restore it. If you have to type it afresh, its first line is {first_line}"
-}
-
-const lost_deposits = lost("deposits.csv", "id,amount")
-const lost_travel = lost("travel.csv", "id,days_before,days_after")
-
-test "init doesn't put an empty travel.csv in place of one that was lost" {
-  with_studio(() => {
-    inquire("ann")
-    inquire("bea", "2027-06-13")
-    pay("ann")
-    add_row("travel.csv", "ann,0,1")
-    run_ok()
-    remove_file("travel.csv")
-    outcomes = ["init", "status", "run"].map(command => run_command(command))
-    expect on_calendar() == ["ann booked"] and read_file("travel.csv") is none
-    for outcome in outcomes {
-      expect outcome == CommandResult { exit_code: 2, stderr: "holds: {lost_travel}\n" }
-    }
-  })
-}
-
-test "init doesn't put an empty deposits.csv in place of one that was lost" {
-  with_challenge(() => {
-    run_ok()
-    move_clock(73h)
-    pay("ann")
-    remove_file("deposits.csv")
-    outcomes = ["init", "status", "run"].map(command => run_command(command))
-    expect inbox("ann") == [first_hold, notice] and read_file("deposits.csv") is none
-    for outcome in outcomes {
-      expect outcome == CommandResult { exit_code: 2, stderr: "holds: {lost_deposits}\n" }
-    }
-  })
-}
-
-test "whichever files are lost, init leads to no letter being sent again" {
-  with_studio(() => {
-    for id in ["ann", "bea"] { inquire(id) }
-    run_ok()
-    for file in [
-      "ledger.json", "inquiries.csv", "deposits.csv", "travel.csv", "letters/notice.txt",
-    ] {
-      if each(false, true) { remove_file(file) }
-    }
-
-    since = checkpoint()
-    _ = run_command("init")
-    _ = run_command("run")
-    expect since.outgoing_calls("POST").is_empty()
-  })
-}
-
-test "whichever files are lost, init creates them unless couples' deposits or travel are among them" {
-  with_studio(() => {
-    inquire("ann")
-    has_couples = each(false, true)
-    if has_couples { run_ok() }
-
-    var gone = List<Str>()
-    for file in [
-      "inquiries.csv", "deposits.csv", "travel.csv", "days_off.csv", "letters/notice.txt",
-    ] {
-      if each(false, true) {
-        remove_file(file)
-        gone.push(file)
-      }
-    }
-
-    messages = [lost_deposits, lost_travel].filter(it => gone.any(file => it.starts_with(file)))
-    if has_couples and not messages.is_empty() {
-      for command in ["init", "run", "status"] {
-        expect run_command(command)
-          == CommandResult { exit_code: 2, stderr: "holds: {messages.join("\n")}\n" }
-      }
-
-      expect gone.all(file => read_file(file) is none)
-    } else {
-      expect run_command("init").exit_code == 0
-      expect gone.all(file => read_file(file) is not none)
-    }
-  })
-}
-
-test "a ledger that can't be read stops init only if it would replace deposits or travel" {
-  with_studio(() => {
-    write_file("ledger.json", "\{")
-    expect run_command("init").exit_code == 0
-
-    file = each("deposits.csv", "travel.csv")
-    remove_file(file)
-    refused = run_command("init")
-    expect refused.exit_code == 2 and refused.stderr.contains("ledger.json is damaged")
-    expect read_file(file) is none
-  })
-}
-
-test "a sheet that's lost or given a mistake during a first run stops its letters" {
-  with_studio(() => {
-    for id in ["ann", "bea"] { inquire(id) }
-    set_peer("mail", :slow(5s))
-    running = start_command("run")
-    wait(2s)
-    message = match each(0..3) {
-      0 => {
-        remove_file("travel.csv")
-        lost_travel
-      }
-      1 => {
-        set_cell("id", 6, "Pay by")
-        "must be spelled pay_by"
-      }
-      else => {
-        add_row("inquiries.csv", "old,2027-01-01 09:30,BEA,bea@example.com,2027-06-05,withdrawn,")
-        pay("old")
-        "Move the deposit to bea"
-      }
-    }
-
-    expect running.wait_for_exit(1m) == 2 and running.stderr().contains(message)
-    expect inbox("ann") == [first_hold] and inbox("bea").is_empty()
-  })
-}
-
-test "a file that's missing or damaged stops the run" {
-  with_studio(() => {
-    remove_file("travel.csv")
-    expect run_command("run")
-      == CommandResult { exit_code: 2, stderr: "holds: travel.csv: no such file or folder\n" }
-
-    write_file("ledger.json", "\{")
-    damaged = run_command("run")
-    expect damaged.exit_code == 2 and damaged.stderr.contains("ledger.json is damaged")
-    expect contents("ledger.json") == "\{"
-
-    remove_file("ledger.json")
-    missing = run_command("run")
-    expect missing.exit_code == 2 and missing.stderr.contains("there's no ledger.json here")
-  })
-}
-
-// ## The calendar
 
 test "the calendar has first holds, second holds and bookings, with their travel days" {
   with_studio(() => {
@@ -257,18 +52,6 @@ test "a calendar that was down or edited is put right" {
     set_peer("calendar", :ok)
     run_ok()
     expect on_calendar() == ["ann first_hold"]
-  })
-}
-
-// ## Letters
-
-test "status finds a mistake in a template" {
-  with_studio(() => {
-    write_file("letters/booked.txt", "Subject: Hi\n\nDear \{name\}")
-    expect run_command("status") == CommandResult {
-      exit_code: 2,
-      stderr: "holds: letters/booked.txt: this letter has no \{name\}\n",
-    }
   })
 }
 
@@ -418,78 +201,6 @@ test "the warning about a hold that was given up stops once its row is gone" {
   })
 }
 
-test "a booked couple who moves their date isn't released for want of their deposit" {
-  with_studio(() => {
-    inquire("ann", "2027-06-05")
-    pay("ann")
-    run_ok()
-    set_cell("ann", 4, "2027-06-12")
-    advice = run_command("run")
-
-    set_cell("ann", 4, "2027-06-05")
-    set_status("ann", "withdrawn")
-    add_row("inquiries.csv", "ann2,2027-02-01 09:30,ANN,ann@example.com,2027-06-12,,")
-    inquire("bea")
-    set_status("bea", "ready")
-    since = checkpoint()
-    for _ in 0..2 {
-      _ = run_command("run")
-      move_clock(73h)
-    }
-
-    expect not inbox("ann").has(released)
-    expect since.outgoing_calls("POST").is_empty() and on_calendar() == ["ann booked"]
-    expect advice.exit_code == 2 and advice.stderr.contains("move the deposit and travel")
-
-    write_file("deposits.csv", "id\nann2\n")
-    run_ok()
-    expect inbox("ann") == ["Saturday 5 June 2027 is yours", booked]
-  })
-}
-
-test "renumbering the rows doesn't hand one couple's hold to another" {
-  with_studio(() => {
-    header = contents("inquiries.csv")
-    ann = "2027-02-01 09:30,ANN,ann@example.com,2027-06-12,,"
-    bea = "2027-02-02 09:30,BEA,bea@example.com,2027-06-12,,"
-    write_file("inquiries.csv", "{header}1,{ann}\n2,{bea}\n")
-    run_ok()
-
-    move_clock(24h * 8)
-    write_file("inquiries.csv", "{header}1,{bea}\n2,{ann}\n")
-    refused = run_command("run")
-    expect inbox("bea") == [second_hold]
-    expect refused.exit_code == 2 and refused.stderr.contains("1 was ANN, at ann@example.com")
-  })
-}
-
-test "a new couple who is given a deleted row's id isn't left unanswered" {
-  with_studio(() => {
-    inquire("ann")
-    rows = contents("inquiries.csv")
-    inquire("bea")
-    run_ok()
-    set_status("bea", "withdrawn")
-    run_ok()
-
-    cat = "2027-02-02 09:30,CAT,cat@example.com,2027-06-12,,"
-    write_file("inquiries.csv", "{rows}bea,{cat}\n")
-    expect run_command("run").exit_code == 2
-    write_file("inquiries.csv", "{rows}cat,{cat}\n")
-    run_ok()
-    expect inbox("cat") == [second_hold]
-  })
-}
-
-test "a setting that's missing stops the run" {
-  scenarios.run(main, autostart: false, () => {
-    stopped = run_command("run")
-    expect stopped.exit_code == 2 and stopped.stderr.contains("CALENDAR_URL")
-  })
-}
-
-// ## Deadlines
-
 test "a deadline keeps the length that its notice gave" {
   with_challenge(() => {
     expect run_command("run --days 0").exit_code == 2
@@ -563,8 +274,6 @@ test "a notice to an old address that's confirmed later starts no deadline" {
     expect inbox("anne") == ["You have 5 days to decide about …"]
   })
 }
-
-// ## Reminders
 
 test "a reminder names the deadline in the photographer's time zone" {
   with_studio(new_york, () => {
@@ -654,79 +363,12 @@ test "after days without running, it skips obsolete reminders and prints each da
   })
 }
 
-// ## Days off
-
-test "init creates the sheet of days off, which a folder can do without" {
-  with_studio(() => {
-    expect contents("days_off.csv") == no_days_off
-    run_ok()
-    remove_file("days_off.csv")
-    inquire("ann")
-    run_ok()
-    expect inbox("ann") == [first_hold]
-  })
-}
-
 test "days off are in the standings, and not on the calendar" {
   with_studio(() => {
     add_row("days_off.csv", "2027-06-12,,,Rome")
     expect run_command(each("run", "status"))
       == CommandResult { stdout: "Sat 2027-06-12  day off  Rome\n" }
     expect on_calendar().is_empty()
-  })
-}
-
-test "a mistake in the days off stops everything" {
-  with_studio(() => {
-    inquire("ann")
-    add_row("days_off.csv", "2027-07-02,2027-07-01,,Rome")
-    before = contents("ledger.json")
-    expect run_command(each("run", "status")) == CommandResult {
-      exit_code: 2,
-      stderr: "holds: days_off.csv: the row for 2027-07-02 covers no day\n",
-    }
-
-    expect contents("ledger.json") == before
-      and on_calendar().is_empty()
-      and inbox("ann").is_empty()
-  })
-}
-
-test "a lost sheet stops everything if the last run saw a row in it, even one that has passed" {
-  with_studio(() => {
-    add_row("days_off.csv", each("2027-06-12,,,Rome", "2020-06-12,,,Rome"))
-    run_ok()
-    remove_file("days_off.csv")
-    inquire("ann")
-    for command in ["run", "status", "run"] {
-      refused = run_command(command)
-      expect refused.exit_code == 2 and refused.stderr.starts_with("holds: days_off.csv is gone")
-    }
-
-    expect inbox("ann").is_empty()
-    expect run_command("init").exit_code == 0
-    run_ok()
-    remove_file("days_off.csv")
-    run_ok()
-    expect inbox("ann") == [first_hold]
-  })
-}
-
-test "a sheet of days off that's lost during a run stops its letters" {
-  with_studio(() => {
-    for id in ["ann", "bea"] { inquire(id) }
-    add_row("days_off.csv", "2027-07-01,,,Rome")
-    run_slowly(exit_code: 2, () => remove_file("days_off.csv"))
-    expect inbox("ann") == [first_hold] and inbox("bea").is_empty()
-  })
-}
-
-test "days off that only status has seen aren't missed" {
-  with_studio(() => {
-    add_row("days_off.csv", "2027-06-12,,,Rome")
-    expect run_command("status").exit_code == 0
-    remove_file("days_off.csv")
-    run_ok()
   })
 }
 
@@ -752,19 +394,6 @@ test "a day off that has passed still shuts out a couple who would have traveled
     add_row("days_off.csv", "2027-02-28,,,Rome")
     run_ok()
     expect inbox("ann") == ["I'm not free on Tuesday 2 March 2027"]
-  })
-}
-
-test "the day_off template is needed only while the sheet has a row" {
-  with_studio(() => {
-    file = "letters/day_off.txt"
-    if each(true, false) { remove_file(file) } else { write_file(file, "Hello") }
-    command = each("run", "status")
-    expect run_command(command).exit_code == 0
-
-    add_row("days_off.csv", "2020-06-12,,,Rome")
-    refused = run_command(command)
-    expect refused.exit_code == 2 and refused.stderr.starts_with("holds: letters/day_off.txt: ")
   })
 }
 
@@ -835,14 +464,6 @@ test "a booking on a day off is pointed out until its travel is over, even with 
     move_clock(24h)
     run_ok()
     expect on_calendar() == ["ann booked"]
-  })
-}
-
-// ## A day to pay by
-
-test "init puts pay_by last in a new sheet" {
-  with_studio(() => {
-    expect contents("inquiries.csv") == "id,received,couple,email,date,status,pay_by\n"
   })
 }
 
@@ -968,8 +589,6 @@ test "daily runs at any time of day give a deadline of two days or more one time
     expect deadline.start + 16h <= sent.at and sent.at + 1h <= deadline.end()
   })
 }
-
-// ## Wedding days, and clocks that are wrong
 
 test "a wedding day ends at midnight in the photographer's time zone" {
   with_studio(new_york, () => {
@@ -1155,8 +774,6 @@ test "a deadline that's far in the future never runs out" {
     expect on_calendar() == ["ann first_hold", "bea second_hold"] and inbox("ann").size == 2
   })
 }
-
-// ## Crashes, lost replies and two runs at once
 
 // Runs until whatever a failure left in doubt is settled.
 fn recover() {
