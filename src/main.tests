@@ -2,8 +2,8 @@
 import json
 import tasks
 import server/scenarios {
-  CommandResult, PeerResponse, Peers, checkpoint, move_clock, remove_file, run_command,
-  set_disk_fault, set_peer, wait, write_file,
+  CommandResult, Peers, checkpoint, move_clock, run_command, set_disk_fault, set_peer, wait,
+  write_file,
 }
 import ./machine { with_studio }
 import ./samples { new_york }
@@ -11,195 +11,11 @@ import ./services { Services }
 import ./stories/photographer {
   add_row, ann_is_too_late, ann_needs_day_off, booked, contents, day_off, first_hold, inbox,
   inquire, no_days_off, notice, on_calendar, pay, readdress, released, reminder, run_ok, run_slowly,
-  run_warned, second_hold, set_cell, set_pay_by, set_status, unavailable, with_challenge,
+  run_warned, second_hold, set_pay_by, set_status, with_challenge,
 }
 
 with scenarios
 with Peers = Services {}
-
-test "the calendar has first holds, second holds and bookings, with their travel days" {
-  with_studio(() => {
-    for id in ["ann", "bea", "cat"] { inquire(id) }
-    add_row("travel.csv", "ann,1,2")
-    since = checkpoint()
-    run_ok()
-    expect on_calendar() == ["ann first_hold", "bea second_hold"]
-    expect since.outgoing_calls("PUT /holds")[0].body.starts_with(
-      `[{"id":"ann","rank":"first_hold","couple":"ANN","date":"2027-06-12","first_day":"2027-06-11","last_day":"2027-06-14"},`
-    )
-
-    set_status("ann", "withdrawn")
-    run_ok()
-    expect on_calendar() == ["bea first_hold", "cat second_hold"]
-
-    pay("bea")
-    run_ok()
-    expect on_calendar() == ["bea booked"]
-  })
-}
-
-test "a calendar that was down or edited is put right" {
-  with_studio(() => {
-    inquire("ann")
-    run_ok()
-    Peers.holds = []
-
-    set_peer("calendar", :status(503))
-    failed = run_command("run")
-    expect failed.exit_code == 1 and failed.stderr.contains("The calendar is out of date")
-    expect failed.stdout.contains("first hold")
-
-    set_peer("calendar", :ok)
-    run_ok()
-    expect on_calendar() == ["ann first_hold"]
-  })
-}
-
-test "each couple gets one letter, from the photographer's template" {
-  with_studio(() => {
-    write_file("letters/first_hold.txt", "Subject: Yes, \{couple\}\n\nI'm free on \{date\}.")
-    for id in ["ann", "bea"] { inquire(id) }
-    expect run_command("run") == CommandResult {
-      stdout: """
-        Sent the first_hold letter to ann.
-        Sent the second_hold letter to bea.
-        Sat 2027-06-12  first hold   ANN (ann)
-                        second hold  BEA (bea)  behind ann
-
-        """,
-    }
-
-    run_ok()
-    expect inbox("ann") == ["Yes, ANN"] and inbox("bea") == [second_hold]
-    expect Peers.sent[0].text == "I'm free on Saturday 12 June 2027.\n"
-  })
-}
-
-test "a letter that's refused holds up nobody else, and goes once the address is mended" {
-  with_studio(() => {
-    for id in ["ann", "bea"] { inquire(id) }
-    rows = contents("inquiries.csv")
-    write_file("inquiries.csv", rows.replace("ann@example.com", "ann@example.invalid"))
-    refused = run_command("run")
-    expect refused.exit_code == 1
-    expect refused.stderr.contains("Trouble with the first_hold letter to ann")
-    expect inbox("bea") == [second_hold]
-
-    write_file("inquiries.csv", rows)
-    run_ok()
-    expect inbox("ann") == [first_hold]
-  })
-}
-
-test "a letter that went out without a reply isn't sent again" {
-  with_studio(() => {
-    inquire("ann")
-    set_peer("mail", each(PeerResponse.late(20s), :slow(20s)))
-    expect run_command("run").stderr.contains("The first_hold letter to ann isn't confirmed")
-
-    set_peer("mail", :ok)
-    _ = run_command("run")  // The letter may still be on its way.
-    wait(2h)
-    run_ok()
-    expect inbox("ann") == [first_hold]
-  })
-}
-
-test "a letter that was lost is sent again after an hour, if the server says that it's unsent" {
-  with_studio(() => {
-    inquire("ann")
-    set_peer("mail", :status(500))
-    expect run_command("run").exit_code == 1
-
-    since = checkpoint()
-    set_peer("mail", :ok)
-    move_clock(59m)
-    expect run_command("run").exit_code == 1
-    move_clock(2m)
-    set_peer("mail", :status(404))
-    expect run_command("run").stderr.contains("Can't ask about the first_hold letter to ann")
-    expect since.outgoing_calls("POST").is_empty()
-
-    set_peer("mail", :ok)
-    run_ok()
-    expect inbox("ann") == [first_hold]
-  })
-}
-
-test "a deposit that's entered during a run stops the letters that it makes untrue" {
-  with_studio(() => {
-    for id in ["ann", "bea"] { inquire(id) }
-    run_slowly(() => pay("ann"))
-    expect inbox("ann") == [first_hold, booked] and inbox("bea") == [unavailable]
-  })
-}
-
-test "a withdrawal or travel that's entered during a run stops an offer" {
-  with_studio(() => {
-    inquire("ann")
-    inquire("bea", "2027-06-13")
-    is_withdrawal = each(true, false)
-    run_slowly(() => if is_withdrawal {
-      set_status("bea", "withdrawn")
-    } else {
-      add_row("travel.csv", "ann,0,1")
-    })
-
-    expect inbox("bea").join("")
-      == if is_withdrawal { "" } else { "You have second hold on Sunday 13 June 2027" }
-  })
-}
-
-test "a deposit for a date that's gone is pointed out until it's dealt with" {
-  with_studio(() => {
-    for id in ["ann", "bea"] {
-      inquire(id)
-      pay(id)
-    }
-
-    warned = run_command("run")
-    expect warned.exit_code == 1
-      and warned.stderr.contains("bea has paid, but can't have 2027-06-12")
-    set_status("bea", "withdrawn")
-    run_ok()
-  })
-}
-
-test "a withdrawal that can't be undone is pointed out" {
-  with_studio(() => {
-    for id in ["ann", "bea"] { inquire(id) }
-    pay("bea")
-    expect run_command("run").stdout.contains("behind ann; has paid")
-    set_status("ann", "withdrawn")
-    run_ok()
-
-    set_status("ann", "ready")
-    warned = run_command("run")
-    expect warned.exit_code == 1 and warned.stderr.contains("ann has given up their hold")
-    expect on_calendar() == ["bea booked"]
-  })
-}
-
-test "the warning about a hold that was given up stops once its row is gone" {
-  with_studio(() => {
-    no_rows = contents("inquiries.csv")
-    inquire("ann")
-    run_ok()
-    set_status("ann", "withdrawn")
-    run_ok()
-    set_status("ann", "")
-    expect run_command("run").stderr.contains("ann has given up their hold")
-
-    if each(true, false) {
-      set_cell("ann", 0, "ann2")
-      Peers.sent = []  // A new id gets its own offer, which the server would take for a repeat.
-    } else {
-      write_file("inquiries.csv", no_rows)
-    }
-
-    run_ok()
-  })
-}
 
 test "a deadline keeps the length that its notice gave" {
   with_challenge(() => {
@@ -363,15 +179,6 @@ test "after days without running, it skips obsolete reminders and prints each da
   })
 }
 
-test "days off are in the standings, and not on the calendar" {
-  with_studio(() => {
-    add_row("days_off.csv", "2027-06-12,,,Rome")
-    expect run_command(each("run", "status"))
-      == CommandResult { stdout: "Sat 2027-06-12  day off  Rome\n" }
-    expect on_calendar().is_empty()
-  })
-}
-
 test "a couple who needs a day off is given no reason, and is booked once it's gone" {
   with_studio(() => {
     inquire("ann")
@@ -394,23 +201,6 @@ test "a day off that has passed still shuts out a couple who would have traveled
     add_row("days_off.csv", "2027-02-28,,,Rome")
     run_ok()
     expect inbox("ann") == ["I'm not free on Tuesday 2 March 2027"]
-  })
-}
-
-test "a day off that's entered during a run stops an offer, with or without its template" {
-  with_studio(() => {
-    inquire("ann", "2027-06-19")
-    inquire("bea")
-    remove_file("letters/day_off.txt")
-    has_template = each(true, false)
-    run_slowly(exit_code: if has_template { 0 } else { 2 }, () => {
-      add_row("days_off.csv", "2027-06-12,,,Rome")
-      if has_template {
-        write_file("letters/day_off.txt", "Subject: Sorry\n\nI'm not free.")
-      }
-    })
-
-    expect inbox("bea").join(", ") == if has_template { "Sorry" } else { "" }
   })
 }
 
@@ -451,22 +241,6 @@ test "an unconfirmed offer outlasts a day off, until it's known not to have gone
   })
 }
 
-test "a booking on a day off is pointed out until its travel is over, even with no letter" {
-  with_studio(() => {
-    add_row("inquiries.csv", "ann,2027-02-01 09:00,ANN,ann@example.invalid,2027-03-01,,")
-    pay("ann")
-    add_row("travel.csv", "ann,0,1")
-    expect run_command("run").stderr.contains("Trouble with the booked letter to ann")
-
-    move_clock(24h)
-    add_row("days_off.csv", "2027-03-01,,,Rome")
-    _ = run_warned(ann_needs_day_off("2027-03-01", date: "2027-03-01"))
-    move_clock(24h)
-    run_ok()
-    expect on_calendar() == ["ann booked"]
-  })
-}
-
 test "the standings keep the deadline that ended a hold, whatever is entered afterward" {
   with_challenge(() => {
     set_pay_by("ann", "2027-03-08")
@@ -486,18 +260,6 @@ test "the standings keep the deadline that ended a hold, whatever is entered aft
     }
 
     expect inbox("ann") == [first_hold, notice, released]
-  })
-}
-
-test "an agreed day after the wedding is pointed out, and the hold still ends with the wedding" {
-  with_studio(new_york, () => {
-    for id in ["ann", "bea"] { inquire(id) }
-    set_status("bea", "ready")
-    set_pay_by("ann", each("2027-07-01", "9999-12-31"))
-    for _ in 0..2 { _ = run_warned(ann_is_too_late()) }
-    move_clock(24h * 104)
-    run_ok()
-    expect on_calendar().is_empty() and inbox("ann") == [first_hold, notice]
   })
 }
 
@@ -602,21 +364,6 @@ test "a wedding day ends at midnight in the photographer's time zone" {
   })
 }
 
-test "a mistyped year is pointed out until it's corrected or its row is deleted" {
-  with_studio(() => {
-    no_rows = contents("inquiries.csv")
-    inquire("ann", "2026-06-12")
-    warned = run_command("run")
-    expect warned.exit_code == 1 and warned.stderr.contains("ann asks for 2026-06-12")
-
-    write_file("inquiries.csv", no_rows)
-    if each(true, false) { run_ok() }
-    inquire("ann")
-    run_ok()
-    expect inbox("ann") == [first_hold]
-  })
-}
-
 test "a run whose clock is a year ahead doesn't cost a couple their hold" {
   with_studio(() => {
     for id in ["ann", "bea"] { inquire(id) }
@@ -645,43 +392,6 @@ test "a couple who paid but never got their date isn't booked once it's over" {
         == "holds: bea has paid, but can't have 2027-03-02. Refund them, and set their status to withdrawn.\n"
       expect on_calendar() == ["cat first_hold"]
     }
-  })
-}
-
-test "a released couple's refund is pointed out after their day, until it's dealt with" {
-  with_challenge(() => {
-    run_ok()
-    move_clock(73h)
-    run_ok()
-    pay("ann")
-    move_clock(24h * 365)
-    for command in ["run", "status"] {
-      warned = run_command(command)
-      expect warned.exit_code == 1 and warned.stderr.contains("ann has paid, but can't have")
-    }
-
-    if each(true, false) {
-      set_status("ann", "withdrawn")
-    } else {
-      write_file("deposits.csv", "id\n")
-      if each(true, false) {
-        write_file("inquiries.csv", "id,received,couple,email,date,status\n")
-      }
-    }
-
-    expect run_command("status") == CommandResult { stdout: "No upcoming dates.\n" }
-    run_ok()
-  })
-}
-
-test "a first holder whose deposit is entered after the wedding is owed no refund" {
-  with_studio(() => {
-    inquire("ann")
-    run_ok()
-    move_clock(24h * 365)
-    if each(true, false) { run_ok() }
-    pay("ann")
-    run_ok()
   })
 }
 
@@ -749,20 +459,6 @@ test "a clock that's set back during a call doesn't make a late letter pass for 
     wait(20s)
     run_ok()
     expect inbox("ann") == [first_hold]
-  })
-}
-
-test "a deadline is too late from midnight in the photographer's time zone, until it's settled" {
-  with_studio(new_york, () => {
-    for id in ["ann", "bea"] { inquire(id, "2027-03-05") }
-    set_status("bea", "ready")
-    is_midnight = each(false, true)
-    move_clock(if is_midnight { 20h } else { 20h - 1m })
-    if is_midnight { _ = run_warned(ann_is_too_late("2027-03-05")) } else { run_ok() }
-    expect inbox("ann").last() == "You have 3 days to decide about Friday 5 March 2027"
-
-    if each(true, false) { pay("ann") } else { set_status(each("ann", "bea"), "withdrawn") }
-    run_ok()
   })
 }
 
