@@ -47,20 +47,46 @@ fn Saved.json(self) -> Text {
     """
 }
 
+// A row of inquiries.csv. The couple asked on that day of January 2026, and their id and address
+// come from their names, unless the row gives its own.
+data Row {
+  names: Text,
+  asked: Int = 1,
+  date: Text = "2090-06-17",
+  status: Text = "",
+  pay_by: Text = "",
+  id: Text? = none,
+  email: Text? = none,
+  received: Text? = none,
+}
+
+fn Row.csv(self, has_pay_by: Bool) -> Text {
+  id = @id else @names.lower_ascii()
+  email = @email else "{@names.lower_ascii()}@example.com"
+  received = @received else "2026-01-0{@asked} 10:00"
+  cells = "{id},{received},{@names},{email},{@date},{@status}"
+  if has_pay_by { "{cells},{@pay_by}" } else { cells }
+}
+
+// With no `pay_by_heading`, inquiries.csv lacks that column.
 fn status(
   ledger: [Saved],
-  inquiries: [Str],
+  inquiries: [Row],
   deposits: Str = "",
   travel: Str = "",
   days_off: Str? = none,
   has_day_off_template: Bool = true,
-  columns: Str = "id,received,couple,email,date,status",
+  pay_by_heading: Str? = none,
 ) -> CommandResult {
+  var columns = "id,received,couple,email,date,status"
+  if pay_by_heading is some(heading) { columns.add(",{heading}") }
+  lines = inquiries.map(row => row.csv(has_pay_by: pay_by_heading is not none))
+
   var outcome: CommandResult? = none
   scenarios.run(program.main, autostart: false, settings: ["TZ=UTC"], () => {
     expect run_command("init").exit_code == 0
     write_file("ledger.json", `{"couples":[` + ledger.map(it => it.json()).join(",") + `]}`)
-    write_file("inquiries.csv", "{columns}\n{inquiries.join("\n")}\n")
+    write_file("inquiries.csv", "{columns}\n{lines.join("\n")}\n")
     write_file("deposits.csv", "id,amount\n{deposits}")
     write_file("travel.csv", "id,days_before,days_after\n{travel}")
     remove_file("days_off.csv")
@@ -75,20 +101,21 @@ fn status(
   outcome else panic("the scenario ran")
 }
 
+// Ann has first hold, and Bea is ready to pay. Ann's notice ran out on 13 January 2026.
 const ann = Saved {
   names: "Ann",
-  asked: 5,
+  asked: 1,
   stage: :first,
   answer: :first_hold,
-  notice_day: "2026-02-03",
+  notice_day: "2026-01-10",
 }
 
-const ann_row = "ann,2026-01-05 10:00,Ann,ann@example.com,2090-06-17,"
-const ready_bea = Saved { names: "Bea", asked: 6, interest: :ready }
-const ready_bea_row = "bea,2026-01-06 10:00,Bea,bea@example.com,2090-06-17,ready"
+const ann_row = Row { names: "Ann", asked: 1 }
+const ready_bea = Saved { names: "Bea", asked: 2, interest: :ready }
+const ready_bea_row = Row { names: "Bea", asked: 2, status: "ready" }
 
 test "an overdue deadline is dropped when its address changes" {
-  rows = ["ann,2026-01-05 10:00,Ann,anne@example.com,2090-06-17,", ready_bea_row]
+  rows = [Row { ..ann_row, email: "anne@example.com" }, ready_bea_row]
   expect status([ann, ready_bea], rows) == CommandResult {
     stdout: """
       Sat 2090-06-17  first hold   Ann (ann)  notice letter due
@@ -99,11 +126,11 @@ test "an overdue deadline is dropped when its address changes" {
 }
 
 test "an overdue deadline stands when only its address's capitals change" {
-  rows = ["ann,2026-01-05 10:00,Ann,Ann@Example.com,2090-06-17,", ready_bea_row]
+  rows = [Row { ..ann_row, email: "Ann@Example.com" }, ready_bea_row]
   expect status([ann, ready_bea], rows) == CommandResult {
     stdout: """
       Sat 2090-06-17  first hold  Bea (bea)  first_hold letter due
-                      released    Ann (ann)  deadline Fri 2026-02-06 12:00; released letter due
+                      released    Ann (ann)  deadline Tue 2026-01-13 12:00; released letter due
 
       """,
   }
@@ -115,16 +142,16 @@ fn overdue_weekend(has_cat_paid: Bool) -> CommandResult {
   interest: Interest = if has_cat_paid { :asking } else { :ready }
   status(
     [
-      ann,
+      Saved { ..ann, asked: 5, notice_day: "2026-02-03" },
       Saved { ..ann, names: "Bea", asked: 4, date: "2090-06-18", notice_day: "2026-02-02" },
       Saved { names: "Cat", asked: 7, interest, has_deposit: has_cat_paid },
       Saved { names: "Dee", asked: 8, last_day: "2090-06-18", interest: :ready, answer: :waitlist },
     ],
     [
-      ann_row,
-      "bea,2026-01-04 10:00,Bea,bea@example.com,2090-06-18,",
-      "cat,2026-01-07 10:00,Cat,cat@example.com,2090-06-17,{interest.name}",
-      "dee,2026-01-08 10:00,Dee,dee@example.com,2090-06-17,ready",
+      Row { ..ann_row, asked: 5 },
+      Row { names: "Bea", asked: 4, date: "2090-06-18" },
+      Row { names: "Cat", asked: 7, status: interest.name },
+      Row { names: "Dee", asked: 8, status: "ready" },
     ],
     deposits: if has_cat_paid { "cat,500\n" } else { "" },
     travel: "dee,0,1\n",
@@ -157,9 +184,9 @@ test "a hold is released for a ready couple who is still in line, even if its da
 
 // Ann's hold lasted through the wedding day, and Bea had paid.
 const past_ann = Saved { ..ann, date: "2026-06-13", notice_day: "2026-06-11" }
-const past_ann_row = "ann,2026-01-05 10:00,Ann,ann@example.com,2026-06-13,"
+const past_ann_row = Row { ..ann_row, date: "2026-06-13" }
 const past_bea = Saved { names: "Bea", asked: 6, date: "2026-06-13", has_deposit: true }
-const past_bea_row = "bea,2026-01-06 10:00,Bea,bea@example.com,2026-06-13,"
+const past_bea_row = Row { names: "Bea", asked: 6, date: "2026-06-13" }
 
 test "a refund is pointed out after the wedding day" {
   expect status([past_ann, past_bea], [past_ann_row, past_bea_row], "bea,500\n") == CommandResult {
@@ -170,12 +197,12 @@ test "a refund is pointed out after the wedding day" {
 }
 
 test "withdrawn couples, old records and a wedding on the day of its inquiry get no warning" {
-  rows: [Str] = [
+  rows = [
     past_ann_row,
-    "{past_bea_row}withdrawn",
-    "cat,2025-01-05 10:00,Cat,cat@example.com,2025-06-14,",
-    "dee,2026-03-01 10:00,Dee,dee@example.com,2025-06-21,withdrawn",
-    "eve,2026-03-07 10:00,Eve,eve@example.com,2026-03-07,",
+    Row { ..past_bea_row, status: "withdrawn" },
+    Row { names: "Cat", date: "2025-06-14", received: "2025-01-05 10:00" },
+    Row { names: "Dee", date: "2025-06-21", status: "withdrawn", received: "2026-03-01 10:00" },
+    Row { names: "Eve", date: "2026-03-07", received: "2026-03-07 10:00" },
   ]
   bea = Saved { ..past_bea, interest: :withdrawn, stage: :withdrawn }
   expect status([past_ann, bea], rows, "bea,500\ncat,500\n")
@@ -183,9 +210,9 @@ test "withdrawn couples, old records and a wedding on the day of its inquiry get
 }
 
 test "an inquiry with a mistyped year is pointed out" {
-  rows: [Str] = [
-    "ann,2027-01-05 14:30,Ann,ann@example.com,2026-06-15,",
-    "bea,2027-01-06 09:10,Bea,bea@example.com,2090-06-17,",
+  rows = [
+    Row { names: "Ann", date: "2026-06-15", received: "2027-01-05 14:30" },
+    Row { names: "Bea", received: "2027-01-06 09:10" },
   ]
   expect status([], rows) == CommandResult {
     exit_code: 1,
@@ -197,7 +224,7 @@ test "an inquiry with a mistyped year is pointed out" {
 // Days from today.
 type Offset = Int where -2 <= it <= 2
 
-data Row {
+data Dates {
   received: Offset,
   date: Offset,
   is_late_at_night: Bool,
@@ -206,14 +233,22 @@ data Row {
 }
 
 test "a row is pointed out just if it's not withdrawn and its date is before its inquiry" (
-  drawn: [Row; 4],
+  drawn: [Dates; 4],
 ) {
-  var rows = List<Text>(), deposits = "", warnings = ""
+  var rows = List<Row>(), deposits = "", warnings = ""
   for id, row in drawn {
     received = Date.from_day_number(march_1.day_number() + row.received)
     date = Date.from_day_number(march_1.day_number() + row.date)
     hour = if row.is_late_at_night { "23:59" } else { "00:00" }
-    rows.push("{id},{received} {hour},Couple {id},{id}@example.com,{date},{row.interest.name}")
+    rows.push(Row {
+      names: "Couple {id}",
+      date: "{date}",
+      status: row.interest.name,
+      id: "{id}",
+      email: "{id}@example.com",
+      received: "{received} {hour}",
+    })
+
     if row.has_paid { deposits.add("{id},500\n") }
     if row.interest != :withdrawn and row.date < row.received {
       warnings.add(
@@ -222,7 +257,7 @@ test "a row is pointed out just if it's not withdrawn and its date is before its
     }
   }
 
-  outcome = status([], [rows.join("\n")], deposits)
+  outcome = status([], rows, deposits)
   expect outcome.stderr.lines().filter(line => not line.contains("Refund")) == warnings.lines()
   expect outcome.exit_code == if outcome.stderr.is_empty() { 0 } else { 1 }
 }
@@ -242,18 +277,12 @@ test "a deadline that ends on the wedding day is pointed out" {
 
 // ## Days off
 
-// An inquiry that came on that day of January 2026.
-fn asks(names: Str, asked: Int, date: Str = "2090-06-17", interest: Str = "") -> Text {
-  id = names.lower_ascii()
-  "{id},2026-01-0{asked} 10:00,{names},{id}@example.com,{date},{interest}"
-}
-
 test "a couple who needs a day off for their wedding or travel holds nobody up" {
-  rows: [Str] = [
-    asks("Ann", 1),
-    asks("Bea", 2, "2090-06-18"),
-    asks("Cat", 3, "2090-06-11"),
-    asks("Dee", 4, "2090-06-11"),
+  rows = [
+    ann_row,
+    Row { names: "Bea", asked: 2, date: "2090-06-18" },
+    Row { names: "Cat", asked: 3, date: "2090-06-11" },
+    Row { names: "Dee", asked: 4, date: "2090-06-11" },
   ]
   outcome = status([], rows, travel: "cat,0,2\n", days_off: "2090-06-12,2090-06-17,,Holiday\n")
   expect outcome == CommandResult {
@@ -271,7 +300,7 @@ test "a couple who needs a day off for their wedding or travel holds nobody up" 
 test "a booking that the couple was never told of gives way to a day off" {
   untold = Saved { names: "Ann", asked: 1, has_deposit: true, stage: :booked, answer: none }
   days_off = "2090-06-17,,,My sister's wedding\n"
-  expect status([untold], [asks("Ann", 1)], "ann,500\n", days_off: days_off) == CommandResult {
+  expect status([untold], [ann_row], "ann,500\n", days_off: days_off) == CommandResult {
     exit_code: 1,
     stdout: """
       Sat 2090-06-17  day off      My sister's wedding
@@ -284,11 +313,11 @@ test "a booking that the couple was never told of gives way to a day off" {
 
 test "an overdue hold isn't released for a couple whom a day off shuts out" {
   ledger = [
-    Saved { ..ann, asked: 1, notice_day: "2026-01-10" },
-    Saved { ..ready_bea, asked: 2, last_day: "2090-06-18" },
+    ann,
+    Saved { ..ready_bea, last_day: "2090-06-18" },
     Saved { names: "Cat", asked: 3, answer: :waitlist },
   ]
-  rows: [Str] = [asks("Ann", 1), asks("Bea", 2, interest: "ready"), asks("Cat", 3)]
+  rows = [ann_row, ready_bea_row, Row { names: "Cat", asked: 3 }]
   outcome = status(ledger, rows, travel: "bea,0,1\n", days_off: "2090-06-18,,,Christening\n")
   expect outcome == CommandResult {
     stdout: """
@@ -303,8 +332,8 @@ test "an overdue hold isn't released for a couple whom a day off shuts out" {
 
 test "couples who have been promised their dates keep them, and are pointed out" {
   ledger = [
-    Saved { ..ann, asked: 1, last_day: "2090-06-18", notice_day: none },
-    Saved { ..ready_bea, asked: 2, date: "2090-06-18" },
+    Saved { ..ann, last_day: "2090-06-18", notice_day: none },
+    Saved { ..ready_bea, date: "2090-06-18" },
     Saved {
       names: "Cat",
       asked: 3,
@@ -314,10 +343,10 @@ test "couples who have been promised their dates keep them, and are pointed out"
       answer: :first_hold,
     },
   ]
-  rows: [Str] = [
-    asks("Ann", 1),
-    asks("Bea", 2, "2090-06-18", "ready"),
-    asks("Cat", 3, "2090-06-24"),
+  rows = [
+    ann_row,
+    Row { names: "Bea", asked: 2, date: "2090-06-18", status: "ready" },
+    Row { names: "Cat", asked: 3, date: "2090-06-24" },
   ]
   outcome = status(ledger, rows, "cat,500\n", "ann,0,1\n", "2090-06-18,2090-06-25,,Holiday\n")
   expect outcome == CommandResult {
@@ -338,7 +367,11 @@ test "couples who have been promised their dates keep them, and are pointed out"
 }
 
 test "weekdays keep only those days of a range" {
-  rows: [Str] = [asks("Ann", 1, "2090-06-10"), asks("Bea", 2), asks("Cat", 3, "2090-07-02")]
+  rows = [
+    Row { ..ann_row, date: "2090-06-10" },
+    Row { names: "Bea", asked: 2 },
+    Row { names: "Cat", asked: 3, date: "2090-07-02" },
+  ]
   days_off = """
     2090-06-01,2090-06-30,SUN mon,Teaching
     2020-08-01,2020-08-14,,Old holiday
@@ -370,11 +403,11 @@ test "a booking's letter comes before a day off's, and neither follows the other
     },
     Saved { names: "Dee", asked: 4, date: "2090-06-25", answer: :unavailable },
   ]
-  rows: [Str] = [
-    asks("Ann", 1),
-    asks("Bea", 2),
-    asks("Cat", 3, "2090-06-25", "withdrawn"),
-    asks("Dee", 4, "2090-06-25"),
+  rows = [
+    ann_row,
+    Row { names: "Bea", asked: 2 },
+    Row { names: "Cat", asked: 3, date: "2090-06-25", status: "withdrawn" },
+    Row { names: "Dee", asked: 4, date: "2090-06-25" },
   ]
   days_off = "2090-06-18,9999-12-31,Sun,Sundays\n"
   expect status(ledger, rows, "ann,500\ncat,500\n", "bea,0,1\n", days_off) == CommandResult {
@@ -390,40 +423,33 @@ test "a booking's letter comes before a day off's, and neither follows the other
 }
 
 test "a row whose weekdays aren't in its range is a mistake" {
-  expect status([], [asks("Ann", 1)], days_off: "2090-06-12,2090-06-17,Sun,Holiday\n")
-    == CommandResult {
-      exit_code: 2,
-      stderr: "holds: days_off.csv: the row for 2090-06-12 covers no day\n",
-    }
+  expect status([], [ann_row], days_off: "2090-06-12,2090-06-17,Sun,Holiday\n") == CommandResult {
+    exit_code: 2,
+    stderr: "holds: days_off.csv: the row for 2090-06-12 covers no day\n",
+  }
 }
 
 test "a row needs the day_off template, even if nobody is due that letter" {
   days_off = "2090-08-01,2090-08-14,,Holiday\n"
-  expect status([], [asks("Ann", 1)], days_off: days_off, has_day_off_template: false)
-    == CommandResult {
-      exit_code: 2,
-      stderr: "holds: letters/day_off.txt: no such file or folder\n",
-    }
+  expect status([], [ann_row], days_off: days_off, has_day_off_template: false) == CommandResult {
+    exit_code: 2,
+    stderr: "holds: letters/day_off.txt: no such file or folder\n",
+  }
 }
 
 // ## A day to pay by
 
-const with_pay_by = "id,received,couple,email,date,status,pay_by"
-
-// Ann's and Cat's notices ran out on 13 January 2026.
-const holder = Saved { ..ann, asked: 1, notice_day: "2026-01-10" }
-const challenger = Saved { ..ready_bea, asked: 2 }
-
+// Cat's notice ran out when Ann's did.
 const two_challenges = [
-  holder,
-  challenger,
-  Saved { ..holder, names: "Cat", asked: 3, date: "2090-06-24" },
-  Saved { ..challenger, names: "Dee", asked: 4, date: "2090-06-24" },
+  ann,
+  ready_bea,
+  Saved { ..ann, names: "Cat", asked: 3, date: "2090-06-24" },
+  Saved { ..ready_bea, names: "Dee", asked: 4, date: "2090-06-24" },
 ]
 
 fn ann_pays_by(day: Str) -> CommandResult {
-  rows: [Str] = ["{asks("Ann", 1)},{day}", "{asks("Bea", 2)}ready,"]
-  status([holder, challenger], rows, columns: with_pay_by)
+  rows = [Row { ..ann_row, pay_by: day }, ready_bea_row]
+  status([ann, ready_bea], rows, pay_by_heading: "pay_by")
 }
 
 test "a deadline ends on the agreed day, and no letter announces it" {
@@ -437,9 +463,9 @@ test "a deadline ends on the agreed day, and no letter announces it" {
 }
 
 test "a couple who has paid waits for the agreed day" {
-  ledger = [holder, Saved { names: "Bea", asked: 2, has_deposit: true }]
-  rows: [Str] = ["{asks("Ann", 1)},2090-06-01", "{asks("Bea", 2)},"]
-  expect status(ledger, rows, "bea,500\n", columns: with_pay_by) == CommandResult {
+  ledger = [ann, Saved { names: "Bea", asked: 2, has_deposit: true }]
+  rows = [Row { ..ann_row, pay_by: "2090-06-01" }, Row { names: "Bea", asked: 2 }]
+  expect status(ledger, rows, "bea,500\n", pay_by_heading: "pay_by") == CommandResult {
     stdout: """
       Sat 2090-06-17  first hold   Ann (ann)  deadline Thu 2090-06-01 23:59
                       second hold  Bea (bea)  behind ann; has paid
@@ -449,13 +475,13 @@ test "a couple who has paid waits for the agreed day" {
 }
 
 test "a hold is released after its agreed day, and a challenger's day counts for nothing" {
-  rows: [Str] = [
-    "{asks("Ann", 1)},2026-01-20",
-    "{asks("Bea", 2)}ready,",
-    "{asks("Cat", 3, "2090-06-24")},",
-    "{asks("Dee", 4, "2090-06-24")}ready,2090-06-01",
+  rows = [
+    Row { ..ann_row, pay_by: "2026-01-20" },
+    ready_bea_row,
+    Row { names: "Cat", asked: 3, date: "2090-06-24" },
+    Row { names: "Dee", asked: 4, date: "2090-06-24", status: "ready", pay_by: "2090-06-01" },
   ]
-  expect status(two_challenges, rows, columns: with_pay_by) == CommandResult {
+  expect status(two_challenges, rows, pay_by_heading: "pay_by") == CommandResult {
     stdout: """
       Sat 2090-06-17  first hold  Bea (bea)  first_hold letter due
                       released    Ann (ann)  deadline Tue 2026-01-20 23:59; released letter due
@@ -469,13 +495,13 @@ test "a hold is released after its agreed day, and a challenger's day counts for
 test "an agreed deadline ends when nobody is ready, or the deposit comes" {
   var ledger = two_challenges
   ledger[1].interest = :asking
-  rows: [Str] = [
-    "{asks("Ann", 1)},2090-06-01",
-    "{asks("Bea", 2)},",
-    "{asks("Cat", 3, "2090-06-24")},2090-06-01",
-    "{asks("Dee", 4, "2090-06-24")}ready,",
+  rows = [
+    Row { ..ann_row, pay_by: "2090-06-01" },
+    Row { names: "Bea", asked: 2 },
+    Row { names: "Cat", asked: 3, date: "2090-06-24", pay_by: "2090-06-01" },
+    Row { names: "Dee", asked: 4, date: "2090-06-24", status: "ready" },
   ]
-  expect status(ledger, rows, "cat,500\n", columns: with_pay_by) == CommandResult {
+  expect status(ledger, rows, "cat,500\n", pay_by_heading: "pay_by") == CommandResult {
     stdout: """
       Sat 2090-06-17  first hold   Ann (ann)  deadline_lifted letter due
                       second hold  Bea (bea)  behind ann
@@ -501,11 +527,11 @@ test "an agreed day is too late if it's the wedding day" {
 
 test "a day that's entered after a release changes nothing" {
   ledger = [
-    Saved { ..holder, stage: :lapsed, later: [:released] },
-    Saved { ..challenger, stage: :first, later: [:first_hold, :check_in] },
+    Saved { ..ann, stage: :lapsed, later: [:released] },
+    Saved { ..ready_bea, stage: :first, later: [:first_hold, :check_in] },
   ]
-  rows: [Str] = ["{asks("Ann", 1)},2090-06-01", "{asks("Bea", 2)}ready,"]
-  expect status(ledger, rows, columns: with_pay_by) == CommandResult {
+  rows = [Row { ..ann_row, pay_by: "2090-06-01" }, ready_bea_row]
+  expect status(ledger, rows, pay_by_heading: "pay_by") == CommandResult {
     stdout: """
       Sat 2090-06-17  first hold  Bea (bea)
                       released    Ann (ann)  deadline Tue 2026-01-13 12:00
@@ -521,18 +547,16 @@ test "a pay_by that isn't a date stops the command" {
 }
 
 test "a column headed Pay by is a mistake" {
-  rows: [Str] = ["{asks("Ann", 1)},2090-06-01", "{asks("Bea", 2)}ready,"]
-  expect status([holder, challenger], rows, columns: with_pay_by.replace("pay_by", "Pay by"))
-    == CommandResult {
-      exit_code: 2,
-      stderr: "holds: inquiries.csv: the heading \"Pay by\" must be spelled pay_by\n",
-    }
+  rows = [Row { ..ann_row, pay_by: "2090-06-01" }, ready_bea_row]
+  expect status([ann, ready_bea], rows, pay_by_heading: "Pay by") == CommandResult {
+    exit_code: 2,
+    stderr: "holds: inquiries.csv: the heading \"Pay by\" must be spelled pay_by\n",
+  }
 }
 
 test "pay_by can have spaces around it, and a longer heading is ignored" {
-  rows: [Str] = ["{asks("Ann", 1)},2090-06-01,yes", "{asks("Bea", 2)}ready,,yes"]
-  columns = with_pay_by.replace("pay_by", " pay_by ,Pay by card")
-  expect status([holder, challenger], rows, columns: columns) == CommandResult {
+  rows = [Row { ..ann_row, pay_by: "2090-06-01,yes" }, Row { ..ready_bea_row, pay_by: ",yes" }]
+  expect status([ann, ready_bea], rows, pay_by_heading: " pay_by ,Pay by card") == CommandResult {
     stdout: """
       Sat 2090-06-17  first hold   Ann (ann)  deadline Thu 2090-06-01 23:59
                       second hold  Bea (bea)  behind ann; ready to pay
@@ -551,11 +575,11 @@ const booked_ann = Saved {
   answer: :booked,
 }
 
-const moved_rows = """
-  ann,2026-01-01 10:00,Ann,ann@example.com,2090-06-17,withdrawn,
-  ann2,2026-01-02 10:00,Ann,Ann@Example.com,2090-06-24,,
-  bea,2026-01-03 10:00,Bea,bea@example.com,2090-06-24,ready,
-  """
+const moved_rows: List<Row> = [
+  Row { ..ann_row, status: "withdrawn" },
+  Row { names: "Ann", asked: 2, date: "2090-06-24", id: "ann2", email: "Ann@Example.com" },
+  Row { names: "Bea", asked: 3, date: "2090-06-24", status: "ready" },
+]
 
 fn left_behind(old_id: Str, new_id: Str) -> CommandResult {
   CommandResult {
@@ -565,27 +589,27 @@ fn left_behind(old_id: Str, new_id: Str) -> CommandResult {
 }
 
 test "a deposit that's left on a couple's withdrawn row is a mistake" {
-  expect status([booked_ann], [moved_rows], "ann,500\n", columns: with_pay_by)
+  expect status([booked_ann], moved_rows, "ann,500\n", pay_by_heading: "pay_by")
     == left_behind("ann", "ann2")
 }
 
 test "a withdrawn row keeps its deposit if the couple's other rows are past or withdrawn" {
-  rows: [Str] = [
-    moved_rows,
-    "cat,2026-01-04 10:00,Cat,cat@example.com,2090-07-01,withdrawn,",
-    "cat2,2026-01-05 10:00,Cat,cat@example.com,2026-06-13,,",
-    "cat3,2026-01-06 10:00,Cat,cat@example.com,2090-07-08,withdrawn,",
+  rows = moved_rows + [
+    Row { names: "Cat", asked: 4, date: "2090-07-01", status: "withdrawn" },
+    Row { names: "Cat", asked: 5, date: "2026-06-13", id: "cat2" },
+    Row { names: "Cat", asked: 6, date: "2090-07-08", status: "withdrawn", id: "cat3" },
   ]
-  expect status([booked_ann], rows, "ann2,500\ncat,500\n", columns: with_pay_by) == CommandResult {
-    stdout: """
-      Sat 2090-06-17  withdrawn    Ann (ann)
-      Sat 2090-06-24  booked       Ann (ann2)  booked letter due
-                      unavailable  Bea (bea)   unavailable letter due
-      Sat 2090-07-01  withdrawn    Cat (cat)
-      Sat 2090-07-08  withdrawn    Cat (cat3)
+  expect status([booked_ann], rows, "ann2,500\ncat,500\n", pay_by_heading: "pay_by")
+    == CommandResult {
+      stdout: """
+        Sat 2090-06-17  withdrawn    Ann (ann)
+        Sat 2090-06-24  booked       Ann (ann2)  booked letter due
+                        unavailable  Bea (bea)   unavailable letter due
+        Sat 2090-07-01  withdrawn    Cat (cat)
+        Sat 2090-07-08  withdrawn    Cat (cat3)
 
-      """,
-  }
+        """,
+    }
 }
 
 table Mailbox | address: Str {
@@ -599,10 +623,17 @@ data Request { mailbox: Mailbox, date: Offset, interest: Interest, has_paid: Boo
 test "the sheets are refused just if an upcoming, unpaid row's address has a withdrawn deposit" (
   drawn: [Request; 5],
 ) {
-  var rows = List<Text>(), deposits = "", refusals = List<CommandResult>()
+  var rows = List<Row>(), deposits = "", refusals = List<CommandResult>()
   for id, row in drawn {
     date = Date.from_day_number(march_1.day_number() + row.date)
-    rows.push("{id},2026-01-01 10:00,Zoë,{row.mailbox.address},{date},{row.interest.name}")
+    rows.push(Row {
+      names: "Zoë",
+      date: "{date}",
+      status: row.interest.name,
+      id: "{id}",
+      email: row.mailbox.address,
+    })
+
     if row.has_paid { deposits.add("{id},500\n") }
     if row.has_paid or row.interest == :withdrawn or row.date < 0 { continue }
 
@@ -614,14 +645,14 @@ test "the sheets are refused just if an upcoming, unpaid row's address has a wit
     }
   }
 
-  outcome = status([], [rows.join("\n")], deposits)
+  outcome = status([], rows, deposits)
   expect if refusals.is_empty() { outcome.exit_code < 2 } else { refusals.has(outcome) }
 }
 
 test "a couple who came back under a new id isn't warned about, and both ids are in the standings" {
   gone = Saved { names: "Ann", asked: 1, stage: :withdrawn, answer: :first_hold }
-  row = "ann2,2026-01-01 10:00,Ann,ann@example.com,2090-06-17,,"
-  expect status([gone], [row], columns: with_pay_by) == CommandResult {
+  row = Row { ..ann_row, id: "ann2" }
+  expect status([gone], [row], pay_by_heading: "pay_by") == CommandResult {
     stdout: """
       Sat 2090-06-17  first hold  Ann (ann2)  first_hold letter due
                       withdrawn   Ann (ann)
