@@ -114,6 +114,8 @@ const ann_row = Row { names: "Ann", asked: 1 }
 const ready_bea = Saved { names: "Bea", asked: 2, interest: :ready }
 const ready_bea_row = Row { names: "Bea", asked: 2, status: "ready" }
 
+// ## Deadlines
+
 test "an overdue deadline is dropped when its address changes" {
   rows = [Row { ..ann_row, email: "anne@example.com" }, ready_bea_row]
   expect status([ann, ready_bea], rows) == CommandResult {
@@ -181,6 +183,209 @@ test "a hold is released for a ready couple who is still in line, even if its da
       """,
   }
 }
+
+test "an overdue hold isn't released for a couple whom a day off shuts out" {
+  ledger = [
+    ann,
+    Saved { ..ready_bea, last_day: "2090-06-18" },
+    Saved { names: "Cat", asked: 3, answer: :waitlist },
+  ]
+  rows = [ann_row, ready_bea_row, Row { names: "Cat", asked: 3 }]
+  outcome = status(ledger, rows, travel: "bea,0,1\n", days_off: "2090-06-18,,,Christening\n")
+  expect outcome == CommandResult {
+    stdout: """
+      Sat 2090-06-17  first hold   Ann (ann)    deadline_lifted letter due
+                      second hold  Cat (cat)    behind ann; second_hold letter due
+                      unavailable  Bea (bea)    away 2090-06-17 to 2090-06-18; day off 2090-06-18; day_off letter due
+      Sun 2090-06-18  day off      Christening
+
+      """,
+  }
+}
+
+// ## Deadlines with a day to pay by
+
+// Cat's notice ran out when Ann's did.
+const two_challenges = [
+  ann,
+  ready_bea,
+  Saved { ..ann, names: "Cat", asked: 3, date: "2090-06-24" },
+  Saved { ..ready_bea, names: "Dee", asked: 4, date: "2090-06-24" },
+]
+
+fn ann_pays_by(day: Str) -> CommandResult {
+  rows = [Row { ..ann_row, pay_by: day }, ready_bea_row]
+  status([ann, ready_bea], rows, pay_by_heading: "pay_by")
+}
+
+test "a deadline ends on the agreed day, and no letter announces it" {
+  expect ann_pays_by("2090-06-01") == CommandResult {
+    stdout: """
+      Sat 2090-06-17  first hold   Ann (ann)  deadline Thu 2090-06-01 23:59
+                      second hold  Bea (bea)  behind ann; ready to pay
+
+      """,
+  }
+}
+
+test "a couple who has paid waits for the agreed day" {
+  ledger = [ann, Saved { names: "Bea", asked: 2, has_deposit: true }]
+  rows = [Row { ..ann_row, pay_by: "2090-06-01" }, Row { names: "Bea", asked: 2 }]
+  expect status(ledger, rows, "bea,500\n", pay_by_heading: "pay_by") == CommandResult {
+    stdout: """
+      Sat 2090-06-17  first hold   Ann (ann)  deadline Thu 2090-06-01 23:59
+                      second hold  Bea (bea)  behind ann; has paid
+
+      """,
+  }
+}
+
+test "a hold is released after its agreed day, and a challenger's day counts for nothing" {
+  rows = [
+    Row { ..ann_row, pay_by: "2026-01-20" },
+    ready_bea_row,
+    Row { names: "Cat", asked: 3, date: "2090-06-24" },
+    Row { names: "Dee", asked: 4, date: "2090-06-24", status: "ready", pay_by: "2090-06-01" },
+  ]
+  expect status(two_challenges, rows, pay_by_heading: "pay_by") == CommandResult {
+    stdout: """
+      Sat 2090-06-17  first hold  Bea (bea)  first_hold letter due
+                      released    Ann (ann)  deadline Tue 2026-01-20 23:59; released letter due
+      Sat 2090-06-24  first hold  Dee (dee)  first_hold letter due
+                      released    Cat (cat)  deadline Tue 2026-01-13 12:00; released letter due
+
+      """,
+  }
+}
+
+test "an agreed deadline ends when nobody is ready, or the deposit comes" {
+  var ledger = two_challenges
+  ledger[1].interest = :asking
+  rows = [
+    Row { ..ann_row, pay_by: "2090-06-01" },
+    Row { names: "Bea", asked: 2 },
+    Row { names: "Cat", asked: 3, date: "2090-06-24", pay_by: "2090-06-01" },
+    Row { names: "Dee", asked: 4, date: "2090-06-24", status: "ready" },
+  ]
+  expect status(ledger, rows, "cat,500\n", pay_by_heading: "pay_by") == CommandResult {
+    stdout: """
+      Sat 2090-06-17  first hold   Ann (ann)  deadline_lifted letter due
+                      second hold  Bea (bea)  behind ann
+      Sat 2090-06-24  booked       Cat (cat)  booked letter due
+                      unavailable  Dee (dee)  unavailable letter due
+
+      """,
+  }
+}
+
+test "a day that's entered after a release changes nothing" {
+  ledger = [
+    Saved { ..ann, stage: :lapsed, later: [:released] },
+    Saved { ..ready_bea, stage: :first, later: [:first_hold, :check_in] },
+  ]
+  rows = [Row { ..ann_row, pay_by: "2090-06-01" }, ready_bea_row]
+  expect status(ledger, rows, pay_by_heading: "pay_by") == CommandResult {
+    stdout: """
+      Sat 2090-06-17  first hold  Bea (bea)
+                      released    Ann (ann)  deadline Tue 2026-01-13 12:00
+
+      """,
+  }
+}
+
+// ## Days off
+
+test "a couple who needs a day off for their wedding or travel holds nobody up" {
+  rows = [
+    ann_row,
+    Row { names: "Bea", asked: 2, date: "2090-06-18" },
+    Row { names: "Cat", asked: 3, date: "2090-06-11" },
+    Row { names: "Dee", asked: 4, date: "2090-06-11" },
+  ]
+  outcome = status([], rows, travel: "cat,0,2\n", days_off: "2090-06-12,2090-06-17,,Holiday\n")
+  expect outcome == CommandResult {
+    stdout: """
+      Sun 2090-06-11  first hold   Dee (dee)  first_hold letter due
+                      unavailable  Cat (cat)  away 2090-06-11 to 2090-06-13; day off 2090-06-12; day_off letter due
+      Mon 2090-06-12  day off      Holiday    to 2090-06-17
+      Sat 2090-06-17  unavailable  Ann (ann)  day off 2090-06-17; day_off letter due
+      Sun 2090-06-18  first hold   Bea (bea)  first_hold letter due
+
+      """,
+  }
+}
+
+test "a booking that the couple was never told of gives way to a day off" {
+  untold = Saved { names: "Ann", asked: 1, has_deposit: true, stage: :booked, answer: none }
+  days_off = "2090-06-17,,,My sister's wedding\n"
+  expect status([untold], [ann_row], "ann,500\n", days_off: days_off) == CommandResult {
+    exit_code: 1,
+    stdout: """
+      Sat 2090-06-17  day off      My sister's wedding
+                      unavailable  Ann (ann)            day off 2090-06-17; day_off letter due
+
+      """,
+    stderr: "holds: ann has paid, but can't have 2090-06-17. Refund them, and set their status to withdrawn.\n",
+  }
+}
+
+test "weekdays keep only those days of a range" {
+  rows = [
+    Row { ..ann_row, date: "2090-06-10" },
+    Row { names: "Bea", asked: 2 },
+    Row { names: "Cat", asked: 3, date: "2090-07-02" },
+  ]
+  days_off = """
+    2090-06-01,2090-06-30,SUN mon,Teaching
+    2020-08-01,2020-08-14,,Old holiday
+    2090-06-01,2090-06-01,,Dentist
+    """
+  expect status([], rows, travel: "bea,0,2\n", days_off: days_off) == CommandResult {
+    stdout: """
+      Thu 2090-06-01  day off      Teaching   to 2090-06-30; Mon Sun only
+                      day off      Dentist
+      Sat 2090-06-10  first hold   Ann (ann)  first_hold letter due
+      Sat 2090-06-17  unavailable  Bea (bea)  away 2090-06-17 to 2090-06-19; day off 2090-06-18; day_off letter due
+      Sun 2090-07-02  first hold   Cat (cat)  first_hold letter due
+
+      """,
+  }
+}
+
+test "a booking's letter comes before a day off's, and neither follows the other" {
+  paid = Saved { names: "Ann", asked: 1, has_deposit: true, stage: :booked, answer: :booked }
+  ledger = [
+    paid,
+    Saved {
+      ..paid,
+      names: "Cat",
+      asked: 3,
+      date: "2090-06-25",
+      interest: :withdrawn,
+      stage: :withdrawn,
+    },
+    Saved { names: "Dee", asked: 4, date: "2090-06-25", answer: :unavailable },
+  ]
+  rows = [
+    ann_row,
+    Row { names: "Bea", asked: 2 },
+    Row { names: "Cat", asked: 3, date: "2090-06-25", status: "withdrawn" },
+    Row { names: "Dee", asked: 4, date: "2090-06-25" },
+  ]
+  days_off = "2090-06-18,9999-12-31,Sun,Sundays\n"
+  expect status(ledger, rows, "ann,500\ncat,500\n", "bea,0,1\n", days_off) == CommandResult {
+    stdout: """
+      Sat 2090-06-17  booked       Ann (ann)
+                      unavailable  Bea (bea)  away 2090-06-17 to 2090-06-18; day off 2090-06-18; unavailable letter due
+      Sun 2090-06-18  day off      Sundays    to 9999-12-31; Sun only
+      Sun 2090-06-25  unavailable  Dee (dee)  day off 2090-06-25
+                      withdrawn    Cat (cat)
+
+      """,
+  }
+}
+
+// ## Warnings
 
 // Ann's hold lasted through the wedding day, and Bea had paid.
 const past_ann = Saved { ..ann, date: "2026-06-13", notice_day: "2026-06-11" }
@@ -275,58 +480,16 @@ test "a deadline that ends on the wedding day is pointed out" {
   }
 }
 
-// ## Days off
-
-test "a couple who needs a day off for their wedding or travel holds nobody up" {
-  rows = [
-    ann_row,
-    Row { names: "Bea", asked: 2, date: "2090-06-18" },
-    Row { names: "Cat", asked: 3, date: "2090-06-11" },
-    Row { names: "Dee", asked: 4, date: "2090-06-11" },
-  ]
-  outcome = status([], rows, travel: "cat,0,2\n", days_off: "2090-06-12,2090-06-17,,Holiday\n")
-  expect outcome == CommandResult {
-    stdout: """
-      Sun 2090-06-11  first hold   Dee (dee)  first_hold letter due
-                      unavailable  Cat (cat)  away 2090-06-11 to 2090-06-13; day off 2090-06-12; day_off letter due
-      Mon 2090-06-12  day off      Holiday    to 2090-06-17
-      Sat 2090-06-17  unavailable  Ann (ann)  day off 2090-06-17; day_off letter due
-      Sun 2090-06-18  first hold   Bea (bea)  first_hold letter due
-
-      """,
-  }
-}
-
-test "a booking that the couple was never told of gives way to a day off" {
-  untold = Saved { names: "Ann", asked: 1, has_deposit: true, stage: :booked, answer: none }
-  days_off = "2090-06-17,,,My sister's wedding\n"
-  expect status([untold], [ann_row], "ann,500\n", days_off: days_off) == CommandResult {
+test "an agreed day is too late if it's the wedding day" {
+  expect ann_pays_by("2090-06-16").exit_code == 0
+  expect ann_pays_by("2090-06-17") == CommandResult {
     exit_code: 1,
     stdout: """
-      Sat 2090-06-17  day off      My sister's wedding
-                      unavailable  Ann (ann)            day off 2090-06-17; day_off letter due
+      Sat 2090-06-17  first hold   Ann (ann)  deadline Sat 2090-06-17 23:59
+                      second hold  Bea (bea)  behind ann; ready to pay
 
       """,
-    stderr: "holds: ann has paid, but can't have 2090-06-17. Refund them, and set their status to withdrawn.\n",
-  }
-}
-
-test "an overdue hold isn't released for a couple whom a day off shuts out" {
-  ledger = [
-    ann,
-    Saved { ..ready_bea, last_day: "2090-06-18" },
-    Saved { names: "Cat", asked: 3, answer: :waitlist },
-  ]
-  rows = [ann_row, ready_bea_row, Row { names: "Cat", asked: 3 }]
-  outcome = status(ledger, rows, travel: "bea,0,1\n", days_off: "2090-06-18,,,Christening\n")
-  expect outcome == CommandResult {
-    stdout: """
-      Sat 2090-06-17  first hold   Ann (ann)    deadline_lifted letter due
-                      second hold  Cat (cat)    behind ann; second_hold letter due
-                      unavailable  Bea (bea)    away 2090-06-17 to 2090-06-18; day off 2090-06-18; day_off letter due
-      Sun 2090-06-18  day off      Christening
-
-      """,
+    stderr: "holds: ann's deadline ends too late for 2090-06-17. Settle it with them yourself.\n",
   }
 }
 
@@ -366,61 +529,19 @@ test "couples who have been promised their dates keep them, and are pointed out"
   }
 }
 
-test "weekdays keep only those days of a range" {
-  rows = [
-    Row { ..ann_row, date: "2090-06-10" },
-    Row { names: "Bea", asked: 2 },
-    Row { names: "Cat", asked: 3, date: "2090-07-02" },
-  ]
-  days_off = """
-    2090-06-01,2090-06-30,SUN mon,Teaching
-    2020-08-01,2020-08-14,,Old holiday
-    2090-06-01,2090-06-01,,Dentist
-    """
-  expect status([], rows, travel: "bea,0,2\n", days_off: days_off) == CommandResult {
+test "a couple who came back under a new id isn't warned about, and both ids are in the standings" {
+  gone = Saved { names: "Ann", asked: 1, stage: :withdrawn, answer: :first_hold }
+  row = Row { ..ann_row, id: "ann2" }
+  expect status([gone], [row], pay_by_heading: "pay_by") == CommandResult {
     stdout: """
-      Thu 2090-06-01  day off      Teaching   to 2090-06-30; Mon Sun only
-                      day off      Dentist
-      Sat 2090-06-10  first hold   Ann (ann)  first_hold letter due
-      Sat 2090-06-17  unavailable  Bea (bea)  away 2090-06-17 to 2090-06-19; day off 2090-06-18; day_off letter due
-      Sun 2090-07-02  first hold   Cat (cat)  first_hold letter due
+      Sat 2090-06-17  first hold  Ann (ann2)  first_hold letter due
+                      withdrawn   Ann (ann)
 
       """,
   }
 }
 
-test "a booking's letter comes before a day off's, and neither follows the other" {
-  paid = Saved { names: "Ann", asked: 1, has_deposit: true, stage: :booked, answer: :booked }
-  ledger = [
-    paid,
-    Saved {
-      ..paid,
-      names: "Cat",
-      asked: 3,
-      date: "2090-06-25",
-      interest: :withdrawn,
-      stage: :withdrawn,
-    },
-    Saved { names: "Dee", asked: 4, date: "2090-06-25", answer: :unavailable },
-  ]
-  rows = [
-    ann_row,
-    Row { names: "Bea", asked: 2 },
-    Row { names: "Cat", asked: 3, date: "2090-06-25", status: "withdrawn" },
-    Row { names: "Dee", asked: 4, date: "2090-06-25" },
-  ]
-  days_off = "2090-06-18,9999-12-31,Sun,Sundays\n"
-  expect status(ledger, rows, "ann,500\ncat,500\n", "bea,0,1\n", days_off) == CommandResult {
-    stdout: """
-      Sat 2090-06-17  booked       Ann (ann)
-                      unavailable  Bea (bea)  away 2090-06-17 to 2090-06-18; day off 2090-06-18; unavailable letter due
-      Sun 2090-06-18  day off      Sundays    to 9999-12-31; Sun only
-      Sun 2090-06-25  unavailable  Dee (dee)  day off 2090-06-25
-                      withdrawn    Cat (cat)
-
-      """,
-  }
-}
+// ## Mistakes
 
 test "a row whose weekdays aren't in its range is a mistake" {
   expect status([], [ann_row], days_off: "2090-06-12,2090-06-17,Sun,Holiday\n") == CommandResult {
@@ -434,109 +555,6 @@ test "a row needs the day_off template, even if nobody is due that letter" {
   expect status([], [ann_row], days_off: days_off, has_day_off_template: false) == CommandResult {
     exit_code: 2,
     stderr: "holds: letters/day_off.txt: no such file or folder\n",
-  }
-}
-
-// ## A day to pay by
-
-// Cat's notice ran out when Ann's did.
-const two_challenges = [
-  ann,
-  ready_bea,
-  Saved { ..ann, names: "Cat", asked: 3, date: "2090-06-24" },
-  Saved { ..ready_bea, names: "Dee", asked: 4, date: "2090-06-24" },
-]
-
-fn ann_pays_by(day: Str) -> CommandResult {
-  rows = [Row { ..ann_row, pay_by: day }, ready_bea_row]
-  status([ann, ready_bea], rows, pay_by_heading: "pay_by")
-}
-
-test "a deadline ends on the agreed day, and no letter announces it" {
-  expect ann_pays_by("2090-06-01") == CommandResult {
-    stdout: """
-      Sat 2090-06-17  first hold   Ann (ann)  deadline Thu 2090-06-01 23:59
-                      second hold  Bea (bea)  behind ann; ready to pay
-
-      """,
-  }
-}
-
-test "a couple who has paid waits for the agreed day" {
-  ledger = [ann, Saved { names: "Bea", asked: 2, has_deposit: true }]
-  rows = [Row { ..ann_row, pay_by: "2090-06-01" }, Row { names: "Bea", asked: 2 }]
-  expect status(ledger, rows, "bea,500\n", pay_by_heading: "pay_by") == CommandResult {
-    stdout: """
-      Sat 2090-06-17  first hold   Ann (ann)  deadline Thu 2090-06-01 23:59
-                      second hold  Bea (bea)  behind ann; has paid
-
-      """,
-  }
-}
-
-test "a hold is released after its agreed day, and a challenger's day counts for nothing" {
-  rows = [
-    Row { ..ann_row, pay_by: "2026-01-20" },
-    ready_bea_row,
-    Row { names: "Cat", asked: 3, date: "2090-06-24" },
-    Row { names: "Dee", asked: 4, date: "2090-06-24", status: "ready", pay_by: "2090-06-01" },
-  ]
-  expect status(two_challenges, rows, pay_by_heading: "pay_by") == CommandResult {
-    stdout: """
-      Sat 2090-06-17  first hold  Bea (bea)  first_hold letter due
-                      released    Ann (ann)  deadline Tue 2026-01-20 23:59; released letter due
-      Sat 2090-06-24  first hold  Dee (dee)  first_hold letter due
-                      released    Cat (cat)  deadline Tue 2026-01-13 12:00; released letter due
-
-      """,
-  }
-}
-
-test "an agreed deadline ends when nobody is ready, or the deposit comes" {
-  var ledger = two_challenges
-  ledger[1].interest = :asking
-  rows = [
-    Row { ..ann_row, pay_by: "2090-06-01" },
-    Row { names: "Bea", asked: 2 },
-    Row { names: "Cat", asked: 3, date: "2090-06-24", pay_by: "2090-06-01" },
-    Row { names: "Dee", asked: 4, date: "2090-06-24", status: "ready" },
-  ]
-  expect status(ledger, rows, "cat,500\n", pay_by_heading: "pay_by") == CommandResult {
-    stdout: """
-      Sat 2090-06-17  first hold   Ann (ann)  deadline_lifted letter due
-                      second hold  Bea (bea)  behind ann
-      Sat 2090-06-24  booked       Cat (cat)  booked letter due
-                      unavailable  Dee (dee)  unavailable letter due
-
-      """,
-  }
-}
-
-test "an agreed day is too late if it's the wedding day" {
-  expect ann_pays_by("2090-06-16").exit_code == 0
-  expect ann_pays_by("2090-06-17") == CommandResult {
-    exit_code: 1,
-    stdout: """
-      Sat 2090-06-17  first hold   Ann (ann)  deadline Sat 2090-06-17 23:59
-                      second hold  Bea (bea)  behind ann; ready to pay
-
-      """,
-    stderr: "holds: ann's deadline ends too late for 2090-06-17. Settle it with them yourself.\n",
-  }
-}
-
-test "a day that's entered after a release changes nothing" {
-  ledger = [
-    Saved { ..ann, stage: :lapsed, later: [:released] },
-    Saved { ..ready_bea, stage: :first, later: [:first_hold, :check_in] },
-  ]
-  rows = [Row { ..ann_row, pay_by: "2090-06-01" }, ready_bea_row]
-  expect status(ledger, rows, pay_by_heading: "pay_by") == CommandResult {
-    stdout: """
-      Sat 2090-06-17  first hold  Bea (bea)
-                      released    Ann (ann)  deadline Tue 2026-01-13 12:00
-
-      """,
   }
 }
 
@@ -564,8 +582,6 @@ test "pay_by can have spaces around it, and a longer heading is ignored" {
       """,
   }
 }
-
-// ## A couple who moves their date
 
 const booked_ann = Saved {
   names: "Ann",
@@ -647,16 +663,4 @@ test "the sheets are refused just if an upcoming, unpaid row's address has a wit
 
   outcome = status([], rows, deposits)
   expect if refusals.is_empty() { outcome.exit_code < 2 } else { refusals.has(outcome) }
-}
-
-test "a couple who came back under a new id isn't warned about, and both ids are in the standings" {
-  gone = Saved { names: "Ann", asked: 1, stage: :withdrawn, answer: :first_hold }
-  row = Row { ..ann_row, id: "ann2" }
-  expect status([gone], [row], pay_by_heading: "pay_by") == CommandResult {
-    stdout: """
-      Sat 2090-06-17  first hold  Ann (ann2)  first_hold letter due
-                      withdrawn   Ann (ann)
-
-      """,
-  }
 }
