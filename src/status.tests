@@ -21,6 +21,7 @@ data Saved {
   answer: Kind? = :second_hold,
   notice_day: Str? = none,
   later: List<Kind> = [],
+  unconfirmed: Kind? = none,
 }
 
 fn sent_json(kind: Kind) -> Text {
@@ -29,7 +30,7 @@ fn sent_json(kind: Kind) -> Text {
 
 fn Saved.json(self) -> Text {
   id = @names.lower_ascii()
-  var answer = "", notice = "", deadline = ""
+  var answer = "", notice = "", deadline = "", attempt = ""
   if @answer is some(kind) { answer = sent_json(kind) }
   later = @later.map(kind => ",{sent_json(kind)}").join("")
 
@@ -38,12 +39,20 @@ fn Saved.json(self) -> Text {
     deadline = `,"deadline":{"start":"DAYT12:00:00Z","days":3}`.replace("DAY", day)
   }
 
+  if @unconfirmed is some(kind) {
+    attempt =
+      `,"unconfirmed":{"id":"1","kind":"KIND","at":"2026-01-10T12:00:00Z","days":3}`.replace(
+        "KIND",
+        kind.name,
+      )
+  }
+
   """
     \{"inquiry":\{"id":"{id}","names":"{@names}","email":"{id}@example.com",
     "received":"2026-01-0{@asked}T10:00:00","date":"{@date}",
     "span":\{"first":"{@date}","last":"{@last_day else @date}"\},
     "interest":"{@interest.name}","has_deposit":{@has_deposit}\},"stage":"{@stage.name}",
-    "sent":[{answer}{notice}{later}]{deadline}\}
+    "sent":[{answer}{notice}{later}]{attempt}{deadline}\}
     """
 }
 
@@ -113,6 +122,74 @@ const ann = Saved {
 const ann_row = Row { names: "Ann", asked: 1 }
 const ready_bea = Saved { names: "Bea", asked: 2, interest: :ready }
 const ready_bea_row = Row { names: "Bea", asked: 2, status: "ready" }
+
+// ## The line
+
+test "README.md's two couples clash on a travel day" {
+  rows = [
+    Row { names: "Ann & Al", id: "ann", email: "ann@example.com", received: "2027-01-05 14:30" },
+    Row {
+      names: "Bea & Bo",
+      date: "2090-06-18",
+      status: "ready",
+      id: "bea",
+      email: "bea@example.com",
+      received: "2027-01-06 09:10",
+    },
+  ]
+  expect status([], rows, travel: "ann,0,1\n", pay_by_heading: "pay_by") == CommandResult {
+    stdout: """
+      Sat 2090-06-17  first hold   Ann & Al (ann)  away 2090-06-17 to 2090-06-18; first_hold letter due
+      Sun 2090-06-18  second hold  Bea & Bo (bea)  behind ann; ready to pay; second_hold letter due
+
+      """,
+  }
+}
+
+test "a day that nobody holds is kept for the earlier couple who is waiting for it" {
+  rows = [
+    ann_row,
+    Row { names: "Bea", asked: 2 },
+    Row { names: "Cat", asked: 3, date: "2090-06-18" },
+  ]
+  expect status([Saved { ..ann, notice_day: none }], rows, travel: "bea,0,1\n") == CommandResult {
+    stdout: """
+      Sat 2090-06-17  first hold    Ann (ann)  check_in letter due
+                      second hold   Bea (bea)  away 2090-06-17 to 2090-06-18; behind ann; second_hold letter due
+      Sun 2090-06-18  waiting list  Cat (cat)  behind bea; waitlist letter due
+
+      """,
+  }
+}
+
+const withdrawn_ann = Saved {
+  names: "Ann",
+  asked: 1,
+  interest: :withdrawn,
+  stage: :withdrawn,
+  answer: :first_hold,
+}
+
+test "a tie goes by the ledger's order, and not the sheet's" {
+  ledger = [
+    withdrawn_ann,
+    Saved { names: "Cat", asked: 2 },
+    Saved { names: "Bea", asked: 2, answer: :waitlist },
+  ]
+  rows = [
+    Row { ..ann_row, status: "withdrawn" },
+    Row { names: "Bea", asked: 2 },
+    Row { names: "Cat", asked: 2 },
+  ]
+  expect status(ledger, rows) == CommandResult {
+    stdout: """
+      Sat 2090-06-17  first hold   Cat (cat)  first_hold letter due
+                      second hold  Bea (bea)  behind cat; second_hold letter due
+                      withdrawn    Ann (ann)
+
+      """,
+  }
+}
 
 // ## Deadlines
 
@@ -541,6 +618,21 @@ test "a couple who came back under a new id isn't warned about, and both ids are
   }
 }
 
+test "an unconfirmed offer is pointed out after its row is gone, and holds back only its own date" {
+  ledger = [Saved { ..withdrawn_ann, answer: none, unconfirmed: :first_hold }]
+  rows = [Row { names: "Bea", asked: 2 }, Row { names: "Cat", asked: 3, date: "2090-06-24" }]
+  expect status(ledger, rows) == CommandResult {
+    exit_code: 1,
+    stdout: """
+      Sat 2090-06-17  first hold  Bea (bea)
+                      withdrawn   Ann (ann)
+      Sat 2090-06-24  first hold  Cat (cat)  first_hold letter due
+
+      """,
+    stderr: "holds: The first_hold letter to ann isn't confirmed. The next run will ask about it.\n",
+  }
+}
+
 // ## Mistakes
 
 test "a row whose weekdays aren't in its range is a mistake" {
@@ -589,6 +681,14 @@ const booked_ann = Saved {
   has_deposit: true,
   stage: :booked,
   answer: :booked,
+}
+
+test "travel that makes a booking clash with a promised hold is a mistake" {
+  bea = Saved { names: "Bea", asked: 2, date: "2090-06-18", stage: :first, answer: :first_hold }
+  rows = [ann_row, Row { names: "Bea", asked: 2, date: "2090-06-18" }]
+  refused = status([booked_ann, bea], rows, "ann,500\n", "ann,0,1\n")
+  expect refused.exit_code == 2 and refused.stdout == ""
+  expect refused.stderr.contains("ann and bea have each been promised their date")
 }
 
 const moved_rows: List<Row> = [

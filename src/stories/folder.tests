@@ -46,6 +46,14 @@ test "a run saves what it decided, even if it has no letter to send" {
 
 // ## Setting up
 
+test "init says what to do next" {
+  scenarios.run(program.main, autostart: false, () => {
+    expect run_command("init") == CommandResult {
+      stdout: "Ready. Add each inquiry to inquiries.csv, and then run `holds run`.\n",
+    }
+  })
+}
+
 test "init never replaces a file" {
   with_studio(() => {
     inquire("ann")
@@ -254,6 +262,17 @@ test "a lost sheet stops everything if the last run saw a row in it, even one th
     remove_file("days_off.csv")
     run_ok()
     expect inbox("ann") == [first_hold]
+  })
+}
+
+test "a saved ledger that has only seen days off still misses their sheet" {
+  with_studio(() => {
+    write_file("ledger.json", `{"couples":[],"had_days_off":true}`)
+    inquire("ann")
+    for file in ["days_off.csv", "letters/day_off.txt"] { remove_file(file) }
+    refused = run_command("status")
+    expect refused.exit_code == 2 and refused.stdout == ""
+    expect refused.stderr.starts_with("holds: days_off.csv is gone")
   })
 }
 
