@@ -1,6 +1,9 @@
 // The files in the working folder.
 import io
 import json
+import zone
+import ./days_off { DaysOff }
+import ./inquiry { Inquiry }
 import ./ledger { Ledger }
 import ./letter { Kind }
 import ./problem { Problem }
@@ -55,7 +58,7 @@ fn has_lost_ledger() -> Bool {
 }
 
 // Fails if deposits.csv or travel.csv is missing, once the saved ledger has any couple in it.
-pub fn check_for_lost_sheets() {
+fn check_for_lost_sheets() {
   var lost = List<Text>()
   for sheet in IrreplaceableSheet.all {
     if is_missing(sheet.path) {
@@ -78,8 +81,21 @@ fn create(path: Path, text: [u8]) {
   io.save_new(path, text) catch io.Error { reason: :exists, .. } {}
 }
 
+// Returns the ledger and the templates. Every template is checked now, so that a mistake shows
+// before the day that its letter is due. That leaves out day_off, which `read_entries` adds.
+pub fn open() -> (Ledger, Templates) {
+  ledger = load_ledger()
+  check_for_lost_sheets()  // This matters more than any template that was lost with them.
+  var templates = Templates()
+  for kind in Kind.all {
+    if kind != :day_off { templates.add(kind, read_template(kind)) }
+  }
+
+  (ledger, templates)
+}
+
 // A missing ledger isn't taken for an empty one, since that would forget every promise.
-pub fn load_ledger() -> Ledger {
+fn load_ledger() -> Ledger {
   saved = io.read(ledger_file) catch e {
     if e.reason is not :missing { fail file_problem(e) }
     fail Problem {
@@ -98,19 +114,32 @@ pub fn save_ledger(ledger: Ledger) {
 
 fn ledger_text(ledger: Ledger) -> Text { json.encode(ledger) + "\n" }
 
+// What the photographer has entered: the sheets' text, and what that says.
+pub data Entries { sheets: Sheets, days_off: List<DaysOff>, rows: List<Inquiry> }
+
+// A folder needs the day_off template only while it has days off. The first may be entered during a
+// run, so that template is read along with the sheets.
+pub fn read_entries(edit templates: Templates, had_days_off: Bool, local: zone.Zone) -> Entries {
+  sheets = read_sheets()
+  days_off = sheets.parse_days_off(had_days_off)
+  rows = sheets.parse(days_off, local)
+  if not days_off.is_empty() { templates.add(:day_off, read_template(:day_off)) }
+  Entries { sheets, days_off, rows }
+}
+
 pub fn read_sheets() -> Sheets {
-  check_for_lost_sheets()
   Sheets {
     inquiries: read("inquiries.csv"),
     deposits: read("deposits.csv"),
     travel: read("travel.csv"),
     days_off: read_if_there("days_off.csv"),
+  } catch problem {
+    check_for_lost_sheets()  // One may have been lost since `open`, which matters more.
+    fail problem
   }
 }
 
-pub fn read_templates() -> Templates { Templates.load(kind => read_template(kind)) }
-
-pub fn read_template(kind: Kind) -> Text { read("letters/{kind.name}.txt") }
+fn read_template(kind: Kind) -> Text { read("letters/{kind.name}.txt") }
 
 fn read(path: Path) -> Text {
   io.read_text(path) catch e { fail file_problem(e) }

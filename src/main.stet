@@ -10,7 +10,7 @@ import ./letter
 import ./mailer
 import ./problem { Problem }
 import ./report
-import ./studio { Outcome, Studio }
+import ./studio { Outcome, Studio, decide }
 
 // There's one way to send a letter, and it saves the attempt first.
 claim never uses mailer.Mailer.send except [Studio.send_letter]
@@ -49,12 +49,11 @@ fn run(options: RunOptions) -> u8 {
   }
 
   _lock = folder.lock()
-  var ledger = folder.load_ledger()
-  folder.check_for_lost_sheets()  // This matters more than any template that was lost with them.
+  var (ledger, templates) = folder.open()
   var studio = Studio {
     calendar: holds,
     mailer: mail,
-    templates: folder.read_templates(),
+    templates,
     local: local_zone(),
     deadline_days: options.days,
   }
@@ -66,16 +65,9 @@ fn run(options: RunOptions) -> u8 {
 fn status() -> u8 {
   local = local_zone()
   now = Clock.now()
-  var ledger = folder.load_ledger()
-  folder.check_for_lost_sheets()
-  var templates = folder.read_templates()  // A mistake there would stop a run, so it's reported.
-  sheets = folder.read_sheets()
-  days_off = sheets.parse_days_off(ledger.had_days_off)
-  rows = sheets.parse(days_off, local)
-  if not days_off.is_empty() { templates.add(:day_off, folder.read_template(:day_off)) }
-  ledger.take_in(rows, local.to_local(now).date)
-  ledger.advance(now)
-  print_report(ledger, Outcome { rows, days_off, troubles: [] }, local)
+  var (ledger, templates) = folder.open()
+  entries = decide(edit ledger, edit templates, now, local)
+  print_report(ledger, Outcome { entries, troubles: [] }, local)
 }
 
 fn local_zone() -> zone.Zone {
@@ -85,8 +77,8 @@ fn local_zone() -> zone.Zone {
 // Returns the exit code, which is 1 if anything needs the photographer's attention.
 fn print_report(ledger: Ledger, outcome: Outcome, local: zone.Zone) -> u8 {
   now = Clock.now()
-  Console.print(report.standings(ledger, outcome.days_off, now, local).trim_end())
-  warnings = outcome.troubles + report.warnings(ledger.couples, outcome.rows, now, local)
+  Console.print(report.standings(ledger, outcome.entries.days_off, now, local).trim_end())
+  warnings = outcome.troubles + report.warnings(ledger.couples, outcome.entries.rows, now, local)
   for warning in warnings { io.print_error("holds: {warning}") }
   if warnings.is_empty() { 0 } else { 1 }
 }

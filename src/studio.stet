@@ -5,10 +5,8 @@ import uuid
 import zone
 import ./calendar { Calendar }
 import ./couple { Couple }
-import ./days_off { DaysOff }
-import ./folder
+import ./folder { Entries }
 import ./followups
-import ./inquiry { Inquiry }
 import ./ledger { Ledger }
 import ./letter { Attempt, Days, Kind }
 import ./mailer { Mailer, Message }
@@ -24,9 +22,23 @@ pub data Studio {
 }
 
 pub data Outcome {
-  rows: List<Inquiry>,      // as they were last taken in
-  days_off: List<DaysOff>,  // likewise
-  troubles: List<Text>,     // what went wrong with the servers, which the next run tries again
+  entries: Entries,      // as they were last taken in
+  troubles: List<Text>,  // what went wrong with the servers, which the next run tries again
+}
+
+// Reads the sheets, and works out where everyone now stands. This saves and sends nothing, so
+// `status` shows just what a run would decide.
+pub fn decide(
+  edit ledger: Ledger,
+  edit templates: Templates,
+  now: Moment,
+  local: zone.Zone,
+) -> Entries {
+  entries = folder.read_entries(edit templates, ledger.had_days_off, local)
+  ledger.had_days_off = not entries.days_off.is_empty()
+  ledger.take_in(entries.rows, local.to_local(now).date)
+  ledger.advance(now)
+  entries
 }
 
 // The caller has to hold the folder's lock.
@@ -36,14 +48,10 @@ pub fn Studio.run(edit self, edit ledger: Ledger) -> Outcome {
     @settle_unconfirmed(edit ledger, edit troubles)
 
     now = Clock.now()
-    sheets = folder.read_sheets()
-    days_off = sheets.parse_days_off(ledger.had_days_off)
-    rows = sheets.parse(days_off, @local)
-
-    // The first day off may be entered during a run, so its template is read along with the sheets.
-    if not days_off.is_empty() { @templates.add(:day_off, folder.read_template(:day_off)) }
-    ledger.had_days_off = not days_off.is_empty()
-    @decide(edit ledger, rows, now)
+    scheduled = ledger.couples.map(couple => followups.scheduled_reminder(couple, now))
+    entries = decide(edit ledger, edit @templates, now, @local)
+    folder.save_ledger(ledger)
+    @print_skipped(ledger.couples, scheduled, now)
 
     @calendar.sync(ledger.couples) catch e {
       troubles.push("The calendar is out of date: {e.operator_message()}")
@@ -52,29 +60,25 @@ pub fn Studio.run(edit self, edit ledger: Ledger) -> Outcome {
     // A deposit may be entered, or a wedding day may end, while we wait for a server. If so,
     // everything is decided again.
     is_done = @send_due_letters(edit ledger, edit troubles, () => {
-      folder.read_sheets() == sheets and @date_at(Clock.now()) == @date_at(now)
+      folder.read_sheets() == entries.sheets and @date_at(Clock.now()) == @date_at(now)
     })
 
-    if is_done { return Outcome { rows, days_off, troubles } }
+    if is_done { return Outcome { entries, troubles } }
   }
 }
 
 fn Studio.date_at(self, moment: Moment) -> Date { @local.to_local(moment).date }
 
-fn Studio.decide(self, edit ledger: Ledger, inquiries: [Inquiry], now: Moment) {
+// `scheduled` has each couple's reminder, if its time had come before this run decided anything.
+fn Studio.print_skipped(self, couples: [Couple], scheduled: [Kind?], now: Moment) {
   today = @date_at(now)
-  reminders = ledger.couples.map(couple => followups.scheduled_reminder(couple, now))
-  ledger.take_in(inquiries, today)
-  ledger.advance(now)
-  folder.save_ledger(ledger)
-
-  for at, reminder in reminders {
+  for at, reminder in scheduled {
     // While a deadline still runs, its reminder may yet go, even from its last hour if a `pay_by`
     // is then entered.
-    if ledger.couples[at].stage == :first and ledger.couples[at].deadline is not none { continue }
+    if couples[at].stage == :first and couples[at].deadline is not none { continue }
 
-    if reminder is some(kind) and followups.true_letter(ledger.couples, at, now, today) != kind {
-      Console.print("Skipped {describe(ledger.couples[at], kind)}, which is out of date.")
+    if reminder is some(kind) and followups.true_letter(couples, at, now, today) != kind {
+      Console.print("Skipped {describe(couples[at], kind)}, which is out of date.")
     }
   }
 }

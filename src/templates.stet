@@ -24,16 +24,7 @@ pub type Templates { by_kind: Map<Kind, Template> }
 
 pub data Wording { subject: Text, body: Text }
 
-// Checks every template at once, so that a mistake shows before the day that its letter is due.
-// That leaves out day_off, which a folder needs only while it has days off.
-pub fn Templates.load(read: fn(Kind) -> Text fails Problem) -> Templates {
-  var by_kind = Map<Kind, Template>()
-  for kind in Kind.all {
-    if kind != :day_off { by_kind[kind] = parse(kind, read(kind)) }
-  }
-
-  Templates { by_kind }
-}
+pub fn Templates.new() -> Templates { Templates { by_kind: Map() } }
 
 pub fn Templates.add(edit self, kind: Kind, text: Str) { @by_kind[kind] = parse(kind, text) }
 

@@ -11,17 +11,17 @@ fn refusal(kind: Kind, text: Str) -> Text {
 }
 
 test "every kind of letter has a starter that names the couple and the date" {
-  var templates = Templates.load(kind => starter(kind))
-  templates.add(:day_off, starter(:day_off))
+  var templates = Templates()
+  for kind in Kind.all { templates.add(kind, starter(kind)) }
   wording = templates.fill(each(Kind.all), blank => "<{blank.name}>")
   expect wording.body.starts_with("Dear <couple>,\n") and wording.subject.contains("<date>")
 }
 
 test "a file from Windows is read, and braces in a name stay as they are" {
   text = "\u{feff}Subject: For \{couple\}\r\n\r\nHello,\r\n\{couple\}!\r\n"
-  expect Templates
-      .load(kind => if kind == :booked { text } else { starter(kind) })
-      .fill(:booked, _ => `{date}`)
+  var templates = Templates()
+  templates.add(:booked, text)
+  expect templates.fill(:booked, _ => `{date}`)
     == Wording { subject: `For {date}`, body: "Hello,\n\{date\}!\n" }
 }
 
