@@ -12,10 +12,12 @@ import ./templates { Templates }
 
 const ledger_file: Path = "ledger.json"
 
-// The sheets whose loss a run couldn't notice if an empty one took their place.
-table IrreplaceableSheet | path: Path     | first_line: Str {
-  deposits               | "deposits.csv" | "id,amount"
-  travel                 | "travel.csv"   | "id,days_before,days_after"
+// A sheet is irreplaceable if a run couldn't notice that an empty one had taken its place.
+table Sheet | path: Path      | first_line: Str                               | is_irreplaceable: Bool {
+  inquiries | "inquiries.csv" | "id,received,couple,email,date,status,pay_by" | false
+  deposits  | "deposits.csv"  | "id,amount"                                   | true
+  travel    | "travel.csv"    | "id,days_before,days_after"                   | true
+  days_off  | "days_off.csv"  | "first,last,weekdays,reason"                  | false
 }
 
 // Waits for any other run in this folder, and keeps them out until the result is dropped.
@@ -23,7 +25,8 @@ pub fn lock() -> io.Lock {
   io.lock("./") catch e { fail file_problem(e) }
 }
 
-// Creates whichever files are missing, and never replaces one.
+// Creates whichever files are missing, and never replaces one. It refuses, and creates nothing, if
+// an empty file would hide the loss of the ledger or of an irreplaceable sheet.
 pub fn set_up() {
   if has_lost_ledger() {
     fail Problem {
@@ -36,9 +39,7 @@ pub fn set_up() {
   {
     // This comes first, so that a folder that's half set up doesn't seem to have lost its ledger.
     create(ledger_file, ledger_text(Ledger()))
-    create("inquiries.csv", "id,received,couple,email,date,status,pay_by\n")
-    for sheet in IrreplaceableSheet.all { create(sheet.path, "{sheet.first_line}\n") }
-    create("days_off.csv", "first,last,weekdays,reason\n")
+    for sheet in Sheet.all { create(sheet.path, "{sheet.first_line}\n") }
     io.make_folders("letters")
     for (name, text) in templates.starters { create("letters/{name}", text) }
 
@@ -50,18 +51,18 @@ pub fn set_up() {
   }
 }
 
-// Letters may have been sent from any folder that has inquiries and templates.
+// Letters may have been sent from any folder that has inquiries and templates, or links to them.
 fn has_lost_ledger() -> Bool {
-  (not io.exists(ledger_file) and io.exists("inquiries.csv") and io.exists("letters")) catch e {
-    fail file_problem(e)
-  }
+  is_missing(ledger_file, follow_links: false)
+    and not is_missing(Sheet.inquiries.path, follow_links: false)
+    and not is_missing("letters", follow_links: false)
 }
 
-// Fails if deposits.csv or travel.csv is missing, once the saved ledger has any couple in it.
+// Fails if an irreplaceable sheet is missing, once the saved ledger has any couple in it.
 fn check_for_lost_sheets() {
   var lost = List<Text>()
-  for sheet in IrreplaceableSheet.all {
-    if is_missing(sheet.path) {
+  for sheet in Sheet.all {
+    if sheet.is_irreplaceable and is_missing(sheet.path) {
       lost.push(
         "{sheet.path.display()} is gone. Restore it. If you have to type it afresh, its first line is {sheet.first_line}"
       )
@@ -72,9 +73,11 @@ fn check_for_lost_sheets() {
   fail Problem { message: lost.join("\n") }
 }
 
-// A link that leads nowhere counts as missing.
-fn is_missing(path: Path) -> Bool {
-  (io.stat(path) is none) catch e { fail file_problem(e) }
+// A link that leads nowhere counts as missing, unless links aren't followed.
+fn is_missing(path: Path, follow_links: Bool = true) -> Bool {
+  (if follow_links { io.stat(path) is none } else { not io.exists(path) }) catch e {
+    fail file_problem(e)
+  }
 }
 
 fn create(path: Path, text: [u8]) {
@@ -96,11 +99,8 @@ pub fn open() -> (Ledger, Templates) {
 
 // A missing ledger isn't taken for an empty one, since that would forget every promise.
 fn load_ledger() -> Ledger {
-  saved = io.read(ledger_file) catch e {
-    if e.reason is not :missing { fail file_problem(e) }
-    fail Problem {
-      message: "there's no ledger.json here. In a new folder, run `holds init`. If the ledger was lost, restore it",
-    }
+  saved = read_if_there(() => io.read(ledger_file)) else fail Problem {
+    message: "there's no ledger.json here. In a new folder, run `holds init`. If the ledger was lost, restore it",
   }
 
   json.decode_saved<Ledger>(saved) catch e {
@@ -129,10 +129,10 @@ pub fn read_entries(edit templates: Templates, had_days_off: Bool, local: zone.Z
 
 pub fn read_sheets() -> Sheets {
   Sheets {
-    inquiries: read("inquiries.csv"),
-    deposits: read("deposits.csv"),
-    travel: read("travel.csv"),
-    days_off: read_if_there("days_off.csv"),
+    inquiries: read(Sheet.inquiries.path),
+    deposits: read(Sheet.deposits.path),
+    travel: read(Sheet.travel.path),
+    days_off: read_if_there(() => io.read_text(Sheet.days_off.path)),
   } catch problem {
     check_for_lost_sheets()  // One may have been lost since `open`, which matters more.
     fail problem
@@ -145,8 +145,9 @@ fn read(path: Path) -> Text {
   io.read_text(path) catch e { fail file_problem(e) }
 }
 
-fn read_if_there(path: Path) -> Text? {
-  io.read_text(path) catch e {
+// This doesn't ask `is_missing` first, since the file could go between the question and the read.
+fn read_if_there<T>(attempt: fn() -> T fails io.Error) -> T? {
+  attempt() catch e {
     if e.reason is not :missing { fail file_problem(e) }
     return none
   }
