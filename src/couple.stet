@@ -20,6 +20,9 @@ pub fn Deadline.end(self) -> Moment {
   if @pay_by is some(agreed) { max(agreed, as_told) } else { as_told }
 }
 
+// Whether it ends on its `pay_by`. A day that's too soon to count doesn't make it an agreed one.
+pub fn Deadline.is_agreed(self) -> Bool { @pay_by == @end() }
+
 pub data Couple {
   inquiry: Inquiry,
   stage: Stage = :waiting,

@@ -12,6 +12,12 @@ import ./terms {
 
 const check_in_delay: Duration = 24h * 7
 
+// The times of a deadline's reminder. The claims spell theirs out, so a slip here can't change
+// them.
+const quiet_start: Duration = 16h    // None is due this soon after the notice.
+const final_stretch: Duration = 36h  // It's due once this much is left, if not before.
+const time_to_act: Duration = 1h     // None goes with less than this left.
+
 pub fn next_letter(ledger: Ledger, at: Size, now: Moment, today: Date) -> Kind? {
   spec couple = ledger.couples[at]
 
@@ -127,17 +133,17 @@ pub fn scheduled_reminder(couple: Couple, now: Moment) -> Kind? {
   }
 }
 
-// A reminder is due in a deadline's last 36 hours or, unless it's an agreed one, its last third.
-// It's never due in the first 16 hours.
+// A reminder is due in a deadline's final stretch or, unless it's an agreed one, in its last third.
 fn reminder_time(deadline: Deadline) -> Moment {
-  end = deadline.end()
-  last_third = deadline.start + 16h * deadline.days
-  near_end = if deadline.pay_by == end { end - 36h } else { min(end - 36h, last_third) }
-  max(near_end, deadline.start + 16h)
+  two_thirds_of_a_day = 24h * 2 / 3
+  last_third_begins = deadline.start + two_thirds_of_a_day * deadline.days
+  stretch_begins = deadline.end() - final_stretch
+  due = if deadline.is_agreed() { stretch_begins } else { min(stretch_begins, last_third_begins) }
+  max(due, deadline.start + quiet_start)
 }
 
 pub fn is_too_late_to_remind(couple: Couple, now: Moment) -> Bool {
-  couple.deadline is some(deadline) and now > deadline.end() - 1h
+  couple.deadline is some(deadline) and now > deadline.end() - time_to_act
 }
 
 // An unconfirmed letter may still go out. It mustn't arrive after this couple's next one, or offer
