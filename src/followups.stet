@@ -133,6 +133,15 @@ pub fn scheduled_reminder(couple: Couple, now: Moment) -> Kind? {
   }
 }
 
+// Whether a run's decisions have made obsolete a reminder that was scheduled before them.
+pub fn is_skipped(couples: [Couple], at: Size, reminder: Kind, now: Moment, today: Date) -> Bool {
+  // While a deadline still runs, its reminder may yet go, even from its last hour if a `pay_by` is
+  // then entered.
+  if couples[at].stage == :first and couples[at].deadline is not none { return false }
+
+  true_letter(couples, at, now, today) != reminder
+}
+
 // A reminder is due in a deadline's final stretch or, unless it's an agreed one, in its last third.
 fn reminder_time(deadline: Deadline) -> Moment {
   two_thirds_of_a_day = 24h * 2 / 3

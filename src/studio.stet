@@ -73,11 +73,7 @@ fn Studio.date_at(self, moment: Moment) -> Date { @local.to_local(moment).date }
 fn Studio.print_skipped(self, couples: [Couple], scheduled: [Kind?], now: Moment) {
   today = @date_at(now)
   for at, reminder in scheduled {
-    // While a deadline still runs, its reminder may yet go, even from its last hour if a `pay_by`
-    // is then entered.
-    if couples[at].stage == :first and couples[at].deadline is not none { continue }
-
-    if reminder is some(kind) and followups.true_letter(couples, at, now, today) != kind {
+    if reminder is some(kind) and followups.is_skipped(couples, at, kind, now, today) {
       Console.print("Skipped {describe(couples[at], kind)}, which is out of date.")
     }
   }
@@ -144,9 +140,12 @@ fn Studio.send_due_letters<E>(
 
     while @next_letter(ledger, at) is some(kind) {
       if not is_current() { return false }
-      if @send_letter(edit ledger, at, kind) is some(reason) {
-        troubles.push("Trouble with {describe(ledger.couples[at], kind)}: {reason}")
-        break
+      match @send_letter(edit ledger, at, kind) {
+        :sent | :dropped => {}
+        :trouble(reason) => {
+          troubles.push("Trouble with {describe(ledger.couples[at], kind)}: {reason}")
+          break
+        }
       }
     }
   }
@@ -154,8 +153,12 @@ fn Studio.send_due_letters<E>(
   true
 }
 
-// Returns what went wrong, or none if the letter is confirmed sent or is no longer due.
-fn Studio.send_letter(self, edit ledger: Ledger, at: Size, kind: Kind) -> Text? {
+type Delivery =
+  | sent           // The mail server has confirmed it.
+  | dropped        // It was no longer due once it had been saved, so no call was made.
+  | trouble(Text)  // It was refused, or isn't confirmed.
+
+fn Studio.send_letter(self, edit ledger: Ledger, at: Size, kind: Kind) -> Delivery {
   proved require terms.may_send(ledger.couples, at, kind)
   claim if terms.nobody_waits_in_vain(old ledger.couples) {
     terms.nobody_waits_in_vain(ledger.couples)
@@ -205,7 +208,7 @@ fn Studio.send_letter(self, edit ledger: Ledger, at: Size, kind: Kind) -> Text? 
   if kind == :reminder and followups.is_too_late_to_remind(ledger.couples[at], Clock.now()) {
     ledger.drop_letter(at)
     folder.save_ledger(ledger)
-    return none
+    return :dropped
   }
 
   status = @mailer.send(message) catch e {
@@ -217,16 +220,18 @@ fn Studio.send_letter(self, edit ledger: Ledger, at: Size, kind: Kind) -> Text? 
     }
 
     folder.save_ledger(ledger)
-    return e.operator_message()
+    return :trouble(e.operator_message())
   }
 
-  if status != :sent { return "the mail server says that it's {status.name}" }
+  if status != :sent {
+    return :trouble("the mail server says that it's {status.name}")
+  }
 
   // A clock that's set back meanwhile mustn't start a deadline before its notice went. The steady
   // clock may only count whole milliseconds, so its reading is rounded up.
   elapsed = Clock.monotonic() - started + 1ms
   confirm(edit ledger, at, kind, max(Clock.now(), attempt.at + elapsed))
-  none
+  :sent
 }
 
 fn Studio.compose(self, couple: Couple, attempt: Attempt) -> Message {
