@@ -79,45 +79,63 @@ pub fn Couple.take_in(edit self, row: Inquiry, today: Date) {
     @holds()
   }
 
-  if @was_written_to() and row.names != @inquiry.names and row.email != @inquiry.email {
+  // The order matters. Each step compares the row with the old inquiry, so that's replaced last. A
+  // released couple's deadline is left alone even as they withdraw, so it comes before the stage.
+  @check_same_wedding(row)
+  @follow_address(row.email)
+  @follow_pay_by(row.pay_by)
+  @stage = @next_stage(row, today)
+  @inquiry = row
+}
+
+// Fails if the row is no longer about the wedding that the couple's letters were for.
+fn Couple.check_same_wedding(self, row: Inquiry) {
+  if not @was_written_to() { return }
+
+  if row.names != @inquiry.names and row.email != @inquiry.email {
     fail Problem {
       message: "inquiries.csv: {row.id} was {@inquiry.names}, at {@inquiry.email}. Another couple needs a new id. If it's the same couple, correct their names in one run and their address in the next",
     }
   }
 
-  if @was_written_to() and row.date != @inquiry.date {
+  if row.date != @inquiry.date {
     fail Problem {
       message: "inquiries.csv: {row.id} asked for {@inquiry.date}. Put that date back. For another date, withdraw the row and add one with a new id. Then move the deposit and travel to that id",
     }
   }
+}
 
-  // They may never have seen a notice that went to their old address, but a release is final.
-  if not @has_address(row.email) {
-    if @stage != :lapsed { @deadline = none }
-    if edit @unconfirmed is some(attempt) and attempt.old_address is none {
-      attempt.old_address = @inquiry.email
-    }
+// They may never have seen a notice that went to their old address, but a release is final.
+fn Couple.follow_address(edit self, email: Str) {
+  if @has_address(email) { return }
+
+  if @stage != :lapsed { @deadline = none }
+  if edit @unconfirmed is some(attempt) and attempt.old_address is none {
+    attempt.old_address = @inquiry.email
   }
+}
 
-  if @stage != :lapsed and edit @deadline is some(deadline) { deadline.pay_by = row.pay_by }
+fn Couple.follow_pay_by(edit self, pay_by: Moment?) {
+  if @stage != :lapsed and edit @deadline is some(deadline) { deadline.pay_by = pay_by }
+}
+
+// Fails if a firm booking has lost its deposit.
+fn Couple.next_stage(self, row: Inquiry, today: Date) -> Stage {
+  if row.interest == :withdrawn { return :withdrawn }
 
   // Until something has been promised, or a booked wedding has taken place, the couple's place is
   // decided afresh on each run.
   has_taken_place = @stage == :booked and row.date < today
-  if not (@was_promised() or has_taken_place) { @stage = :waiting }
+  if not (@was_promised() or has_taken_place) { return :waiting }
 
-  // If the day is still to come, then the run that saw it pass had the wrong date.
-  if @stage == :passed and row.date >= today { @stage = :first }
-
-  if row.interest == :withdrawn {
-    @stage = :withdrawn
-  } else if @stage == :first and row.has_deposit {
-    @stage = :booked
-  } else if @stage == :booked and not row.has_deposit {
+  if @stage == :booked and not row.has_deposit {
     fail Problem {
       message: "deposits.csv: {row.id} is booked, but their deposit is gone. Put it back, or set their status to withdrawn",
     }
   }
 
-  @inquiry = row
+  // If the day is still to come, then the run that saw it pass had the wrong date.
+  has_first_hold = @stage == :first or (@stage == :passed and row.date >= today)
+  if not has_first_hold { return @stage }
+  if row.has_deposit { :booked } else { :first }
 }
