@@ -98,64 +98,62 @@ pub fn warnings(couples: [Couple], rows: [Inquiry], now: Moment, local: zone.Zon
     }
   }
 
-  today = local.to_local(now).date
   listed = Set.of(rows.map(row => row.id))  // The ledger also has the rows that were deleted.
+  today = local.to_local(now).date
   var found = List<Text>()
   for at, couple in couples {
-    id = couple.inquiry.id
-    if couple.unconfirmed is some(attempt) {
-      found.push(
-        "The {attempt.kind.name} letter to {id} isn't confirmed. The next run will ask about it."
-      )
-    }
+    if unconfirmed_letter(couple) is some(warning) { found.push(warning) }
+    if not listed.has(couple.inquiry.id) { continue }
 
-    if not listed.has(id) { continue }
-
-    if has_impossible_date(couple.inquiry) {
-      found.push(
-        "{id} asks for {couple.inquiry.date}, which is before their inquiry came. Check the date."
-      )
-    }
-
-    is_upcoming = couple.inquiry.date >= today
-    if is_upcoming and couple.stage == :withdrawn and couple.inquiry.interest != :withdrawn {
-      found.push(
-        "{id} has given up their hold. Set their status back to withdrawn, and add a row with a new id."
-      )
-    }
-
-    if is_deadline_too_late(couple, local) {
-      found.push(
-        "{id}'s deadline ends too late for {couple.inquiry.date}. Settle it with them yourself."
-      )
-    }
-
-    if couple.holds()
-        and couple.inquiry.span.last >= today
-        and couple.inquiry.day_off is some(day) {
-      found.push(
-        "{id} has been promised {couple.inquiry.date}, but {day} is a day off. Settle it with them yourself."
-      )
-    }
-
-    if is_owed_refund(couples, at, today) {
-      found.push(
-        "{id} has paid, but can't have {couple.inquiry.date}. Refund them, and set their status to withdrawn."
-      )
+    about_row = [
+      impossible_date(couple.inquiry),
+      hold_given_up(couple, today),
+      deadline_too_late(couple, local),
+      promise_on_day_off(couple, today),
+      refund_owed(couples, at, today),
+    ]
+    for each in take about_row {
+      if each is some(warning) { found.push(warning) }
     }
   }
 
   found
 }
 
-fn has_impossible_date(row: Inquiry) -> Bool {
-  row.interest != :withdrawn and row.date < row.received.date
+fn unconfirmed_letter(couple: Couple) -> Text? {
+  attempt = try couple.unconfirmed
+  "The {attempt.kind.name} letter to {couple.inquiry.id} isn't confirmed. The next run will ask about it."
 }
 
-fn is_deadline_too_late(couple: Couple, local: zone.Zone) -> Bool {
-  couple.stage == :first
-    and couple.deadline is some(deadline)
-    and local.to_local(deadline.end()).date >= couple.inquiry.date
+fn impossible_date(row: Inquiry) -> Text? {
+  if row.interest == :withdrawn or row.date >= row.received.date { return none }
+  "{row.id} asks for {row.date}, which is before their inquiry came. Check the date."
+}
+
+fn hold_given_up(couple: Couple, today: Date) -> Text? {
+  row = couple.inquiry
+  if couple.stage != :withdrawn or row.interest == :withdrawn or row.date < today { return none }
+  "{row.id} has given up their hold. Set their status back to withdrawn, and add a row with a new id."
+}
+
+fn deadline_too_late(couple: Couple, local: zone.Zone) -> Text? {
+  row = couple.inquiry
+  deadline = try couple.deadline
+  if couple.stage != :first or local.to_local(deadline.end()).date < row.date { return none }
+  "{row.id}'s deadline ends too late for {row.date}. Settle it with them yourself."
+}
+
+fn promise_on_day_off(couple: Couple, today: Date) -> Text? {
+  row = couple.inquiry
+  day = try row.day_off
+  if not couple.holds() or row.span.last < today { return none }
+  "{row.id} has been promised {row.date}, but {day} is a day off. Settle it with them yourself."
+}
+
+fn refund_owed(couples: [Couple], at: Size, today: Date) -> Text? {
+  row = couples[at].inquiry
+  if not is_owed_refund(couples, at, today) { return none }
+  "{row.id} has paid, but can't have {row.date}. Refund them, and set their status to withdrawn."
 }
 
 fn is_owed_refund(couples: [Couple], at: Size, today: Date) -> Bool {
