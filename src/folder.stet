@@ -1,13 +1,14 @@
 // The files in the working folder.
 import io
 import json
+import time { Date }
 import zone
 import ./days_off { DaysOff }
 import ./inquiry { Inquiry }
 import ./ledger { Ledger }
 import ./letter { Kind }
 import ./problem { Problem }
-import ./sheets { Sheets }
+import ./sheets { Sheets, check_deposits }
 import ./templates { Templates }
 
 const ledger_file: Path = "ledger.json"
@@ -119,11 +120,17 @@ pub data Entries { sheets: Sheets, days_off: List<DaysOff>, rows: List<Inquiry> 
 
 // A folder needs the day_off template only while it has days off. The first may be entered during a
 // run, so that template is read along with the sheets.
-pub fn read_entries(edit templates: Templates, had_days_off: Bool, local: zone.Zone) -> Entries {
+pub fn read_entries(
+  edit templates: Templates,
+  had_days_off: Bool,
+  today: Date,
+  local: zone.Zone,
+) -> Entries {
   sheets = read_sheets()
   days_off = sheets.parse_days_off(had_days_off)
   rows = sheets.parse(days_off, local)
   if not days_off.is_empty() { templates.add(:day_off, read_template(:day_off)) }
+  check_deposits(rows, today)
   Entries { sheets, days_off, rows }
 }
 

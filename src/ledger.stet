@@ -3,7 +3,6 @@ part proofs/ledger
 
 import json { Json }
 import time { Date }
-import unicode
 import ./couple { Couple, Deadline }
 import ./inquiry { Inquiry }
 import ./letter { Attempt, Sent }
@@ -204,6 +203,9 @@ pub fn Ledger.new() -> Ledger { Ledger {} }
 // Takes in what the sheets now say. If they contradict a promise, this fails and changes nothing,
 // since only the photographer can choose whom to let down.
 pub fn Ledger.take_in(edit self, inquiries: [Inquiry], today: Date) {
+  // Rule 15: nobody is taken in as unpaid while a deposit of theirs is on a withdrawn row.
+  proved require every row in inquiries { not is_missing_its_deposit(row, inquiries, today) }
+
   claim if fails { @couples == old @couples }
 
   // Rules 1 and 9: an offer stands until the couple withdraws or their day has passed, whatever
@@ -242,13 +244,6 @@ pub fn Ledger.take_in(edit self, inquiries: [Inquiry], today: Date) {
     every couple in @couples { is_up_to_date(couple, inquiries, today) }
   }
 
-  // Rule 15: nobody is taken in as unpaid while a deposit of theirs is on a withdrawn row.
-  claim if succeeds {
-    every row in inquiries { not is_missing_its_deposit(row, inquiries, today) }
-  }
-
-  check_deposits(inquiries, today)
-
   rows = Map.of(inquiries, inquiry => (inquiry.id, inquiry))
   var couples = with_newcomers(@couples, inquiries)
   spec listed = couples
@@ -260,40 +255,14 @@ pub fn Ledger.take_in(edit self, inquiries: [Inquiry], today: Date) {
 
     if rows.get(couple.inquiry.id) is some(row) {
       couple.take_in(row, today)
-    } else if couple.stage != :withdrawn and couple.inquiry.span.last >= today {
-      fail Problem {
-        message: "inquiries.csv: {couple.inquiry.id}'s row is gone. Put it back, and if they've dropped out, set its status to withdrawn",
-      }
+    } else {
+      check_row_may_go(couple, today)
     }
-
-    if couple.stage is :waiting | :first and couple.is_over(today) { couple.stage = :passed }
   }
 
-  for at in 0..couples.size {
-    invariant couples.size == listed.size
-    invariant every i, was in listed { is_taken_in(was, couples[i], inquiries, today) }
-
-    if has_missed_wedding(@couples, couples, at, today) { couples[at].stage = :passed }
-  }
-
+  pass_weddings(@couples, edit couples, today)
   if not has_no_clash(couples) { fail clash_problem(couples) }
   @couples = couples
-}
-
-// Fails if a couple seems to have moved to a new row without their deposit. Only the photographer
-// knows whether that money still counts.
-fn check_deposits(rows: [Inquiry], today: Date) {
-  claim fails == any row in rows { is_missing_its_deposit(row, rows, today) }
-
-  left_behind = rows.filter(row => row.interest == :withdrawn and row.has_deposit)
-  for row in rows {
-    if row.interest == :withdrawn or row.has_deposit or row.date < today { continue }
-    if left_behind.first_where(it => unicode.equals_no_case(it.email, row.email)) is some(paid) {
-      fail Problem {
-        message: "deposits.csv: {paid.id} is withdrawn but has a deposit, while {row.id}, at the same address, has none. Move the deposit to {row.id}, or delete it if it no longer counts",
-      }
-    }
-  }
 }
 
 fn with_newcomers(known: [Couple], inquiries: [Inquiry]) -> List<Couple> {
@@ -310,6 +279,28 @@ fn with_newcomers(known: [Couple], inquiries: [Inquiry]) -> List<Couple> {
   }
 
   couples
+}
+
+fn check_row_may_go(couple: Couple, today: Date) {
+  if couple.stage != :withdrawn and couple.inquiry.span.last >= today {
+    fail Problem {
+      message: "inquiries.csv: {couple.inquiry.id}'s row is gone. Put it back, and if they've dropped out, set its status to withdrawn",
+    }
+  }
+}
+
+// A wedding passes once it's over, or once it has been missed. Those that are over go first, so
+// that they aren't in the way of one that's only entered afterward.
+fn pass_weddings(before: [Couple], edit couples: List<Couple>, today: Date) {
+  claim only_passes(old couples, couples, today)
+
+  for edit couple in couples {
+    if couple.stage is :waiting | :first and couple.is_over(today) { couple.stage = :passed }
+  }
+
+  for at in 0..couples.size {
+    if has_missed_wedding(before, couples, at, today) { couples[at].stage = :passed }
+  }
 }
 
 // Whether a wedding went by without the photographer, who then has no journey home from it, even if

@@ -7,6 +7,7 @@ import zone
 import ./days_off { DaysOff, Weekday, first_day_off, weekday_names }
 import ./inquiry { Id, Inquiry, Interest, Span }
 import ./problem { Problem }
+import ./terms { is_missing_its_deposit }
 
 // The text of inquiries.csv, deposits.csv, travel.csv and, if there is one, days_off.csv.
 pub data Sheets { inquiries: Text, deposits: Text, travel: Text, days_off: Text? = none }
@@ -98,6 +99,22 @@ fn with_travel(date: Date, travel: TravelRow) -> Span? {
 
 fn unknown_id(file: Str, id: Str) -> Problem {
   Problem { message: "{file}: inquiries.csv has no row for {id}" }
+}
+
+// Fails if a couple seems to have moved to a new row without their deposit. Only the photographer
+// knows whether that money still counts.
+pub fn check_deposits(rows: [Inquiry], today: Date) {
+  claim fails == any row in rows { is_missing_its_deposit(row, rows, today) }
+
+  left_behind = rows.filter(row => row.interest == :withdrawn and row.has_deposit)
+  for row in rows {
+    if row.interest == :withdrawn or row.has_deposit or row.date < today { continue }
+    if left_behind.first_where(it => unicode.equals_no_case(it.email, row.email)) is some(paid) {
+      fail Problem {
+        message: "deposits.csv: {paid.id} is withdrawn but has a deposit, while {row.id}, at the same address, has none. Move the deposit to {row.id}, or delete it if it no longer counts",
+      }
+    }
+  }
 }
 
 // Returns the days off in the order of their rows. A sheet that had some isn't taken for an empty

@@ -34,9 +34,12 @@ pub fn decide(
   now: Moment,
   local: zone.Zone,
 ) -> Entries {
-  entries = folder.read_entries(edit templates, ledger.had_days_off, local)
+  claim if succeeds { terms.nobody_waits_in_vain(ledger.couples) }
+
+  today = local.to_local(now).date
+  entries = folder.read_entries(edit templates, ledger.had_days_off, today, local)
   ledger.had_days_off = not entries.days_off.is_empty()
-  ledger.take_in(entries.rows, local.to_local(now).date)
+  ledger.take_in(entries.rows, today)
   ledger.advance(now)
   entries
 }

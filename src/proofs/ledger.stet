@@ -1,11 +1,29 @@
 // What each step of `take_in` and `advance` may change, and the lemmas that join those steps.
 part of ledger
 
+// What's true of each couple once `take_in` has dealt with their row, or with its absence.
 spec fn is_taken_in(was: Couple, couple: Couple, rows: [Inquiry], today: Date) -> Bool {
   couple.inquiry.id == was.inquiry.id
     and is_same_wedding(was, couple)
     and has_fair_stage(couple, today)
     and is_up_to_date(couple, rows, today)
+    and is_deadline_as_told(was, couple)
+    and is_offer_kept(was, couple, rows, today)
+    and (was.stage != :booked
+      or couple.inquiry.date >= today
+      or couple.stage == :booked
+      or couple.inquiry.interest == :withdrawn)
+    and (was.stage is not :lapsed | :withdrawn or not has_date(couple))
+}
+
+// Whether the only changes are to waiting couples and first holders whose weddings have passed.
+spec fn only_passes(before: [Couple], couples: [Couple], today: Date) -> Bool {
+  before.size == couples.size and every at, was in before {
+    couples[at] == was
+      or (was.stage is :waiting | :first
+        and (was.inquiry.date < today or was.inquiry.span.last < today)
+        and couples[at] == Couple { ..was, stage: :passed })
+  }
 }
 
 spec fn is_bookable(couples: [Couple], at: Int, now: Moment) -> Bool {
