@@ -8,6 +8,10 @@ import ./terms
 
 // What has been decided. A waiting couple's place in line isn't kept, since it follows from the
 // other couples.
+//
+// These names are saved in the ledger, so they can't change. `first` is the standing, the letter
+// and the calendar's rank that are called `first_hold`. `lapsed` is what the standings, the letter
+// and the rules call "released".
 pub type Stage = waiting | first | booked | lapsed | withdrawn | passed
 
 // `start` is when the notice was confirmed sent. `pay_by` follows the couple's row until they're

@@ -2,7 +2,8 @@
 import time { Date }
 import zone
 
-// An id goes into the calendar's addresses, so it has only characters that are safe there.
+// The photographer's own name for a couple. It joins their rows in the sheets to their entry in the
+// ledger, and stands for them in messages and on the calendar.
 pub type Id = Text where is_id(it), "must be made of letters, digits, - and _"
 
 fn is_id(text: Str) -> Bool {

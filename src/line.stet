@@ -7,6 +7,7 @@ import ./terms {
   is_pressing, share_a_day, would_pay,
 }
 
+// The order matters, since `report.standings` lists each date's couples in it.
 pub table Standing | label: Str {
   booked           | "booked"
   first_hold       | "first hold"
