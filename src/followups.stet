@@ -6,8 +6,8 @@ import ./ledger { Ledger }
 import ./letter { Kind }
 import ./line
 import ./terms {
-  awaits_reminder, has_real_challenger, has_time_left, is_offer, is_overdue, may_send,
-  needs_day_off, nobody_waits_in_vain, share_a_day, was_offered,
+  awaits_reminder, has_real_challenger, has_time_left, is_offer, may_send, needs_day_off,
+  nobody_waits_in_vain, share_a_day, was_offered,
 }
 
 const check_in_delay: Duration = 24h * 7
@@ -49,14 +49,12 @@ pub fn next_letter(ledger: Ledger, at: Size, now: Moment, today: Date) -> Kind? 
     couple.stage == :first and every letter in couple.sent { letter.kind != :first_hold }
   }
 
-  // Nobody is reminded once they've paid or lost their hold, or of a deadline that has passed.
+  // Nobody is reminded once they've paid or lost their hold.
   claim if result is some(:reminder | :check_in) {
     couple.stage == :first and not couple.inquiry.has_deposit
   }
 
-  claim if result == :reminder { couple.deadline is not none and not is_overdue(couple, now) }
-
-  // Rule 13: a reminder leaves the couple an hour to act on it.
+  // Rule 13: a reminder is of a deadline that leaves the couple an hour to act on it.
   claim if result == :reminder { has_time_left(couple, now, 1h) }
 
   // Rule 14: daily runs are at most 25 hours apart, even when the clocks change. So one of them
