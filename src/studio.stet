@@ -193,10 +193,21 @@ fn Studio.send_letter(self, edit ledger: Ledger, at: Size, kind: Kind) -> Delive
 
   claim before Ledger.confirm_letter(_, who, _) { who == at and Mailer.send returned :sent }
 
-  // Rule 4: a letter is only free to be tried again if it's certain that it didn't go.
+  // Rule 4: a letter is only free to be tried again if it's certain that it didn't go. Either its
+  // call did nothing, or it's a reminder that's out of time, whose call is then never made.
   claim before Ledger.drop_letter(_, who) {
-    who == at and (Mailer.send never called or any Mailer.send(_, _) failed e { e.had_no_effect() })
+    who == at
+      and if Mailer.send called {
+        any Mailer.send(_, _) failed e { e.had_no_effect() }
+      } else {
+        kind == :reminder
+          and any Clock.now() returned now {
+            not terms.has_time_left((old ledger.couples)[at], now, 1h)
+          }
+      }
   }
+
+  claim before Mailer.send(_, _) { Ledger.drop_letter never called }
 
   started = Clock.monotonic()
   id = "{uuid.v4(Random.bytes(16))}"
