@@ -1,45 +1,92 @@
 # Wedding Date Holds
-`holds` answers a wedding photographer's inquiries with first and second holds on dates. The earliest couple gets first refusal. When a couple behind them is ready to pay, it gives the first a deadline, and then promotes whoever is next. It keeps the holds on an HTTP calendar, and sends each letter only while it's still true.
+`holds` is a command for a wedding photographer who gets several inquiries for the same dates. You keep the inquiries and deposits in spreadsheets. It decides who holds each date, keeps your calendar up to date, and writes to the couples for you.
 
-## Running it
-Build it with `stet release -o out/holds`, and put out/ on your PATH. It works in the current folder:
+The earliest couple gets *first hold*, which means first refusal. The next gets *second hold*, and any others join a waiting list. When one of them is ready to pay, the first couple is sent a *notice*, which gives them a deadline for their deposit. If they pay, the date is *booked*. If they don't, their hold is *released*, and the next couple moves up. Each letter is sent only while it's still true.
 
-    mkdir weddings && cd weddings
+## Try it
+This example uses a stand-in calendar and mail server, which need Python 3 and deliver nothing. From the top of this project, build the program and set up a scratch folder:
+
+    stet release -o out/holds
+    project=$PWD
+    PATH=$project/out:$PATH
+    cd "$(mktemp -d)"
     holds init
-    echo 'ann,2027-01-05 14:30,Ann & Al,ann@example.com,2030-06-15,,' >> inquiries.csv
-    echo 'bea,2027-01-06 09:10,Bea & Bo,bea@example.com,2030-06-16,ready,' >> inquiries.csv
+
+Ann asks for a Saturday, and you'd need the Sunday to travel home. Then Bea asks for that Sunday, and is ready to pay.
+
+    echo 'ann,2027-01-05 14:30,Ann & Al,ann@example.com,2090-06-17,,' >> inquiries.csv
+    echo 'bea,2027-01-06 09:10,Bea & Bo,bea@example.com,2090-06-18,ready,' >> inquiries.csv
     echo 'ann,0,1' >> travel.csv
     holds status
 
-That prints each date's standing, and changes nothing:
+`holds status` shows where everyone stands, and changes nothing:
 
-    Sat 2030-06-15  first hold   Ann & Al (ann)  away 2030-06-15 to 2030-06-16; first_hold letter due
-    Sun 2030-06-16  second hold  Bea & Bo (bea)  behind ann; ready to pay; second_hold letter due
+    Sat 2090-06-17  first hold   Ann & Al (ann)  away 2090-06-17 to 2090-06-18; first_hold letter due
+    Sun 2090-06-18  second hold  Bea & Bo (bea)  behind ann; ready to pay; second_hold letter due
 
-Put your own words and name in letters/, and set `CALENDAR_URL`, `CALENDAR_TOKEN`, `MAIL_URL` and `MAIL_TOKEN`. Then `holds run` updates the calendar, sends what's due and prints the standings. Run it daily or more often, and enter deposits first. A notice gives three days, or five with `holds run --days 5`. Times are in the machine's zone, or in `TZ`.
+`holds run` updates the calendar, and sends the letters:
 
-A notice has one reminder, which is due in the deadline's last third or its last 36 hours, whichever is longer. None goes in the first 16 hours, or with less than an hour left. So three days give hours 36 to 71, and two give 16 to 47. One day gives 16 to 23, which a daily run can miss.
+    python3 "$project/test/servers.py" holds run
 
-It exits with 0 if all is well, with 1 if something needs your attention, and with 2 if it had to stop, as for a mistake in a file. `run` and `status` warn on standard error of such things as an unconfirmed letter, a deposit to refund, a date that's before its inquiry came, a promise that needs a day off, or a deadline that ends too late for the wedding, and still do everything else.
+Your deadline will differ, since it's three days from the moment that you run this:
 
+    Sent the first_hold letter to ann.
+    Sent the notice letter to ann.
+    Sent the second_hold letter to bea.
+    Sat 2090-06-17  first hold   Ann & Al (ann)  away 2090-06-17 to 2090-06-18; deadline Mon 2027-01-11 12:00
+    Sun 2090-06-18  second hold  Bea & Bo (bea)  behind ann; ready to pay
+
+Ann pays in time:
+
+    echo 'ann,500' >> deposits.csv
+    python3 "$project/test/servers.py" holds run
+
+So the date is hers, and Bea is told:
+
+    Sent the booked letter to ann.
+    Sent the unavailable letter to bea.
+    Sat 2090-06-17  booked       Ann & Al (ann)  away 2090-06-17 to 2090-06-18
+    Sun 2090-06-18  unavailable  Bea & Bo (bea)
+
+## Using it
+To start for real, run `holds init` in a new folder, and put your own words and name in letters/. Set `CALENDAR_URL`, `CALENDAR_TOKEN`, `MAIL_URL` and `MAIL_TOKEN` for [your servers](#the-servers). Don't use the stand-ins in that folder, since their letters would count as sent. Times are in the machine's zone, or in `TZ`.
+
+### Every day
+1. Enter any deposits in deposits.csv. Do this first, so that nobody who has paid is released.
+2. Add each new inquiry to inquiries.csv, and any travel that it needs to travel.csv.
+3. Set a couple's status to `ready` if they're ready to pay, or to `withdrawn` if they've dropped out.
+4. Run `holds run` in that folder, and read any warnings. You can run it more often than daily.
+
+A notice gives three days, or five with `holds run --days 5`.
+
+The command exits with 0 if all is well. It exits with 1 if it carried on but has a warning for you on standard error, such as a deposit to refund or a letter that the mail server hasn't confirmed. It exits with 2 if it had to stop, as it does for a mistake in a file.
+
+### The files
 | File | What's in it |
 |-|-|
-| inquiries.csv | `id,received,couple,email,date,status,pay_by`. The status is blank, `ready` (to pay) or `withdrawn`. `pay_by` is blank or a date, and the sheet can do without that column |
-| deposits.csv | A row with the `id` of each couple who has paid their deposit |
-| travel.csv | `id,days_before,days_after`, for a wedding that needs travel days |
-| days_off.csv | `first,last,weekdays,reason`, for the days that you aren't free. Both ends count, and a blank `last` means one day. `weekdays`, as in `Sun` or `Mon Tue`, keeps only those days of the range. The reason is only shown in the standings |
-| letters/ | A template for each kind of letter: a `Subject:` line, and then the text. Any can use `{couple}` and `{date}`. The notice has to use `{days}`, and the reminder can use `{deadline}` |
-| ledger.json | What has been promised and sent. Back it up and don't edit it. With an older one, letters go out again. If it's lost, `holds run` stops, and so does `holds init` in a folder that has inquiries.csv and letters/ |
+| inquiries.csv | The columns are `id,received,couple,email,date,status,pay_by`. You choose the id. The status is blank, `ready` or `withdrawn`. `pay_by` is blank or a date, and the sheet can do without that column. |
+| deposits.csv | It has a row with the `id` of each couple who has paid their deposit. |
+| travel.csv | It has `id,days_before,days_after` for each wedding that needs travel days. |
+| days_off.csv | It has `first,last,weekdays,reason` for the days that you aren't free. Both ends count, and a blank `last` means one day. `weekdays`, as in `Sun` or `Mon Tue`, keeps only those days of the range. The reason is only shown in the standings. |
+| letters/ | There's a template for each kind of letter, with a `Subject:` line and then the text. Any can use `{couple}` and `{date}`. The notice has to use `{days}`, and the reminder can use `{deadline}`. |
+| ledger.json | This is the program's own record of what has been promised and sent. Back it up, and don't edit it. |
 
-The sheets may have other columns, which are ignored. But a heading in inquiries.csv whose letters alone spell "payby", in any capitals, is a mistake unless it's `pay_by`. NOTES.md has the finer rules.
+The sheets may have other columns, which are ignored. But a heading in inquiries.csv whose letters alone spell "payby", in any capitals, is a mistake unless it's `pay_by`.
 
-Once the ledger has any couple in it, `init`, `run` and `status` all exit with 2 if deposits.csv or travel.csv is missing, and create nothing. Restore the sheet, or type it afresh, with all its rows, below the first line that the message gives.
+## Now and then
+NOTES.md has the finer rules.
 
-A couple who needs a day off for their wedding or travel is unavailable, and gets the day_off letter, which gives no reason. If they've already been promised their date, they keep it, and you're warned. In a folder from an earlier version, `holds init` adds days_off.csv and letters/day_off.txt. Put your own words and name in that too.
+**A deadline is near.** The couple gets one reminder, which is due in the deadline's last third or its last 36 hours, whichever is longer. None goes in the first 16 hours, or with less than an hour left. So a three-day notice is followed up in hours 36 to 71, and a two-day one in hours 16 to 47. A one-day notice has only hours 16 to 23, which a daily run can miss.
 
-If you agree to give a couple longer, enter the day as their `pay_by`. Their deadline then ends at 23:59 on that day, and their reminder, if they haven't had it, is due in its last 36 hours, with the same two exceptions. No letter announces it. A day that would cut short the time in their notice doesn't count, so check the deadline in the standings. To add the column to an older sheet, give every row the extra cell.
+**You give a couple longer.** Enter the day as their `pay_by`. Their deadline then ends at 23:59 on that day. If they haven't had their reminder, it's due in the last 36 hours, with the same two exceptions. No letter announces the day. A day that would cut short the time in their notice doesn't count, so check the deadline in the standings.
 
-To move a couple to another date, withdraw their row, add one with a new id, and move their deposit and travel to that id. It's a mistake if a withdrawn row has a deposit while another row with the same address, ignoring capitals, isn't withdrawn, has no deposit, and is for today or later. Move the deposit, or delete it if it no longer counts. Any other withdrawn row can keep its deposit.
+**You take a day off.** Enter it in days_off.csv. A couple who needs it for their wedding or travel is unavailable, and gets a letter that gives no reason. If they've already been promised their date, they keep it, and you're warned.
+
+**A couple moves their date.** Withdraw their row, add one with a new id, and move their deposit and travel to that id. The command stops if a withdrawn row has a deposit while another row with the same address, ignoring capitals, isn't withdrawn, has no deposit, and is for today or later. Move the deposit, or delete it if it no longer counts.
+
+**A file is lost.** Restore it from your latest backup, since an older ledger.json makes letters go out again. Without the ledger, `holds run` stops, and so does `holds init` in a folder that has inquiries.csv and letters/. Once the ledger has any couple in it, every command stops if deposits.csv or travel.csv is missing, and creates nothing. You can type that sheet afresh, with all its rows, below the first line that the message gives.
+
+**Your folder is from an earlier version.** Run `holds init` to add days_off.csv and letters/day_off.txt, and put your own words and name in that letter. To add the `pay_by` column, give every row the extra cell.
 
 ## The servers
 Each call has its server's token, as `Authorization: Bearer`.
@@ -50,53 +97,76 @@ Each call has its server's token, as `Authorization: Bearer`.
 | `POST $MAIL_URL/messages` | `{"id", "to", "subject", "text"}` | `{"status": "sent"}` or `"queued"`. A 4xx, or a 503 or 507 with Retry-After, has to mean that nothing was sent |
 | `GET $MAIL_URL/messages/ID` | | The same, or `"unsent"` if it never had that message or has given up on it |
 
-The mail server doesn't have to notice repeats. It does have to remember what it has sent, and to know of a message within an hour of the call, if it ever will.
+The mail server doesn't have to notice repeats. It does have to remember what it has sent, and to know of a message within an hour of the call, if it ever will. A letter is *unconfirmed* until the server has said that it was sent, or it's known not to have gone.
 
 ## Limits
-- It speaks only these two APIs, so a real provider needs an adapter. The calendar is only written to, so a day off that's entered there doesn't block a hold. Enter it in days_off.csv.
-- The clock is believed. A hold is released early, and for good, if the clock is ahead for a whole run, or was behind when the notice went. If it was ahead then, the deadline is that much longer.
-- A release that's been saved stays, even if a sheet is edited during that run. So a `pay_by` that's entered just then is too late, and a deposit or a day off can shut out the couple whom the hold was released for.
-- A queued letter isn't called back, so a reminder that the mail server has queued can still go after a deposit or a new `pay_by`, and an offer or a notice after a day off is entered.
+What you enter:
+- Any row in deposits.csv counts as a deposit, even if it's for 0.
+- A first holder's deposit is ignored once a run has seen their wedding day pass.
+- A deposit that's left on a withdrawn row isn't noticed if the couple's new row has a different address. Travel that's left there is never noticed.
+- A `received` in the future isn't pointed out, and can cost a couple first hold.
+- One couple on two rows counts as two couples.
+- Ditto marks (`"`) can join rows, and hide a deposit.
+- A row that's added to a header with no final newline joins the header, and isn't seen.
+- A day under a heading such as `Paid by` or `Pay by date` doesn't count as a `pay_by`.
+- Shortening a booking's travel frees those days, with no warning.
 - Travel that makes two promises clash stops the run. Nothing is sent to anyone until the travel is shortened or one couple is withdrawn.
 - `holds init` replaces a lost days_off.csv with an empty one, and the next run then has no days off. So restore it first, as the message says.
-- Other columns are ignored, so a day under a heading such as `Paid by` or `Pay by date` doesn't count.
-- A deposit that's left on a withdrawn row isn't noticed if the couple's new row has a different address. Travel that's left there is never noticed.
-- Any row in deposits.csv counts, even for 0.
-- A notice may follow another, if the first was lifted and a new challenge came before the couple could be told.
+
+Deadlines:
+- Blanking a `pay_by` after its reminder can release the couple before the time that the reminder gave.
+- A deadline that outlasts the wedding of the couple who is ready to pay isn't pointed out.
+- The clock is believed. A hold is released early, and for good, if the clock is ahead for a whole run, or was behind when the notice went. If it was ahead then, the deadline is that much longer.
+- A release that's been saved stays, even if a sheet is edited during that run. So a `pay_by` that's entered just then is too late, and a deposit or a day off can shut out the couple whom the hold was released for.
+
+Letters and servers:
+- The program speaks only the two APIs above, so a real provider needs an adapter.
+- The calendar is only written to. A day off that's entered there doesn't block a hold, and an edit to a hold there doesn't last.
+- A queued letter isn't called back. So a queued reminder can still go after a deposit or a new `pay_by`, and a queued offer or notice can go after a day off is entered.
+- A letter that the mail server never settles can't be settled by hand.
 - A withdrawn couple's unconfirmed letter holds back the letters of couples who clash with them.
-- A row that's added to a header with no final newline joins the header, and isn't seen.
-- Earlier versions refuse a ledger that this one has saved.
-- Earlier versions didn't record a change of address. If one of them took in the change, its notice is taken to have gone to the new address.
+- Correcting an address doesn't repeat the couple's first answer.
+- A notice may follow another, if the first was lifted and a new challenge came before the couple could be told.
+
+Earlier versions:
+- They refuse a ledger that this version has saved.
+- They didn't record a change of address. If one of them took in the change, its notice is taken to have gone to the new address.
 
 ## What's proved, and what's tested
-The numbers are those of the rules in NOTES.md, and src/terms.stet defines the words that the claims use.
+`stet prove` checks that some rules hold for every possible input. `stet test --scripts` tries the rest on many examples.
 
-The proofs cover what a run decides, from the sheets as it last read them. They don't cover a later edit, even one during the same run, or a queued letter that goes after things have changed. They take the clock and the mail server at their word, and count each id as a different couple. These are proved:
-1. **No clashing offers.** A day, including a travel day, is offered only if everyone else who may have been offered it is out of the way. They've been released, their wedding day has passed, or they've withdrawn with no letter still on its way. Nothing else ends an offer that may have gone out. Only a withdrawal ends a booking, once the couple may have been told of it or the wedding has taken place. Once a couple has been written to, no edit changes their date, or both their names and their address at once. An edit or a ledger that makes two promises clash is refused, by a check on every run.
-2. **Nobody jumps the line.** A couple isn't given a date while an earlier couple is waiting for one of its days. The earlier couple is passed over only if they need a day off, or a booking shuts them out. That booking was there already, or is for a still earlier couple. A tie goes to whoever is first in the ledger. Nobody is left waiting for free days with no one ahead of them.
-3. **A couple gets their notice's full time.** A deadline starts only once the mail server has said that the notice was sent. It has the days that the notice was written from, and only a `pay_by` moves it. It counts only for the address that the notice went to, so it's dropped if that changes, other than in capitals. A hold is released only if its deadline has run out with no deposit. An overdue hold isn't kept while a ready couple is waiting on it, and a deadline is lifted if nobody is.
-4. **No letter that's in the ledger is chosen again.** A couple gets at most one each of first_hold, booked, released and check_in, and one reminder and one deadline_lifted for each notice. They get no notice while a deadline is running, and no other letter twice in a row, counting unavailable and day_off as one. They get nothing while a letter of theirs is unconfirmed. Each letter is saved in the ledger before it's sent. It's tried again only if the call was never made or certainly did nothing, or if the mail server says that it's unsent an hour or more later.
-5. **Reminders stop when a deposit arrives.** Once a run has read a couple's deposit, they aren't released, and no reminder, check-in or notice is chosen for them. No reminder is chosen once its deadline has passed.
-6. **Each letter that's chosen fits where the couple stands,** and is addressed to that couple. None is chosen for a couple who has withdrawn, or after their wedding day. A day_off letter isn't chosen if a booking shuts them out too, nor a check-in while they need a day off. What the letter then says is only tested.
-7. **A hold is released only for a ready couple who was waiting on it.** After that decision, they have their date or are still in line. The same goes for any couple through whom they waited. A ready couple who is still in line may never get the date.
-8. **A day off is never offered.** A couple who needs one isn't given a hold or a booking. If they'd been given an upcoming date but hadn't been offered it yet, they lose it. No first_hold letter is chosen for them, and a booked letter only if they'd had an offer already. The day off that's found for a couple is the first of their days that any row has off, and none is missed.
-9. **A day off takes away no promise.** An offer or a booking ends only as in 1 and 3, whatever the days off are.
-10. **Nobody gets a notice, or is released, for a couple whom a day off shuts out.** The ready couple needs no day off, and nor does any couple through whom they wait.
-11. **Nobody is released before their `pay_by`,** even for a couple who has paid. A first holder's deadline ends on their `pay_by` or when their notice said, whichever is later. A released couple keeps the deadline that ended their hold, unless they're then set to withdrawn. A hold still ends with its wedding day, as in 1. Turning the sheet's date into 23:59 in your time zone is only tested.
-12. **A `pay_by` alone gives no hold or deadline.** Only a confirmed notice starts a deadline. Whatever the `pay_by` is, a date is given only as in 2, and a hold is released only as in 3.
-13. **A reminder leaves an hour.** None is chosen with less than an hour left, and none is handed to the mail server unless a second reading of the clock still leaves an hour. That this reading comes after the ledger is saved is only tested.
-14. **Daily runs find the reminder due.** If a deadline is two days or more, its reminder is chosen at any time in the 25 hours before its last hour. That's for a challenged holder whose latest letter is the notice, while their wedding day hasn't passed and no letter is unconfirmed. That it then goes is only tested.
-15. **A deposit isn't left behind.** The ledger refuses the sheets, and no couple's standing changes, if a row for today or later is neither withdrawn nor paid while a withdrawn row at its address has a deposit. That's a check on every run. That the command then stops, as for any other mistake, is only tested.
+### Proved
+The proofs cover what a run decides, from the sheets as it last read them. They don't cover a later edit, or a queued letter that goes after things have changed. They take the clock and the mail server at their word, and count each id as a different couple. The numbers are those of the rules in NOTES.md, and src/terms.stet has the exact meaning of the words.
 
-These are only tested:
-- That each letter goes out at most once through crashes, power cuts, lost replies, sleep and two runs at once. That rests on saving the ledger and reading it back, on sending a letter by just one HTTP request, and on reading the mail server's reply.
-- That a run goes by the right sheets, date and time of day, and decides again if the sheets or the date change before a letter goes.
-- That a deadline counts from the very moment of the confirmation. It's proved to start no sooner than just before the notice was handed to the mail server.
-- That a letter uses the right template, with the right names, date, `{days}` and `{deadline}`.
-- That every letter that's due does go, including the notice to a changed address, and that reminders don't go early.
-- That fair edits to the sheets are accepted, that new rows enter the ledger in their order, and that a couple leaves the line when their wedding day ends.
-- That a lost ledger, deposits.csv, travel.csv or days_off.csv is noticed, and that the reason for a day off reaches no letter or calendar.
-- Reading the sheets, including deposits, travel days, `pay_by`, and the dates and weekdays of days off.
-- The calendar, the standings and the warnings. It's proved only that the ledger gives no warning once all its couples' rows are gone and no letter is unconfirmed.
+1. **No day is offered to two couples at once,** even a travel day. It's offered again only when the couple who had it has been released, has seen their wedding day pass, or has withdrawn with no letter still on its way. Nothing else ends an offer, and only a withdrawal ends a booking that was announced or has taken place. After a couple's first letter, no edit changes their date, or their names and address together. Every run checks for an edit that would make two promises clash, and refuses it.
+2. **Nobody jumps the line.** A couple isn't given a date while an earlier couple is waiting for one of its days. The earlier couple is passed over only for a day off, or for a booking that was there already or is for a still earlier couple. A tie goes to whoever was entered first. Nobody is left waiting for free days with no one ahead of them.
+3. **A couple gets the full time in their notice.** The deadline starts only once the mail server says that the notice was sent, and only a `pay_by` moves it. It's dropped if the couple's address changes, other than in capitals, and lifted if no ready couple is waiting any more. Otherwise the hold is released when the deadline has run out with no deposit, and no sooner.
+4. **A letter that's on record isn't chosen again.** A couple gets their offer, booking, release and check-in at most once each. Each notice has at most one reminder and one letter that lifts it, and no second notice comes during a deadline. No other letter comes twice in a row, and none comes while the last is unconfirmed. Each letter is recorded before it's sent. It's taken off the record, and so can be tried again, in just three cases: it's a reminder that ran out of time and is never handed over, the call certainly did nothing, or the mail server says an hour or more later that it's unsent.
+5. **Reminders stop when a deposit arrives.** Once a run has read a couple's deposit, they aren't released, and no reminder, check-in or notice is chosen for them.
+6. **Each letter fits where the couple stands,** and is addressed to them. None is chosen after they withdraw, or after their wedding day.
+7. **A hold is released only for a ready couple who was waiting on it.** Afterward, that couple has their date or is still in line, and so is anyone they were waiting behind. They may still never get the date.
+8. **A day off is never offered.** A couple who needs one gets no hold or booking, unless they were offered their date already or their wedding day has passed. No day off that's been read is missed among a couple's days.
+9. **A day off takes away no promise.** An offer or a booking ends only as in 1 and 3.
+10. **Nobody gets a notice, or is released, for a couple whom a day off shuts out.**
+11. **Nobody is released before their `pay_by`,** even for a couple who has paid. A deadline ends then or when its notice said, whichever is later, but a hold still ends with its wedding day. A released couple's deadline stays on record unchanged, unless they're withdrawn.
+12. **A `pay_by` alone gives nobody a hold or a deadline.**
+13. **A reminder leaves at least an hour to act.** That holds when it's chosen, and by a second reading of the clock before it's handed to the mail server.
+14. **Daily runs find the reminder due,** if the deadline is two days or more. It's chosen at any time in the 25 hours before the last hour, so long as the notice is the couple's latest letter, a ready couple is still waiting, the wedding day hasn't passed, and no letter is unconfirmed.
+15. **A deposit isn't left behind when a couple moves their date.** Every run checks for that mistake, as described above, and no standing is decided from sheets that have it. This is the only part of rule 15 that's proved.
 
-Generated seasons run the whole command past wedding days, with deadlines of one to five days, addresses that change, days off and days to pay by that come and go, and letters that are refused, lost or left queued. A judge that uses none of the program's rules checks each calendar and letter, and the warnings of refunds, late deadlines and days off. With 2,000 new inquiries, a run took from 10 to 30 seconds on different machines, and the next about a tenth of a second.
+It's also proved that once every couple's row is deleted, only an unconfirmed letter can bring a warning about them.
+
+### Only tested
+- Each letter goes out at most once through crashes, power cuts, lost replies, sleep and two runs at once.
+- Every letter that's due does go, including reminders and the notice to a changed address, and reminders don't go early.
+- Each letter uses the right template, with the right names, date, `{days}` and `{deadline}`.
+- The sheets are read correctly, including deposits, travel, days off, and a `pay_by` as 23:59 in your time zone.
+- A mistake stops the command, and so does a lost ledger or sheet. Fair edits are accepted, and new rows join the ledger in their order.
+- A run goes by the right sheets, date and time, and decides again if the sheets or the date change before a letter goes. A couple leaves the line when their wedding day ends.
+- A deadline counts from the very moment that its notice is confirmed. The proof only shows that it starts no sooner than just before the notice was handed over.
+- A reminder's second reading of the clock comes after the ledger is saved.
+- The calendar, the standings and the warnings are right, and the reason for a day off reaches no letter or calendar.
+
+The stories in src/stories/ and src/status.tests run the whole command on a simulated machine. So do the generated seasons in src/season.tests, in which addresses, days off and days to pay by change, and letters are refused, lost or left queued. A judge that uses none of the program's rules checks their calendars, their letters and most of their warnings.
+
+test/run.py runs the built program on a large season. With 2,000 new inquiries, a run took from 10 to 30 seconds on different machines, and the next about a tenth of a second.

@@ -1,7 +1,10 @@
-"""A stand-in calendar and mail server on the loopback address, which deliver nothing."""
+"""A stand-in calendar and mail server on the loopback address, which deliver nothing.
+`python3 servers.py holds run` runs that command against them, as README.md's example does."""
 import http.server
 import json
 import os
+import subprocess
+import sys
 import threading
 
 holds, sent = [], []
@@ -42,3 +45,8 @@ def start():
         MAIL_URL=f"{url}/mail",
         MAIL_TOKEN="mail-token",
     )
+
+
+if __name__ == "__main__":
+    start()
+    sys.exit(subprocess.run(sys.argv[1:]).returncode)
