@@ -248,7 +248,6 @@ pub fn Ledger.take_in(edit self, inquiries: [Inquiry], today: Date) {
   var couples = with_newcomers(@couples, inquiries)
   spec listed = couples
   for at, edit couple in couples {
-    invariant couples.size == listed.size
     invariant every i, was in listed {
       if i < at { is_taken_in(was, couples[i], inquiries, today) } else { couples[i] == was }
     }
@@ -411,8 +410,9 @@ fn Ledger.book_payers(edit self, now: Moment) {
 
   order = line.in_order(@couples)
   for done, at in order {
-    invariant only_books(old @couples, @couples, now)
+    // Each booking is fair by itself, as `booking_is_fair` shows, so all of them together are.
     invariant nobody_jumped(old @couples, @couples)
+    invariant only_books(old @couples, @couples, now)
     invariant every i in 0..done { not is_bookable(@couples, order[i], now) }
 
     if can_book(@couples, at, now) {

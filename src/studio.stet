@@ -139,6 +139,7 @@ fn Studio.send_due_letters<E>(
   }
 
   for at in 0..ledger.couples.size {
+    // Sending moves nobody in the line, so the next letter that's chosen is true as well.
     invariant terms.nobody_waits_in_vain(ledger.couples)
 
     while @next_letter(ledger, at) is some(kind) {
