@@ -123,7 +123,7 @@ fn Couple.follow_pay_by(edit self, pay_by: Moment?) {
   if @stage != :lapsed and edit @deadline is some(deadline) { deadline.pay_by = pay_by }
 }
 
-// Fails if a firm booking has lost its deposit.
+// Fails if a promised booking has lost its deposit.
 fn Couple.next_stage(self, row: Inquiry, today: Date) -> Stage {
   if row.interest == :withdrawn { return :withdrawn }
 
